@@ -1,0 +1,95 @@
+// A sensor's index: the chunks that it wrote, and what each one needs in order to be read.
+import csv
+import ./clock { Reading, Span }
+import ./sheet { Mistake }
+
+pub const file_name = "index.csv"
+
+pub type Kind = snapshot | delta | calibration
+
+// `start` and `end` are on the sensor's clock. `base` and `calibration` are positions in the index.
+pub data Chunk {
+  file: Text,
+  kind: Kind,
+  start: Reading,
+  end: Reading,
+  base: Size?,
+  calibration: Size?,
+} where start <= end
+
+pub type Index { pub readonly chunks: List<Chunk> = [], positions: Map<Text, Size> = Map() }
+  // No file is listed twice.
+  claim every at, chunk in @chunks { @positions.get(chunk.file) == at }
+  claim every _, at in @positions { at < @chunks.size }
+  claim every at, chunk in @chunks { is_linked(@chunks, at, chunk) }
+
+// Only a delta has a base, which is an earlier snapshot or delta, so each chain ends at a snapshot.
+pub spec fn is_linked(chunks: [Chunk], at: Int, chunk: Chunk) -> Bool {
+  (chunk.base is not none) == (chunk.kind == :delta)
+    and (if chunk.base is some(base) {
+      base < at <= chunks.size and chunks[base].kind != :calibration
+    })
+    and (if chunk.calibration is some(used) {
+      used < at <= chunks.size and chunks[used].kind == :calibration
+    })
+}
+
+data Row { file: Text, kind: Kind, start: Reading, end: Reading, base: Text?, calibration: Text? }
+Row is csv.Csv
+
+table Refusal     | message: Str {
+  bad_name        | "the file has to be the name of a chunk in this folder"
+  listed_twice    | "this file is already listed"
+  backward        | "it ends before it starts"
+  no_base         | "a delta needs a base"
+  needless_base   | "only a delta has a base"
+  bad_base        | "its base isn't a snapshot or a delta on an earlier line"
+  bad_calibration | "its calibration isn't a calibration on an earlier line"
+}
+
+fn is_chunk_name(name: Str) -> Bool {
+  not (name is "" | "." | ".." or name == file_name or name.has('/'))
+}
+
+fn Index.find_base(self, name: Str) -> Size {
+  at = @positions.get(name) else fail Refusal.bad_base
+  if @chunks[at].kind == :calibration { fail Refusal.bad_base }
+  at
+}
+
+fn Index.find_calibration(self, name: Str) -> Size {
+  at = @positions.get(name) else fail Refusal.bad_calibration
+  if @chunks[at].kind != :calibration { fail Refusal.bad_calibration }
+  at
+}
+
+fn Index.add(edit self, row: Row) {
+  if not is_chunk_name(row.file) { fail Refusal.bad_name }
+  if @positions.has(row.file) { fail Refusal.listed_twice }
+  if row.end < row.start { fail Refusal.backward }
+  if row.kind == :delta and row.base is none { fail Refusal.no_base }
+  if row.kind != :delta and row.base is not none { fail Refusal.needless_base }
+
+  base: Size? = if row.base is some(name) { @find_base(name) } else { none }
+  calibration: Size? = if row.calibration is some(name) { @find_calibration(name) } else { none }
+  @positions[row.file] = @chunks.size
+  @chunks.push(Chunk {
+    file: row.file,
+    kind: row.kind,
+    start: row.start,
+    end: row.end,
+    base,
+    calibration,
+  })
+}
+
+pub fn Index.lists(self, file: Str) -> Bool { @positions.has(file) }
+
+pub fn parse(text: Str) -> Index {
+  var index = Index {}
+  sheet.each_row<Row>(text, (row, line) => {
+    index.add(row) catch refusal { fail Mistake { line, message: refusal.message } }
+  })
+
+  index
+}
