@@ -17,6 +17,10 @@ pub data Chunk {
   calibration: Size?,
 } where start <= end
 
+pub fn Chunk.on_trial_clock(self, offset: Reading) -> Span {
+  Span { start: @start + offset, end: @end + offset }
+}
+
 pub type Index { pub readonly chunks: List<Chunk> = [], positions: Map<Text, Size> = Map() }
   // No file is listed twice.
   claim every at, chunk in @chunks { @positions.get(chunk.file) == at }

@@ -1,0 +1,146 @@
+// Decides which of a sensor's chunks to keep.
+import ./clock { Reading, Seconds, Span }
+import ./index { Chunk, Index }
+
+pub type Fate =
+  | marked         // It was recorded during a marked window.
+  | supporting     // A kept chunk can't be read without it.
+  | unknown_clock  // Nobody can tell when it was recorded.
+  | unneeded
+
+pub fn Fate.is_kept(self) -> Bool { self != :unneeded }
+
+// Whether the chunk holds this instant of the trial's clock.
+spec fn records(chunk: Chunk, offset: Reading, instant: Seconds) -> Bool {
+  chunk.start.units <= instant.units - offset.units <= chunk.end.units
+}
+
+spec fn touches(chunk: Chunk, offset: Reading, window: Span) -> Bool {
+  chunk.start.units <= window.end.units - offset.units
+    and window.start.units - offset.units <= chunk.end.units
+}
+
+spec fn needs(chunk: Chunk, other: Int) -> Bool {
+  (chunk.base is some(base) and base == other)
+    or (chunk.calibration is some(used) and used == other)
+}
+
+// Whether a player that has only the kept chunks can read the one at `at`.
+spec fn is_replayable(chunks: [Chunk], fates: [Fate], at: Int) -> Bool {
+  decreases max(at, 0)
+
+  if not (0 <= at < chunks.size and at < fates.size) or fates[at] == :unneeded { return false }
+  chunk = chunks[at]
+  has_base = chunk.kind != :delta
+    or (chunk.base is some(base) and base < at and is_replayable(chunks, fates, base))
+  has_calibration = if chunk.calibration is some(used) {
+    used < at and is_replayable(chunks, fates, used)
+  } else {
+    true
+  }
+
+  has_base and has_calibration
+}
+
+// Returns a fate for each chunk of the index. The windows are on the trial's clock.
+pub fn decide(index: Index, offset: Reading?, windows: [Span]) -> List<Fate> {
+  claim result.size == index.chunks.size
+
+  // Every recorded instant within a marked window is kept.
+  claim if offset is some(known) {
+    every at, chunk in index.chunks {
+      every window in windows {
+        every instant: Seconds {
+          if window.start <= instant <= window.end and records(chunk, known, instant) {
+            result[at] != :unneeded
+          }
+        }
+      }
+    }
+  }
+
+  // A kept chunk keeps its base and its calibration, and so on back to a snapshot.
+  claim every at, fate in result {
+    if fate != :unneeded { is_replayable(index.chunks, result, at) }
+  }
+
+  // A sensor with an unknown clock offset loses nothing.
+  claim if offset is none {
+    every fate in result { fate != :unneeded }
+  }
+
+  // Nothing else is kept.
+  claim if offset is some(known) {
+    every at, fate in result {
+      fate == :unneeded
+        or (any window in windows { touches(index.chunks[at], known, window) })
+        or any later in at + 1..result.size {
+          result[later] != :unneeded and needs(index.chunks[later], at)
+        }
+    }
+  }
+
+  var fates = index.chunks.map(chunk => own_fate(chunk, offset, windows))
+  keep_chains(index, edit fates)
+  proof chains_are_replayable(index, fates, fates.size)
+  fates
+}
+
+// Returns the fate that a chunk has if no other needs it.
+fn own_fate(chunk: Chunk, offset: Reading?, windows: [Span]) -> Fate {
+  known = offset else return :unknown_clock
+  recorded = chunk.on_trial_clock(known)
+  if windows.any(window => window.overlaps(recorded)) { :marked } else { :unneeded }
+}
+
+spec fn has_links_kept(chunk: Chunk, fates: [Fate]) -> Bool {
+  (if chunk.base is some(base) { base < fates.size and fates[base] != :unneeded })
+    and (if chunk.calibration is some(used) { used < fates.size and fates[used] != :unneeded })
+}
+
+// A chunk only needs earlier ones, so one pass from the last to the first finds every chain.
+fn keep_chains(index: Index, edit fates: List<Fate>) {
+  require fates.size == index.chunks.size
+  claim fates.size == index.chunks.size
+  claim every at, fate in fates {
+    if fate != :unneeded { has_links_kept(index.chunks[at], fates) }
+  }
+
+  claim only_adds_support(index.chunks, old fates, fates, 0)
+
+  for at, chunk in reverse index.chunks {
+    invariant fates.size == index.chunks.size
+    invariant every done in at..fates.size {
+      if fates[done] != :unneeded { has_links_kept(index.chunks[done], fates) }
+    }
+
+    invariant only_adds_support(index.chunks, old fates, fates, at)
+
+    if not fates[at].is_kept() { continue }
+    if chunk.base is some(base) and not fates[base].is_kept() { fates[base] = :supporting }
+    if chunk.calibration is some(used) and not fates[used].is_kept() { fates[used] = :supporting }
+  }
+}
+
+// Whether each fate that changed is that of a chunk which a kept one, at `from` or later, needs.
+spec fn only_adds_support(chunks: [Chunk], before: [Fate], after: [Fate], from: Int) -> Bool {
+  before.size == after.size == chunks.size and from >= 0 and every at, fate in after {
+    fate == before[at]
+      or (before[at] == :unneeded and fate == :supporting and any later in from..after.size {
+        later > at and after[later] != :unneeded and needs(chunks[later], at)
+      })
+  }
+}
+
+proof fn chains_are_replayable(index: Index, fates: [Fate], count: Int) {
+  require fates.size == index.chunks.size and 0 <= count <= fates.size
+  require every at, fate in fates {
+    if fate != :unneeded { has_links_kept(index.chunks[at], fates) }
+  }
+
+  claim every at in 0..count {
+    if fates[at] != :unneeded { is_replayable(index.chunks, fates, at) }
+  }
+
+  if count > 0 { chains_are_replayable(index, fates, count - 1) }
+}
