@@ -1,0 +1,29 @@
+// The moments that the operators marked.
+import csv
+import ./clock { Reading, Span }
+import ./sheet { Mistake }
+
+pub const file_name = "moments.csv"
+
+// The window is on the trial's clock. Two moments may have the same name.
+pub data Mark { name: Text, window: Span }
+
+data Row { name: Text?, start: Reading, end: Reading }
+Row is csv.Csv
+
+pub fn parse(text: Str) -> List<Mark> {
+  claim if succeeds { result.size > 0 }
+
+  var marks = List<Mark>()
+  sheet.each_row<Row>(text, (row, line) => {
+    if row.end < row.start { fail Mistake { line, message: "it ends before it starts" } }
+    marks.push(Mark { name: row.name else "", window: Span { start: row.start, end: row.end } })
+  })
+
+  // It's likelier that the marks haven't been copied in yet than that the whole trial is worthless.
+  if marks.is_empty() {
+    fail Mistake { line: 1, message: "no moment is marked, so everything would be discarded" }
+  }
+
+  marks
+}
