@@ -10,3 +10,5 @@ pub type Reading = Seconds where -4_000_000_000 <= it <= 4_000_000_000
 pub data Span { start: Seconds, end: Seconds } where start <= end
 
 pub fn Span.overlaps(self, other: Span) -> Bool { @start <= other.end and other.start <= @end }
+
+pub fn show(time: Seconds) -> Text { time.text().without_trailing_zeros() }

@@ -1,9 +1,110 @@
 // These tests run the real main on a simulated machine.
-import server/scenarios { CommandResult, run_command }
+import server/scenarios { CommandResult, remove_file, run_command, write_file }
 
-test "an index's chunks are counted" with scenarios {
-  text = "file,kind,start,end,base,calibration\ns,snapshot,0,1,,\n"
-  scenarios.run(main, autostart: false, files: [("index.csv", text)], () => {
-    expect run_command("index.csv") == CommandResult { stdout: "1 chunk\n" }
+const lidar_index = """
+  file,kind,start,end,base,calibration
+  cal,calibration,90,90,,
+  s1,snapshot,100,110,,cal
+  d1,delta,110,120,s1,
+  d2,delta,120,130,d1,
+  s2,snapshot,130,140,,cal
+  d3,delta,140,160,s2,
+  """
+
+const thermal_index = "file,kind,start,end,base,calibration\nt1,snapshot,0,9,,\nt2,delta,9,20,t1,\n"
+
+// The one moment falls in lidar's d1, and nobody knows thermal's offset. A chunk holds its own
+// name.
+fn with_trial(scene: fn()) {
+  scenarios.run(
+    main,
+    autostart: false,
+    files: [
+      ("run/moments.csv", "name,start,end\nvíctima,12,15\n"),
+      ("run/clocks.csv", "sensor,offset\nlidar,-100\nthermal,\n"),
+      ("run/lidar/index.csv", lidar_index),
+      ("run/lidar/cal", "cal"),
+      ("run/lidar/s1", "s1"),
+      ("run/lidar/d1", "d1"),
+      ("run/lidar/d2", "d2"),
+      ("run/lidar/s2", "s2"),
+      ("run/lidar/d3", "d3"),
+      ("run/thermal/index.csv", thermal_index),
+      ("run/thermal/t1", "t1"),
+      ("run/thermal/t2", "t2"),
+    ],
+    scene,
+  )
+}
+
+fn expect_refusal(message: Str) {
+  expect run_command("preview run")
+    == CommandResult { exit_code: 2, stderr: "trimmer: {message}\n" }
+}
+
+test "a preview adds up what each sensor keeps" with scenarios {
+  with_trial(() => {
+    expect run_command("preview run") == CommandResult {
+      stdout: """
+        Sensor    Offset  Keep             Discard
+        lidar     -100 s  3 chunks (7 B)   3 chunks (6 B)
+        thermal  unknown  2 chunks (4 B)   0 chunks (0 B)
+        Total             5 chunks (11 B)  3 chunks (6 B)
+
+        """,
+    }
+  })
+}
+
+test "what no index lists is pointed out" with scenarios {
+  with_trial(() => {
+    write_file("run/lidar/notes.txt", "")
+    write_file("run/photos/a.jpg", "")
+    write_file("run/clocks.csv", "sensor,offset\nlidar,-100\ntermal,0\n")
+    result = run_command("preview run")
+    expect result.exit_code == 0
+    expect result.stderr.lines() == [
+      "trimmer: photos has no index.csv, so it's left alone",
+      "trimmer: lidar has 1 file not in its index, left alone",
+      "trimmer: clocks.csv lists termal, but there's no such sensor",
+    ]
+  })
+}
+
+test "a mistake in a file is refused, with its line" with scenarios {
+  with_trial(() => {
+    write_file("run/thermal/index.csv", thermal_index + "t3,delta,20,30,,\n")
+    expect_refusal("run/thermal/index.csv:4: a delta needs a base")
+    write_file("run/clocks.csv", "sensor,ofset\n")
+    expect_refusal("run/clocks.csv:1: there's no column named offset")
+    write_file("run/moments.csv", "name,start,end\n")
+    expect_refusal("run/moments.csv:1: no moment is marked, so everything would be discarded")
+    remove_file("run/moments.csv")
+    expect_refusal("run/moments.csv: no such file or folder")
+  })
+}
+
+test "a trial with no sensors is refused" with scenarios {
+  with_trial(() => {
+    remove_file("run/lidar/index.csv")
+    remove_file("run/thermal/index.csv")
+    expect_refusal("run: no folder here has an index.csv")
+  })
+}
+
+test "a sensor can't share the discard folder's name" with scenarios {
+  with_trial(() => {
+    name = each("discard", "Discard")
+    write_file("run/{name}/index.csv", thermal_index)
+    expect_refusal("run/{name}: a sensor can't have this name")
+  })
+}
+
+test "a chunk that's in both folders is refused" with scenarios {
+  with_trial(() => {
+    write_file("run/discard/lidar/d2", "from another trial")
+    expect_refusal(
+      "run/lidar/d2: the discard folder has this name too, so remove the copy that you don't want"
+    )
   })
 }

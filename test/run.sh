@@ -18,8 +18,28 @@ expect_text() {
   grep -qF -- "$2" "$1" || { echo "expected '$2' in $1, but got: $(cat "$1")"; exit 1; }
 }
 
-expect_exit 2 "$PROGRAM" missing
+expect_exit 2 "$PROGRAM" preview missing
 expect_text err 'no such file or folder'
 
 expect_exit 0 "$PROGRAM" --help
 expect_text out usage
+
+mkdir -p run/lidar
+printf 'name,start,end\nvictim,12,15\n' > run/moments.csv
+printf 'sensor,offset\nlidar,0\n' > run/clocks.csv
+cat > run/lidar/index.csv <<END
+file,kind,start,end,base,calibration
+s1,snapshot,0,10,,
+d1,delta,10,20,s1,
+s2,snapshot,20,30,,
+END
+for chunk in s1 d1 s2; do echo $chunk > run/lidar/$chunk; done
+
+expect_exit 0 "$PROGRAM" preview run
+expect_text out '2 chunks (6 B)  1 chunk (3 B)'
+
+# A kept chunk that's a link to an unneeded one would break when that one moved.
+cp -R run linked
+ln -sf s2 linked/lidar/s1
+expect_exit 2 "$PROGRAM" preview linked
+expect_text err 'linked/lidar/s1: a chunk has to be a plain file'

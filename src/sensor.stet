@@ -1,0 +1,76 @@
+// One sensor of a trial: its chunks, where each one is now, and where it should be.
+import ./clock { Reading, Span }
+import ./index { Index }
+import ./retention { Fate }
+
+pub type Place = sensor_folder | discard_folder | nowhere
+
+// What's on the disk for a chunk.
+pub data Stored { place: Place, bytes: Int }
+
+// `stored` and `fates` have an item for each chunk of the index.
+pub type Sensor {
+  pub readonly name: Text,
+  pub readonly index: Index,
+  pub readonly offset: Reading?,
+  pub readonly stored: List<Stored>,
+  pub readonly fates: List<Fate>,
+} where stored.size == index.chunks.size and fates.size == index.chunks.size
+
+pub fn Sensor.new(
+  name: Str,
+  take index: Index,
+  offset: Reading?,
+  take stored: List<Stored>,
+  windows: [Span],
+) -> Sensor {
+  require stored.size == index.chunks.size
+  claim result.is_planned_for(windows)
+
+  fates = retention.decide(index, offset, windows)
+  Sensor { name, index, offset, stored, fates }
+}
+
+pub fn Sensor.is_planned_for(self, windows: [Span]) -> Bool {
+  @fates == retention.decide(@index, @offset, windows)
+}
+
+// What a trim does about a chunk.
+pub type Action =
+  | keep
+  | discard
+  | bring_back  // An earlier trim discarded it, and it's needed now.
+  | report_missing
+  | leave_discarded
+  | ignore  // It isn't needed, and it's gone already.
+
+table action_for(is_kept: Bool, place: Place) -> Action {
+  true  | :sensor_folder  => :keep
+  true  | :discard_folder => :bring_back
+  true  | :nowhere        => :report_missing
+  false | :sensor_folder  => :discard
+  false | :discard_folder => :leave_discarded
+  false | :nowhere        => :ignore
+}
+
+pub fn Sensor.action(self, at: Size) -> Action {
+  require at < @fates.size
+
+  action_for(@fates[at].is_kept(), @stored[at].place)
+}
+
+pub data Tally { chunks: Int = 0, bytes: Int = 0 }
+
+// Adds up the chunks that get this action.
+pub fn tally(sensors: [Sensor], action: Action) -> Tally {
+  var total = Tally {}
+  for sensor in sensors {
+    for at, stored in sensor.stored {
+      if sensor.action(at) != action { continue }
+      total.chunks += 1
+      total.bytes += stored.bytes
+    }
+  }
+
+  total
+}

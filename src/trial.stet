@@ -1,0 +1,128 @@
+// Reads a trial's folder, and works out what to keep. Nothing here changes a file.
+import io
+import ./clock { Reading, Span }
+import ./index
+import ./moments { Mark }
+import ./offsets
+import ./sensor { Place, Sensor, Stored }
+import ./sheet { Mistake }
+
+pub const discard_folder = "discard"
+
+pub type Trial {
+  pub readonly marks: List<Mark>,
+  pub readonly windows: List<Span>,
+  pub readonly sensors: List<Sensor>,
+  pub readonly oddities: List<Text>,  // What was left alone, and may be a slip.
+}
+  claim @windows == @marks.map(mark => mark.window)
+  claim every sensor in @sensors { sensor.is_planned_for(@windows) }
+
+// The reason that a trial can't be trimmed safely.
+pub data Unusable { message: Text }
+
+fn unusable(root: io.Folder, path: Str, reason: Str) -> Unusable {
+  Unusable { message: "{root.name_of(path)}: {reason}" }
+}
+
+fn read_sheet<T: Owned>(root: io.Folder, path: Str, parse: fn(Str) -> T fails Mistake) -> T {
+  text = root.read_text(path)
+  parse(text) catch e {
+    fail Unusable { message: "{root.name_of(path)}:{e.line}: {e.message}" }
+  }
+}
+
+pub fn load(root: io.Folder) -> Trial uses files.read {
+  marks = read_sheet(root, moments.file_name, text => moments.parse(text))
+  clocks = read_sheet(root, offsets.file_name, text => offsets.parse(text))
+  windows = marks.map(mark => mark.window)
+
+  var sensors = List<Sensor>(), oddities = List<Text>()
+  for name in sensor_names(root, edit oddities) {
+    invariant every sensor in sensors { sensor.is_planned_for(windows) }
+
+    sensors.push(load_sensor(root, name, clocks.of(name), windows, edit oddities))
+  }
+
+  for name in clocks.sensors() {
+    if not sensors.any(sensor => sensor.name == name) {
+      oddities.push("{offsets.file_name} lists {name}, but there's no such sensor")
+    }
+  }
+
+  Trial { marks, windows, sensors, oddities }
+}
+
+// Each folder that has an index is a sensor's.
+fn sensor_names(root: io.Folder, edit oddities: List<Text>) -> List<Text> {
+  var names = List<Text>()
+  for entry in root.list() {
+    if entry.stat.kind == :link { oddities.push("{entry.name} is a link, so it's left alone") }
+    if entry.stat.kind != :folder { continue }
+
+    has_index = root.exists("{entry.name}/{index.file_name}")
+
+    // Some disks ignore case, and whoever empties the discard folder would delete this sensor.
+    if entry.name.lower_ascii() == discard_folder {
+      if has_index {
+        fail unusable(root, entry.name, "a sensor can't have this name")
+      }
+    } else if has_index {
+      names.push(entry.name)
+    } else {
+      oddities.push("{entry.name} has no {index.file_name}, so it's left alone")
+    }
+  }
+
+  if names.is_empty() {
+    fail unusable(root, "", "no folder here has an {index.file_name}")
+  }
+
+  names
+}
+
+fn load_sensor(
+  root: io.Folder,
+  name: Str,
+  offset: Reading?,
+  windows: [Span],
+  edit oddities: List<Text>,
+) -> Sensor {
+  claim if succeeds { result.is_planned_for(windows) }
+
+  listed = read_sheet(root, "{name}/{index.file_name}", text => index.parse(text))
+  present = list_files(root, name)
+  discarded = list_files(root, "{discard_folder}/{name}")
+
+  unlisted = present.count((file, _) => file != index.file_name and not listed.lists(file))
+  if unlisted > 0 {
+    oddities.push("{name} has {unlisted.with_noun("file", "files")} not in its index, left alone")
+  }
+
+  stored = listed.chunks.map(chunk => {
+    locate(present.get(chunk.file), discarded.get(chunk.file)) catch doubt {
+      fail unusable(root, "{name}/{chunk.file}", doubt.message)
+    }
+  })
+
+  Sensor(name, listed, offset, stored, windows)
+}
+
+fn list_files(root: io.Folder, path: Str) -> Map<Text, io.Stat> {
+  entries = root.list(path) catch io.Error { reason: :missing, .. } { [] }
+  Map.of(entries, entry => (entry.name, entry.stat))
+}
+
+table Doubt       | message: Str {
+  in_both_folders | "the discard folder has this name too, so remove the copy that you don't want"
+  // A link could lead to another chunk, which the index wouldn't show to be needed.
+  not_a_file      | "a chunk has to be a plain file, and not a link or a folder"
+}
+
+fn locate(present: io.Stat?, discarded: io.Stat?) -> Stored {
+  if present is not none and discarded is not none { fail Doubt.in_both_folders }
+  stat = (present else discarded) else return Stored { place: :nowhere, bytes: 0 }
+  if stat.kind != :file { fail Doubt.not_a_file }
+  place: Place = if present is none { :discard_folder } else { :sensor_folder }
+  Stored { place, bytes: stat.size }
+}
