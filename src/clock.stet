@@ -11,4 +11,11 @@ pub data Span { start: Seconds, end: Seconds } where start <= end
 
 pub fn Span.overlaps(self, other: Span) -> Bool { @start <= other.end and other.start <= @end }
 
+// Returns the shortest span that holds both.
+pub fn Span.hull(self, other: Span) -> Span {
+  Span { start: min(@start, other.start), end: max(@end, other.end) }
+}
+
+pub fn Span.show(self) -> Text { "{show(@start)} to {show(@end)} s" }
+
 pub fn show(time: Seconds) -> Text { time.text().without_trailing_zeros() }

@@ -2,13 +2,19 @@ import cli
 import io
 import system
 import ./report
+import ./timeline { Width }
 import ./trial { Unusable }
 
 // Keeps the sensor chunks that are needed to replay a trial's marked moments.
 type Command =
-  | preview(trial: cli.File)  // show what would be kept, and change nothing
+  | preview(trial: cli.File, View)  // show what would be kept, and change nothing
+
+data View {
+  width: Width = 60,  // draw the timeline in N columns
+}
 
 Command is cli.Cli
+View is cli.Cli { width as "-w --width" }
 
 type Failure = refused(Text) | output_lost(Text)
 
@@ -27,19 +33,19 @@ fn load(root: io.Folder) -> trial.Trial {
   }
 }
 
-fn preview(path: Path) -> u8 {
+fn preview(path: Path, width: Width) -> u8 {
   claim never uses files except [files.read]
 
   root = io.Folder.open_to_read(path) catch e { fail Failure.refused(e.unquoted()) }
   loaded = load(root)
-  print(report.preview(loaded))
+  print(report.preview(loaded, width))
   for oddity in loaded.oddities { say(oddity) }
   0
 }
 
 fn run(command: Command) -> u8 {
   match command {
-    :preview(folder) => preview(folder.path())
+    :preview(folder, view) => preview(folder.path(), view.width)
   }
 }
 

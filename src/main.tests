@@ -42,17 +42,30 @@ fn expect_refusal(message: Str) {
     == CommandResult { exit_code: 2, stderr: "trimmer: {message}\n" }
 }
 
-test "a preview adds up what each sensor keeps" with scenarios {
-  with_trial(() => {
-    expect run_command("preview run") == CommandResult {
-      stdout: """
-        Sensor    Offset  Keep             Discard
-        lidar     -100 s  3 chunks (7 B)   3 chunks (6 B)
-        thermal  unknown  2 chunks (4 B)   0 chunks (0 B)
-        Total             5 chunks (11 B)  3 chunks (6 B)
+const first_preview = """
+  Moment     Window
+  1 víctima  12 to 15 s
 
-        """,
-    }
+            0 s                       60 s
+  Moments  |      1=                      |
+  lidar    |+++++#####....................|
+  thermal  all kept, since its clock offset is unknown
+  # in a moment  + needed to read those  . not needed  ! needed, but missing
+
+  Sensor   Kept stretches
+  lidar    0 to 20 s
+  thermal  all
+
+  Sensor    Offset  Keep             Discard
+  lidar     -100 s  3 chunks (7 B)   3 chunks (6 B)
+  thermal  unknown  2 chunks (4 B)   0 chunks (0 B)
+  Total             5 chunks (11 B)  3 chunks (6 B)
+
+  """
+
+test "a preview shows what each sensor keeps" with scenarios {
+  with_trial(() => {
+    expect run_command("preview run -w 30") == CommandResult { stdout: first_preview }
   })
 }
 

@@ -3,6 +3,7 @@ import printf
 import unicode
 import ./clock
 import ./sensor { Sensor, Tally, tally }
+import ./timeline { Width }
 import ./trial { Trial }
 
 pub fn amount(total: Tally) -> Text {
@@ -31,4 +32,33 @@ fn totals(sensors: [Sensor]) -> Text {
   unicode.format_table(rows, [:left, :right])
 }
 
-pub fn preview(trial: Trial) -> Text { totals(trial.sensors) }
+fn moment_list(trial: Trial) -> Text {
+  var rows: List<List<Text>> = [["Moment", "Window"]]
+  for at, mark in trial.marks { rows.push(["{at + 1} {mark.name}", mark.window.show()]) }
+  unicode.format_table(rows, [])
+}
+
+fn stretch_list(sensors: [Sensor]) -> Text {
+  var rows: List<List<Text>> = [["Sensor", "Kept stretches"]]
+  for sensor in sensors {
+    stretches = timeline.kept_stretches(sensor)
+    if stretches.is_empty() {
+      rows.push([sensor.name, if sensor.offset is none { "all" } else { "none" }])
+    }
+
+    for at, stretch in stretches {
+      rows.push([if at == 0 { sensor.name } else { "" }, stretch.show()])
+    }
+  }
+
+  unicode.format_table(rows, [])
+}
+
+pub fn preview(trial: Trial, width: Width) -> Text {
+  [
+    moment_list(trial),
+    timeline.draw(trial.marks, trial.sensors, width),
+    stretch_list(trial.sensors),
+    totals(trial.sensors),
+  ].join("\n")
+}

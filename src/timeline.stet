@@ -1,0 +1,152 @@
+// Draws a trial on the trial's clock, and lists the stretches that are kept.
+//
+// Calibrations are left out, since one that was made weeks earlier would squash the whole trial
+// into a column.
+import unicode
+import ./clock { Span }
+import ./moments { Mark }
+import ./sensor { Sensor }
+
+pub type Width = Int where 1 <= it <= 65_535  // A terminal reports its width in 16 bits.
+
+// Where a column has several chunks, it shows the one that's lowest in this table.
+table Shade  | symbol: Ascii | meaning: Str {
+  blank      | ' '           | "not recorded"
+  unneeded   | '.'           | "not needed"
+  supporting | '+'           | "needed to read those"
+  marked     | '#'           | "in a moment"
+  missing    | '!'           | "needed, but missing"
+}
+
+data Piece { span: Span, shade: Shade }
+
+// Returns the sensor's snapshots and deltas by their start, or nothing if its offset is unknown.
+fn pieces_of(sensor: Sensor) -> List<Piece> {
+  offset = sensor.offset else return []
+  var pieces = List<Piece>()
+  for at, chunk in sensor.index.chunks {
+    if chunk.kind == :calibration { continue }
+    pieces.push(Piece { span: chunk.on_trial_clock(offset), shade: shade_of(sensor, at) })
+  }
+
+  pieces.sort_by_int(piece => piece.span.start.units)
+  pieces
+}
+
+fn shade_of(sensor: Sensor, at: Size) -> Shade {
+  if sensor.action(at) == :report_missing { return :missing }
+  match sensor.fates[at] {
+    :marked => :marked
+    :supporting => :supporting
+    :unneeded => :unneeded
+    :unknown_clock => panic("a sensor with no offset isn't drawn")
+  }
+}
+
+data Scale { extent: Span, width: Width }
+
+// Returns the first and last columns of a span inside the extent. A span gets at least one.
+fn Scale.columns(self, span: Span) -> (Int, Int) {
+  origin = i128(@extent.start.units)
+  length = i128(@extent.end.units) - origin
+  if length == 0 { return (0, @width - 1) }
+
+  first = min(Int((i128(span.start.units) - origin) * @width / length), @width - 1)
+  after_last = Int(((i128(span.end.units) - origin) * @width + length - 1) / length)
+  (first, max(after_last - 1, first))
+}
+
+fn Scale.axis(self) -> Text {
+  start = "{clock.show(@extent.start)} s"
+  end = " {clock.show(@extent.end)} s"
+  start + end.pad_start(max(@width - start.size, 0))
+}
+
+fn Scale.sensor_row(self, pieces: [Piece]) -> Text {
+  var shades = List.filled(@width, Shade.blank)
+  for piece in pieces {
+    (first, last) = @columns(piece.span)
+    for edit shade in shades[first..last + 1] {
+      if Int(piece.shade) > Int(shade) { shade = piece.shade }
+    }
+  }
+
+  var row = ""
+  for shade in shades { row.push(shade.symbol) }
+  row
+}
+
+// Each window is a run of =, which starts with the moment's number if there's room.
+fn Scale.moments_row(self, marks: [Mark]) -> Text {
+  var row = List.filled(@width, u8(' '))
+  for mark in marks {
+    (first, last) = @columns(mark.window)
+    for edit cell in row[first..last + 1] { cell = '=' }
+  }
+
+  for at, mark in marks {
+    label = "{at + 1}"
+    (first, _) = @columns(mark.window)
+    end = first + label.size
+    if end > row.size or row[max(first - 1, 0)..min(end + 1, row.size)].any(c => c.is_digit()) {
+      continue
+    }
+
+    for i, digit in label.bytes { row[first + i] = digit }
+  }
+
+  row.utf8_lossy()
+}
+
+fn legend() -> Text {
+  shades: [Shade] = [:marked, :supporting, :unneeded, :missing]
+  shades.map(shade => "{Char(shade.symbol)} {shade.meaning}").join("  ")
+}
+
+pub fn draw(marks: [Mark], sensors: [Sensor], width: Width) -> Text {
+  require marks.size > 0
+
+  recordings = sensors.map(sensor => pieces_of(sensor))
+  var extent = marks[0].window
+  for mark in marks { extent = extent.hull(mark.window) }
+  for pieces in recordings {
+    for piece in pieces { extent = extent.hull(piece.span) }
+  }
+
+  scale = Scale { extent, width }
+  var rows: List<List<Text>> = [
+    ["", " {scale.axis()}"],
+    ["Moments", "|{scale.moments_row(marks)}|"],
+  ]
+  for at, sensor in sensors {
+    row = if sensor.offset is none {
+      "all kept, since its clock offset is unknown"
+    } else {
+      "|{scale.sensor_row(recordings[at])}|"
+    }
+
+    rows.push([sensor.name, row])
+  }
+
+  unicode.format_table(rows, []) + legend() + "\n"
+}
+
+// A stretch runs on until a chunk that isn't kept. It doesn't end at a pause in the recording,
+// since many sensors have one after every chunk.
+pub fn kept_stretches(sensor: Sensor) -> List<Span> {
+  var stretches = List<Span>(), is_running = false
+  for piece in pieces_of(sensor) {
+    is_kept = piece.shade is :marked | :supporting
+    if is_kept {
+      if edit stretches.last() is some(last) and (is_running or last.overlaps(piece.span)) {
+        last = last.hull(piece.span)
+      } else {
+        stretches.push(piece.span)
+      }
+    }
+
+    is_running = is_kept
+  }
+
+  stretches
+}

@@ -1,0 +1,57 @@
+import ./clock { Reading }
+import ./index
+import ./moments
+import ./sensor { Stored }
+
+// Plans a sensor with these rows in its index. A chunk whose name is "lost" isn't on the disk.
+fn planned(rows: Str, offset: Reading, marks: [Mark]) -> Sensor {
+  listed = index.parse("file,kind,start,end,base,calibration\n{rows}")
+  stored = listed.chunks.map(chunk => {
+    Stored { place: if chunk.file == "lost" { :nowhere } else { :sensor_folder }, bytes: 1 }
+  })
+
+  Sensor("imu", listed, offset, stored, marks.map(mark => mark.window))
+}
+
+// Returns the row of moments and the sensor's row.
+fn drawn(rows: Str, windows: Str, width: Width, offset: Reading = 0) -> List<Text> {
+  marks = moments.parse("name,start,end\n{windows}")
+  lines = draw(marks, [planned(rows, offset, marks)], width)
+  lines.lines()[1..3].map(line => Text(line["Moments  ".size..]))
+}
+
+fn stretches(rows: Str, windows: Str) -> List<Text> {
+  marks = moments.parse("name,start,end\n{windows}")
+  kept_stretches(planned(rows, 0, marks)).map(span => span.show())
+}
+
+test "a pause is blank, a lost chunk stands out, and an old calibration isn't drawn" {
+  rows = "c,calibration,-9999,-9999,,\nlost,snapshot,0,2,,c\na,delta,2,4,lost,\nb,snapshot,7,10,,"
+  expect drawn(rows, ",3,3", 10) == ["|   1      |", "|!!##   ...|"]
+}
+
+test "a kept chunk shows, however short it is" {
+  rows = "a,snapshot,0,50,,\nb,snapshot,50.1,50.1,,\nc,snapshot,50.2,100,,\nd,snapshot,101,101,,"
+  expect drawn(rows, ",50.1,50.1\n,101,101", 5) == ["|  1 2|", "|..#.#|"]
+}
+
+test "the numbers of two moments don't run together" {
+  expect drawn("a,snapshot,0,10,,", ",0,1\n,1,3\n,5,9", 10)[0] == "|1==  3=== |"
+}
+
+test "a trial may be one instant, or as long as times allow" {
+  expect drawn("a,snapshot,5,5,,", ",5,5", 3) == ["|1==|", "|###|"]
+  expect drawn("a,snapshot,1,4000000000,,", ",-4000000000,0", 3, 4_000_000_000)
+    == ["|1  |", "|  .|"]
+}
+
+test "a stretch runs through a pause, and ends at a chunk that isn't kept" {
+  rows = "a,snapshot,0,1,,\nb,delta,1.1,2,a,\nc,delta,2.1,3,b,\nd,snapshot,3.1,4,,"
+  expect stretches(rows, ",1.5,1.5\n,3.5,9") == ["0 to 2 s", "3.1 to 4 s"]
+}
+
+test "stretches are in order and apart, even if the chunks aren't" {
+  rows = "late,snapshot,20,30,,\nlong,snapshot,0,9,,\nshort,snapshot,1,2,,\nlast,snapshot,3,8,,"
+  expect stretches(rows + "\nbetween,snapshot,10,11,,", ",5,5\n,25,25")
+    == ["0 to 9 s", "20 to 30 s"]
+}
