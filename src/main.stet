@@ -1,13 +1,27 @@
 import cli
 import io
 import system
+import ./mover
 import ./report
 import ./timeline { Width }
-import ./trial { Unusable }
+import ./trial { Trial, Unusable }
+
+// No file is ever deleted, written to or replaced.
+claim never uses files except [
+  files.read,
+  io.Folder.open_to_edit,
+  io.Folder.lock,
+  io.Folder.make_folders,
+  io.Folder.rename_new,
+  io.Folder.sync,
+]
+
+claim never uses io.Folder.rename_new except [mover.apply]
 
 // Keeps the sensor chunks that are needed to replay a trial's marked moments.
 type Command =
   | preview(trial: cli.File, View)  // show what would be kept, and change nothing
+  | trim(trial: cli.File, View)     // show the same, and move the rest to TRIAL/discard
 
 data View {
   width: Width = 60,  // draw the timeline in N columns
@@ -16,15 +30,15 @@ data View {
 Command is cli.Cli
 View is cli.Cli { width as "-w --width" }
 
-type Failure = refused(Text) | output_lost(Text)
+type Failure = refused(Text) | unfinished(Text)
 
 fn say(message: Str) { _ = io.report(0, "trimmer: {system.unquoted_line(message)}") }
 
 fn print(text: Str) {
-  io.write_stdout(text) catch e { fail Failure.output_lost("the output is incomplete: {e}") }
+  io.write_stdout(text) catch e { fail Failure.unfinished("the output is incomplete: {e}") }
 }
 
-fn load(root: io.Folder) -> trial.Trial {
+fn load(root: io.Folder) -> Trial {
   trial.load(root) catch e {
     fail Failure.refused(match e {
       Unusable(problem) => problem.message
@@ -33,19 +47,41 @@ fn load(root: io.Folder) -> trial.Trial {
   }
 }
 
-fn preview(path: Path, width: Width) -> u8 {
-  claim never uses files except [files.read]
-
-  root = io.Folder.open_to_read(path) catch e { fail Failure.refused(e.unquoted()) }
-  loaded = load(root)
+fn show(loaded: Trial, width: Width) {
   print(report.preview(loaded, width))
   for oddity in loaded.oddities { say(oddity) }
+}
+
+fn preview(path: Path, width: Width) -> u8 {
+  // A preview changes nothing.
+  claim never uses files except [files.read, io.Folder.lock]
+
+  root = io.Folder.open_to_read(path) catch e { fail Failure.refused(e.unquoted()) }
+  _lock = root.lock(shared: true) catch e { fail Failure.refused(e.unquoted()) }
+  show(load(root), width)
+  0
+}
+
+fn trim(path: Path, width: Width) -> u8 {
+  // Nothing moves until the whole trial has been understood, and then it's the plan that was shown.
+  claim before mover.apply(_, plan) { load returned plan and show(plan, _) returned _ }
+
+  root = io.Folder.open_to_edit(path) catch e { fail Failure.refused(e.unquoted()) }
+  _lock = root.lock() catch e { fail Failure.refused(e.unquoted()) }
+  loaded = load(root)
+  show(loaded, width)
+  mover.apply(root, loaded) catch e {
+    fail Failure.unfinished("{e.unquoted()}; the trim is unfinished, and it's safe to run it again")
+  }
+
+  print("\n" + report.outcome(loaded, root.name_of(trial.discard_folder)))
   0
 }
 
 fn run(command: Command) -> u8 {
   match command {
     :preview(folder, view) => preview(folder.path(), view.width)
+    :trim(folder, view) => trim(folder.path(), view.width)
   }
 }
 
@@ -54,7 +90,7 @@ fn main() -> u8 {
   run(command) catch failure {
     (exit_code, message) = match failure {
       :refused(reason) => (u8(2), reason)
-      :output_lost(reason) => (u8(3), reason)
+      :unfinished(reason) => (u8(3), reason)
     }
 
     say(message)

@@ -1,5 +1,8 @@
 // These tests run the real main on a simulated machine.
-import server/scenarios { CommandResult, remove_file, run_command, write_file }
+import server/scenarios {
+  CommandResult, check_concurrent, main_host, read_file, remove_file, run_command, start_command,
+  write_file,
+}
 
 const lidar_index = """
   file,kind,start,end,base,calibration
@@ -37,9 +40,23 @@ fn with_trial(scene: fn()) {
   )
 }
 
+const lidar_files: List<Text> = ["cal", "s1", "d1", "d2", "s2", "d3"]
+
+// Returns those of lidar's chunks that are in the folder and intact.
+fn chunks_in(folder: Str) -> Text {
+  lidar_files.filter(file => read_file("run/{folder}/{file}") == file).join(" ")
+}
+
+fn has_all_of_thermal() -> Bool {
+  read_file("run/thermal/t1") == "t1" and read_file("run/thermal/t2") == "t2"
+}
+
 fn expect_refusal(message: Str) {
-  expect run_command("preview run")
-    == CommandResult { exit_code: 2, stderr: "trimmer: {message}\n" }
+  before = chunks_in("lidar")
+  for command in ["preview run", "trim run"] {
+    expect run_command(command) == CommandResult { exit_code: 2, stderr: "trimmer: {message}\n" }
+    expect chunks_in("lidar") == before
+  }
 }
 
 const first_preview = """
@@ -66,6 +83,7 @@ const first_preview = """
 test "a preview shows what each sensor keeps" with scenarios {
   with_trial(() => {
     expect run_command("preview run -w 30") == CommandResult { stdout: first_preview }
+    expect chunks_in("lidar") == lidar_files.join(" ")
   })
 }
 
@@ -113,11 +131,64 @@ test "a sensor can't share the discard folder's name" with scenarios {
   })
 }
 
-test "a chunk that's in both folders is refused" with scenarios {
+test "two files with a chunk's name, one in each folder, are refused" with scenarios {
   with_trial(() => {
     write_file("run/discard/lidar/d2", "from another trial")
     expect_refusal(
       "run/lidar/d2: the discard folder has this name too, so remove the copy that you don't want"
     )
+  })
+}
+
+test "a trim shows the preview, and moves the rest to the discard folder" with scenarios {
+  with_trial(() => {
+    write_file("run/lidar/notes.txt", "mine")
+    result = run_command("trim run -w 30")
+    expect result.exit_code == 0
+    expect result.stdout
+      == first_preview + "\nDiscarded 3 chunks (6 B).\nTo free 6 B, delete run/discard.\n"
+    expect chunks_in("lidar") == "cal s1 d1" and chunks_in("discard/lidar") == "d2 s2 d3"
+    expect has_all_of_thermal()
+    expect read_file("run/lidar/notes.txt") == "mine"
+    expect read_file("run/lidar/index.csv") == lidar_index
+  })
+}
+
+test "a second trim moves nothing, even once the discard folder is empty" with scenarios {
+  with_trial(() => {
+    expect run_command("trim run").exit_code == 0
+    expect run_command("trim run").stdout
+      .ends_with("\nDiscarded 0 chunks (0 B).\nTo free 6 B, delete run/discard.\n")
+    for file in ["d2", "s2", "d3"] { remove_file("run/discard/lidar/{file}") }
+    result = run_command("trim run")
+    expect result.exit_code == 0 and result.stdout.ends_with("\nDiscarded 0 chunks (0 B).\n")
+    expect chunks_in("lidar") == "cal s1 d1"
+  })
+}
+
+test "a trim that can't show its preview moves nothing" with scenarios {
+  with_trial(() => {
+    process = start_command("trim run")
+    process.close_output()
+    expect process.wait_for_exit(1m) == 3
+    expect chunks_in("lidar") == lidar_files.join(" ")
+  })
+}
+
+test "a trim and another command at once act as if one ran after the other" with scenarios {
+  with_trial(() => check_concurrent("trim run", each("trim run", "preview run")))
+}
+
+test "whatever fails, no chunk is lost, and the next trim finishes" with scenarios {
+  with_trial(() => {
+    exit_code = simulate(() => run_command("trim run").exit_code)
+    if exit_code == 0 { main_host().power_loss() }
+    expect chunks_in("lidar").starts_with("cal s1 d1") and has_all_of_thermal()
+    for file in lidar_files {
+      expect chunks_in("lidar").contains(file) or chunks_in("discard/lidar").contains(file)
+    }
+
+    if exit_code != 0 { expect run_command("trim run").exit_code == 0 }
+    expect chunks_in("lidar") == "cal s1 d1" and chunks_in("discard/lidar") == "d2 s2 d3"
   })
 }

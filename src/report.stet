@@ -6,12 +6,12 @@ import ./sensor { Sensor, Tally, tally }
 import ./timeline { Width }
 import ./trial { Trial }
 
-pub fn amount(total: Tally) -> Text {
+fn amount(total: Tally) -> Text {
   "{total.chunks.with_noun("chunk", "chunks")} ({printf.format_size(total.bytes, :decimal)})"
 }
 
 // Counts the chunks that will be in the sensors' folders after a trim.
-pub fn kept(sensors: [Sensor]) -> Tally {
+fn kept(sensors: [Sensor]) -> Tally {
   staying = tally(sensors, :keep)
   returning = tally(sensors, :bring_back)
   Tally { chunks: staying.chunks + returning.chunks, bytes: staying.bytes + returning.bytes }
@@ -61,4 +61,17 @@ pub fn preview(trial: Trial, width: Width) -> Text {
     stretch_list(trial.sensors),
     totals(trial.sensors),
   ].join("\n")
+}
+
+// Says what a trim has done. Moving a file frees no space, so it also says how to do that.
+pub fn outcome(trial: Trial, discard_path: Str) -> Text {
+  moved = tally(trial.sensors, :discard)
+  earlier = tally(trial.sensors, :leave_discarded)
+  var text = "Discarded {amount(moved)}.\n"
+  if moved.chunks + earlier.chunks > 0 {
+    size = printf.format_size(moved.bytes + earlier.bytes, :decimal)
+    text += "To free {size}, delete {printf.replace_control_chars(discard_path)}.\n"
+  }
+
+  text
 }

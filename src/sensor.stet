@@ -3,7 +3,11 @@ import ./clock { Reading, Span }
 import ./index { Index }
 import ./retention { Fate }
 
-pub type Place = sensor_folder | discard_folder | nowhere
+pub type Place =
+  | sensor_folder
+  | discard_folder
+  | both_folders  // One file has both names, as a move that's cut short can leave it.
+  | nowhere
 
 // What's on the disk for a chunk.
 pub data Stored { place: Place, bytes: Int }
@@ -45,18 +49,33 @@ pub type Action =
   | ignore  // It isn't needed, and it's gone already.
 
 table action_for(is_kept: Bool, place: Place) -> Action {
-  true  | :sensor_folder  => :keep
-  true  | :discard_folder => :bring_back
-  true  | :nowhere        => :report_missing
-  false | :sensor_folder  => :discard
-  false | :discard_folder => :leave_discarded
-  false | :nowhere        => :ignore
+  true  | :sensor_folder or :both_folders => :keep
+  true  | :discard_folder                 => :bring_back
+  true  | :nowhere                        => :report_missing
+  false | :sensor_folder or :both_folders => :discard
+  false | :discard_folder                 => :leave_discarded
+  false | :nowhere                        => :ignore
 }
 
 pub fn Sensor.action(self, at: Size) -> Action {
   require at < @fates.size
 
   action_for(@fates[at].is_kept(), @stored[at].place)
+}
+
+pub fn Sensor.has_any(self, action: Action) -> Bool {
+  for at in 0..@fates.size {
+    if @action(at) == action { return true }
+  }
+
+  false
+}
+
+// Whether the index lists this file, and no chunk of that name is kept.
+pub spec fn Sensor.may_discard(self, file: Str) -> Bool {
+  (any chunk in @index.chunks { chunk.file == file }) and every at, chunk in @index.chunks {
+    if chunk.file == file { @fates[at] == :unneeded }
+  }
 }
 
 pub data Tally { chunks: Int = 0, bytes: Int = 0 }

@@ -4,7 +4,7 @@ import ./clock { Reading, Span }
 import ./index
 import ./moments { Mark }
 import ./offsets
-import ./sensor { Place, Sensor, Stored }
+import ./sensor { Sensor, Stored }
 import ./sheet { Mistake }
 
 pub const discard_folder = "discard"
@@ -113,16 +113,16 @@ fn list_files(root: io.Folder, path: Str) -> Map<Text, io.Stat> {
   Map.of(entries, entry => (entry.name, entry.stat))
 }
 
-table Doubt       | message: Str {
-  in_both_folders | "the discard folder has this name too, so remove the copy that you don't want"
+table Doubt  | message: Str {
+  name_clash | "the discard folder has this name too, so remove the copy that you don't want"
   // A link could lead to another chunk, which the index wouldn't show to be needed.
-  not_a_file      | "a chunk has to be a plain file, and not a link or a folder"
+  not_a_file | "a chunk has to be a plain file, and not a link or a folder"
 }
 
 fn locate(present: io.Stat?, discarded: io.Stat?) -> Stored {
-  if present is not none and discarded is not none { fail Doubt.in_both_folders }
   stat = (present else discarded) else return Stored { place: :nowhere, bytes: 0 }
   if stat.kind != :file { fail Doubt.not_a_file }
-  place: Place = if present is none { :discard_folder } else { :sensor_folder }
-  Stored { place, bytes: stat.size }
+  other = discarded else return Stored { place: :sensor_folder, bytes: stat.size }
+  if not stat.is_same_file(other) { fail Doubt.name_clash }
+  Stored { place: if present is none { :discard_folder } else { :both_folders }, bytes: stat.size }
 }

@@ -43,3 +43,22 @@ cp -R run linked
 ln -sf s2 linked/lidar/s1
 expect_exit 2 "$PROGRAM" preview linked
 expect_text err 'linked/lidar/s1: a chunk has to be a plain file'
+
+# Chunks aren't moved through a link, to wherever it may lead.
+cp -R run planted
+mkdir elsewhere
+ln -s ../elsewhere planted/discard
+expect_exit 2 "$PROGRAM" trim planted
+test -f planted/lidar/s2
+
+expect_exit 0 "$PROGRAM" trim run/
+expect_text out 'delete run/discard.'
+test "$(cat run/lidar/s1 run/lidar/d1 run/discard/lidar/s2 | tr '\n' ' ')" = 's1 d1 s2 '
+test ! -e run/lidar/s2
+
+# A move that's cut short can leave one file with both names.
+ln run/discard/lidar/s2 run/lidar/s2
+echo taken > run/discard/lidar/spare-1
+expect_exit 0 "$PROGRAM" trim run
+test "$(ls run/discard/lidar | tr '\n' ' ')" = 's2 spare-1 spare-2 '
+test ! -e run/lidar/s2
