@@ -179,16 +179,61 @@ test "a trim and another command at once act as if one ran after the other" with
   with_trial(() => check_concurrent("trim run", each("trim run", "preview run")))
 }
 
+// Trims the trial, and then moves its moment from lidar's d1 to d3.
+fn trim_and_mark_again() {
+  expect run_command("trim run").exit_code == 0
+  write_file("run/moments.csv", "name,start,end\nvíctima,45,46\n")
+}
+
+test "a moment that's marked after a trim gets its chunks back" with scenarios {
+  with_trial(() => {
+    trim_and_mark_again()
+    expect run_command("preview run").stdout.ends_with(
+      "Don't delete the discard folder before the trim: it holds 2 chunks (4 B) to keep.\n"
+    )
+    expect run_command("trim run").stdout.ends_with(
+      "Discarded 2 chunks (4 B).\nBrought back 2 chunks (4 B).\nTo free 6 B, delete run/discard.\n"
+    )
+    expect chunks_in("lidar") == "cal s2 d3" and chunks_in("discard/lidar") == "s1 d1 d2"
+  })
+}
+
+test "a sensor whose offset becomes unknown gets everything back" with scenarios {
+  with_trial(() => {
+    expect run_command("trim run").exit_code == 0
+    write_file("run/clocks.csv", "sensor,offset\n")
+    expect run_command("trim run").exit_code == 0
+    expect chunks_in("lidar") == lidar_files.join(" ") and chunks_in("discard/lidar") == ""
+  })
+}
+
+// Runs a trim with faults, and checks that no chunk is lost and that `stays` never left. A trim
+// that says it has finished is followed by a power cut, and any other by a second trim.
+fn trim_with_faults(stays: Str) {
+  exit_code = simulate(() => run_command("trim run").exit_code)
+  if exit_code == 0 { main_host().power_loss() }
+  expect chunks_in("lidar").starts_with(stays) and has_all_of_thermal()
+  for file in lidar_files {
+    expect chunks_in("lidar").contains(file) or chunks_in("discard/lidar").contains(file)
+  }
+
+  if exit_code != 0 { expect run_command("trim run").exit_code == 0 }
+}
+
 test "whatever fails, no chunk is lost, and the next trim finishes" with scenarios {
   with_trial(() => {
-    exit_code = simulate(() => run_command("trim run").exit_code)
-    if exit_code == 0 { main_host().power_loss() }
-    expect chunks_in("lidar").starts_with("cal s1 d1") and has_all_of_thermal()
-    for file in lidar_files {
-      expect chunks_in("lidar").contains(file) or chunks_in("discard/lidar").contains(file)
-    }
-
-    if exit_code != 0 { expect run_command("trim run").exit_code == 0 }
+    trim_with_faults("cal s1 d1")
     expect chunks_in("lidar") == "cal s1 d1" and chunks_in("discard/lidar") == "d2 s2 d3"
+  })
+}
+
+test "whatever fails while chunks come back, the next trim finishes" with scenarios {
+  with_trial(() => {
+    trim_and_mark_again()
+    trim_with_faults("cal")
+    expect chunks_in("lidar") == "cal s2 d3"
+
+    // A chunk that came back may have kept its name in the discard folder too.
+    expect chunks_in("discard/lidar").starts_with("s1 d1 d2")
   })
 }

@@ -1,4 +1,4 @@
-// Moves chunks to the discard folder. No other module changes a file.
+// Moves chunks to the discard folder and back. No other module changes a file.
 //
 // Each move is one rename, and what to keep doesn't depend on where the chunks are. So a trim
 // that's cut short needs no journal: the next one makes the same plan, and finishes it.
@@ -7,7 +7,24 @@ import ./sensor { Sensor }
 import ./trial { Trial, discard_folder }
 
 pub fn apply(root: io.Folder, trial: Trial) {
+  // What's needed comes first, in case the rest is interrupted.
+  for sensor in trial.sensors { bring_back(root, sensor) }
   for sensor in trial.sensors { discard(root, sensor) }
+}
+
+fn bring_back(root: io.Folder, sensor: Sensor) {
+  if not sensor.has_any(:bring_back) { return }
+
+  home = root.subfolder(sensor.name)
+  bin = root.subfolder("{discard_folder}/{sensor.name}")
+  for at, chunk in sensor.index.chunks {
+    if sensor.action(at) != :bring_back { continue }
+    bin.rename_new(chunk.file, chunk.file, durable: false, into: home)
+  }
+
+  // The new names have to be durable before the old ones' removal is.
+  home.sync()
+  bin.sync()
 }
 
 fn discard(root: io.Folder, sensor: Sensor) {

@@ -29,7 +29,13 @@ fn totals(sensors: [Sensor]) -> Text {
   }
 
   rows.push(totals_row("Total", "", sensors))
-  unicode.format_table(rows, [:left, :right])
+  var text = unicode.format_table(rows, [:left, :right])
+  returning = tally(sensors, :bring_back)
+  if returning.chunks > 0 {
+    text += "Don't delete the discard folder before the trim: it holds {amount(returning)} to keep.\n"
+  }
+
+  text
 }
 
 fn moment_list(trial: Trial) -> Text {
@@ -67,7 +73,9 @@ pub fn preview(trial: Trial, width: Width) -> Text {
 pub fn outcome(trial: Trial, discard_path: Str) -> Text {
   moved = tally(trial.sensors, :discard)
   earlier = tally(trial.sensors, :leave_discarded)
+  returned = tally(trial.sensors, :bring_back)
   var text = "Discarded {amount(moved)}.\n"
+  if returned.chunks > 0 { text += "Brought back {amount(returned)}.\n" }
   if moved.chunks + earlier.chunks > 0 {
     size = printf.format_size(moved.bytes + earlier.bytes, :decimal)
     text += "To free {size}, delete {printf.replace_control_chars(discard_path)}.\n"
