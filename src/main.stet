@@ -2,6 +2,7 @@ import cli
 import io
 import system
 import ./mover
+import ./replay
 import ./report
 import ./timeline { Width }
 import ./trial { Trial, Unusable }
@@ -52,14 +53,21 @@ fn show(loaded: Trial, width: Width) {
   for oddity in loaded.oddities { say(oddity) }
 }
 
+// Prints each doubt, and returns the exit code.
+fn raise(doubts: [Text]) -> u8 {
+  for doubt in doubts { say(doubt) }
+  if doubts.is_empty() { 0 } else { 1 }
+}
+
 fn preview(path: Path, width: Width) -> u8 {
   // A preview changes nothing.
   claim never uses files except [files.read, io.Folder.lock]
 
   root = io.Folder.open_to_read(path) catch e { fail Failure.refused(e.unquoted()) }
   _lock = root.lock(shared: true) catch e { fail Failure.refused(e.unquoted()) }
-  show(load(root), width)
-  0
+  loaded = load(root)
+  show(loaded, width)
+  raise(replay.doubts(loaded))
 }
 
 fn trim(path: Path, width: Width) -> u8 {
@@ -75,7 +83,7 @@ fn trim(path: Path, width: Width) -> u8 {
   }
 
   print("\n" + report.outcome(loaded, root.name_of(trial.discard_folder)))
-  0
+  raise(replay.doubts(loaded))
 }
 
 fn run(command: Command) -> u8 {

@@ -60,8 +60,8 @@ fn expect_refusal(message: Str) {
 }
 
 const first_preview = """
-  Moment     Window
-  1 víctima  12 to 15 s
+  Moment     Window      Needs
+  1 víctima  12 to 15 s  5 chunks (11 B)
 
             0 s                       60 s
   Moments  |      1=                      |
@@ -204,6 +204,37 @@ test "a sensor whose offset becomes unknown gets everything back" with scenarios
     write_file("run/clocks.csv", "sensor,offset\n")
     expect run_command("trim run").exit_code == 0
     expect chunks_in("lidar") == lidar_files.join(" ") and chunks_in("discard/lidar") == ""
+  })
+}
+
+test "a needed chunk that's gone is reported, and the rest is trimmed" with scenarios {
+  with_trial(() => {
+    trim_and_mark_again()
+    remove_file("run/discard/lidar/s2")
+    for command in ["preview run", "trim run"] {
+      result = run_command(command)
+      expect result.exit_code == 1
+      expect result.stderr == "trimmer: lidar/s2 is needed, but it's missing\n"
+      expect result.stdout.lines()[1]
+        == "1 víctima  45 to 46 s  5 chunks (9 B)  lidar is missing 1 chunk"
+    }
+
+    expect chunks_in("lidar") == "cal d3"
+  })
+}
+
+test "an offset or a moment that misses the recording is reported" with scenarios {
+  with_trial(() => {
+    write_file("run/clocks.csv", "sensor,offset\nlidar,100\nthermal,0\n")
+    write_file("run/moments.csv", "name,start,end\nvíctima,12,15\ntypo,1200,1500\n")
+    result = run_command("preview run")
+    expect result.exit_code == 1
+    expect result.stderr.lines() == [
+      "trimmer: lidar recorded nothing in any moment, so check its offset",
+      "trimmer: no sensor is known to have recorded moment 2, so check its times",
+    ]
+    expect result.stdout.lines()[1]
+      == "1 víctima  12 to 15 s      2 chunks (4 B)  lidar recorded nothing"
   })
 }
 

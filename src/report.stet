@@ -2,6 +2,7 @@
 import printf
 import unicode
 import ./clock
+import ./replay
 import ./sensor { Sensor, Tally, tally }
 import ./timeline { Width }
 import ./trial { Trial }
@@ -39,8 +40,14 @@ fn totals(sensors: [Sensor]) -> Text {
 }
 
 fn moment_list(trial: Trial) -> Text {
-  var rows: List<List<Text>> = [["Moment", "Window"]]
-  for at, mark in trial.marks { rows.push(["{at + 1} {mark.name}", mark.window.show()]) }
+  var rows: List<List<Text>> = [["Moment", "Window", "Needs"]]
+  for at, mark in trial.marks {
+    found = replay.assess(trial.sensors, mark.window)
+    var row: List<Text> = ["{at + 1} {mark.name}", mark.window.show(), amount(found.needs)]
+    if not found.gaps.is_empty() { row.push(found.gaps.join(", ")) }
+    rows.push(row)
+  }
+
   unicode.format_table(rows, [])
 }
 
