@@ -1,5 +1,6 @@
 import cli
 import io
+import printf
 import system
 import ./mover
 import ./replay
@@ -21,8 +22,9 @@ claim never uses io.Folder.rename_new except [mover.apply]
 
 // Keeps the sensor chunks that are needed to replay a trial's marked moments.
 type Command =
-  | preview(trial: cli.File, View)  // show what would be kept, and change nothing
-  | trim(trial: cli.File, View)     // show the same, and move the rest to TRIAL/discard
+  | preview(trial: cli.File, View)       // show what would be kept, and change nothing
+  | trim(trial: cli.File, View)          // show the same, and move the rest to TRIAL/discard
+  | needs(trial: cli.File, moment: Int)  // list the files that replay the moment with this number
 
 data View {
   width: Width = 60,  // draw the timeline in N columns
@@ -59,15 +61,33 @@ fn raise(doubts: [Text]) -> u8 {
   if doubts.is_empty() { 0 } else { 1 }
 }
 
+// Waits for any trim to finish, and reads the trial.
+fn inspect(path: Path) -> Trial {
+  root = io.Folder.open_to_read(path) catch e { fail Failure.refused(e.unquoted()) }
+  _lock = root.lock(shared: true) catch e { fail Failure.refused(e.unquoted()) }
+  load(root)
+}
+
 fn preview(path: Path, width: Width) -> u8 {
   // A preview changes nothing.
   claim never uses files except [files.read, io.Folder.lock]
 
-  root = io.Folder.open_to_read(path) catch e { fail Failure.refused(e.unquoted()) }
-  _lock = root.lock(shared: true) catch e { fail Failure.refused(e.unquoted()) }
-  loaded = load(root)
+  loaded = inspect(path)
   show(loaded, width)
   raise(replay.doubts(loaded))
+}
+
+fn list_needs(path: Path, number: Int) -> u8 {
+  claim never uses files except [files.read, io.Folder.lock]
+
+  loaded = inspect(path)
+  if not 1 <= number <= loaded.marks.size {
+    fail Failure.refused("there's no moment {number}: they go from 1 to {loaded.marks.size}")
+  }
+
+  listing = replay.list(loaded.sensors, loaded.marks[number - 1].window)
+  print(listing.paths.map(file => "{printf.replace_control_chars(file)}\n").join(""))
+  raise(listing.doubts)
 }
 
 fn trim(path: Path, width: Width) -> u8 {
@@ -90,6 +110,7 @@ fn run(command: Command) -> u8 {
   match command {
     :preview(folder, view) => preview(folder.path(), view.width)
     :trim(folder, view) => trim(folder.path(), view.width)
+    :needs(folder, number) => list_needs(folder.path(), number)
   }
 }
 

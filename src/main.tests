@@ -238,6 +238,33 @@ test "an offset or a moment that misses the recording is reported" with scenario
   })
 }
 
+test "needs lists one moment's files, wherever they are" with scenarios {
+  with_trial(() => {
+    expect run_command("trim run").exit_code == 0
+    write_file("run/moments.csv", "name,start,end\nvíctima,12,15\nstuck,45,46\n")
+    thermal = "thermal/t1\nthermal/t2\n"
+    expect run_command("needs run 1")
+      == CommandResult { stdout: "lidar/cal\nlidar/s1\nlidar/d1\n" + thermal }
+
+    remove_file("run/discard/lidar/d3")
+    expect run_command("needs run 2") == CommandResult {
+      exit_code: 1,
+      stdout: "lidar/cal\ndiscard/lidar/s2\n" + thermal,
+      stderr: "trimmer: lidar/d3 is needed, but it's missing\n",
+    }
+  })
+}
+
+test "needs refuses a number that no moment has" with scenarios {
+  with_trial(() => {
+    number = each(Int.min_value(), 0, 2)
+    expect run_command("needs run {number}") == CommandResult {
+      exit_code: 2,
+      stderr: "trimmer: there's no moment {number}: they go from 1 to 1\n",
+    }
+  })
+}
+
 // Runs a trim with faults, and checks that no chunk is lost and that `stays` never left. A trim
 // that says it has finished is followed by a power cut, and any other by a second trim.
 fn trim_with_faults(stays: Str) {

@@ -2,11 +2,11 @@
 import ./clock { Span }
 import ./retention
 import ./sensor { Sensor, Tally }
-import ./trial { Trial }
+import ./trial { Trial, discard_folder }
 
 // Returns the positions of the chunks that a replay of the window reads, each after those it needs.
 // If the sensor's offset is unknown, that could be any of them.
-pub fn needed_chunks(sensor: Sensor, window: Span) -> List<Size> {
+fn needed_chunks(sensor: Sensor, window: Span) -> List<Size> {
   var needed = List<Size>()
   for at, fate in retention.decide(sensor.index, sensor.offset, [window]) {
     if fate.is_kept() { needed.push(at) }
@@ -46,15 +46,37 @@ pub fn assess(sensors: [Sensor], window: Span) -> Replay {
   Replay { needs, gaps }
 }
 
+fn missing_chunk(sensor: Sensor, file: Str) -> Text {
+  "{sensor.name}/{file} is needed, but it's missing"
+}
+
+// The paths start at the trial's folder. A chunk that's missing has a doubt in place of a path.
+pub data Listing { paths: List<Text> = [], doubts: List<Text> = [] }
+
+// Finds the files that a replay of the window reads, wherever they are now.
+pub fn list(sensors: [Sensor], window: Span) -> Listing {
+  var listing = Listing {}
+  for sensor in sensors {
+    for at in needed_chunks(sensor, window) {
+      file = sensor.index.chunks[at].file
+      match sensor.stored[at].place {
+        :sensor_folder | :both_folders => listing.paths.push("{sensor.name}/{file}")
+        :discard_folder => listing.paths.push("{discard_folder}/{sensor.name}/{file}")
+        :nowhere => listing.doubts.push(missing_chunk(sensor, file))
+      }
+    }
+  }
+
+  listing
+}
+
 // Returns the reasons to look again before the discard folder is deleted. A wrong offset or a
 // mistyped moment can't be told from a right one, but it often misses the recording altogether.
 pub fn doubts(trial: Trial) -> List<Text> {
   var found = List<Text>()
   for sensor in trial.sensors {
     for at, chunk in sensor.index.chunks {
-      if sensor.action(at) == :report_missing {
-        found.push("{sensor.name}/{chunk.file} is needed, but it's missing")
-      }
+      if sensor.action(at) == :report_missing { found.push(missing_chunk(sensor, chunk.file)) }
     }
 
     if not sensor.index.chunks.is_empty()
