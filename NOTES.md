@@ -6,8 +6,9 @@
 - **Which way does an offset point?** Here, sensor time + offset = trial time.
 - **Do the clocks drift?** Each sensor has one offset for the whole trial. If that's only roughly
   right, the operators have to mark wider windows, or leave the offset unknown.
-- **Is a trial ever trimmed while it's still recording?** It's assumed not. A chunk that's written
-  later could need one that was discarded, and only another trim would bring that back.
+- **Is a trial ever trimmed while it's still recording?** It's assumed not, since a chunk that's
+  written later could need one that was discarded. A trial is refused if one of its CSV files is open
+  for writing, but only Linux can tell, and not if the recorder closes its index between rows.
 
 ## Rules that must always hold
 1. Every recorded instant within a marked window remains replayable, for every sensor.

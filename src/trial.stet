@@ -26,6 +26,11 @@ fn unusable(root: io.Folder, path: Str, reason: Str) -> Unusable {
 }
 
 fn read_sheet<T: Owned>(root: io.Folder, path: Str, parse: fn(Str) -> T fails Mistake) -> T {
+  // The rows that are still to come may need any chunk. Where the system can't tell, we go ahead.
+  if root.is_open_for_writing(path) == true {
+    fail unusable(root, path, "it's still being written, so wait until the recording has ended")
+  }
+
   text = root.read_text(path)
   parse(text) catch e {
     fail Unusable { message: "{root.name_of(path)}:{e.line}: {e.message}" }

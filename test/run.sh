@@ -51,6 +51,13 @@ ln -s ../elsewhere planted/discard
 expect_exit 2 "$PROGRAM" trim planted
 test -f planted/lidar/s2
 
+# Only Linux can tell that a recorder still has an index open.
+if [ "$(uname)" = Linux ]; then
+  expect_exit 2 "$PROGRAM" trim run 3>> run/lidar/index.csv
+  expect_text err "run/lidar/index.csv: it's still being written"
+  test -f run/lidar/s2
+fi
+
 expect_exit 0 "$PROGRAM" trim run/
 expect_text out 'delete run/discard.'
 test "$(cat run/lidar/s1 run/lidar/d1 run/discard/lidar/s2 | tr '\n' ' ')" = 's1 d1 s2 '
