@@ -3,6 +3,7 @@ import server/scenarios {
   CommandResult, check_concurrent, main_host, read_file, remove_file, run_command, start_command,
   write_file,
 }
+import ./model { Recorded, Round, Step }
 
 const lidar_index = """
   file,kind,start,end,base,calibration
@@ -293,5 +294,49 @@ test "whatever fails while chunks come back, the next trim finishes" with scenar
 
     // A chunk that came back may have kept its name in the discard folder too.
     expect chunks_in("discard/lidar").starts_with("s1 d1 d2")
+  })
+}
+
+// Trims with the round's moments and offsets, and compares every file with the model.
+fn check_round(sensors: [List<Recorded>], round: Round) {
+  write_file("run/moments.csv", round.moments_csv())
+  write_file("run/clocks.csv", round.clocks_csv())
+  preview = run_command("preview run")
+  trimmed = run_command("trim run")
+  expect trimmed.stdout.starts_with(preview.stdout) and trimmed.stderr == preview.stderr
+  expect trimmed.exit_code == if trimmed.stderr.contains("so check its") { 1 } else { 0 }
+
+  var first_needs = ""
+  for at, chunks in sensors {
+    kept = model.replay_files(chunks, round.offsets[at], round.windows())
+    for_first = model.replay_files(chunks, round.offsets[at], [round.first])
+    for chunk in chunks {
+      path = "s{at}/{chunk.file}"
+      (here, not_here) = if kept.has(chunk.file) {
+        ("run", "run/discard")
+      } else {
+        ("run/discard", "run")
+      }
+
+      expect read_file("{here}/{path}") == path and read_file("{not_here}/{path}") is none
+      if for_first.has(chunk.file) { first_needs += "{path}\n" }
+    }
+  }
+
+  expect run_command("needs run 1") == CommandResult { stdout: first_needs }
+}
+
+test "after each of two trims, just what a replay opens is kept" (
+  steps: [List<Step>; 2],
+  rounds: [Round; 2],
+) with scenarios {
+  sensors = steps.map(each => model.record(each))
+  scenarios.run(main, autostart: false, () => {
+    for at, chunks in sensors {
+      write_file("run/s{at}/index.csv", model.index_csv(chunks))
+      for chunk in chunks { write_file("run/s{at}/{chunk.file}", "s{at}/{chunk.file}") }
+    }
+
+    for round in rounds { check_round(sensors, round) }
   })
 }
