@@ -102,8 +102,9 @@ fn trim(path: Path, width: Width) -> u8 {
     fail Failure.unfinished("{e.unquoted()}; the trim is unfinished, and it's safe to run it again")
   }
 
-  print("\n" + report.outcome(loaded, root.name_of(trial.discard_folder)))
-  raise(replay.doubts(loaded))
+  doubts = replay.doubts(loaded)
+  print("\n" + report.outcome(loaded, root.name_of(trial.discard_folder), not doubts.is_empty()))
+  raise(doubts)
 }
 
 fn run(command: Command) -> u8 {

@@ -239,6 +239,17 @@ test "an offset or a moment that misses the recording is reported" with scenario
   })
 }
 
+test "a trim that has doubts doesn't say to delete the discard folder" with scenarios {
+  with_trial(() => {
+    write_file("run/clocks.csv", "sensor,offset\nlidar,100\n")
+    result = run_command("trim run")
+    expect result.exit_code == 1
+    expect result.stdout.ends_with(
+      "Discarded 6 chunks (13 B).\nDon't delete run/discard until you've checked the warnings.\n"
+    )
+  })
+}
+
 test "needs lists one moment's files, wherever they are" with scenarios {
   with_trial(() => {
     expect run_command("trim run").exit_code == 0

@@ -77,16 +77,18 @@ pub fn preview(trial: Trial, width: Width) -> Text {
 }
 
 // Says what a trim has done. Moving a file frees no space, so it also says how to do that.
-pub fn outcome(trial: Trial, discard_path: Str) -> Text {
+pub fn outcome(trial: Trial, discard_path: Str, has_doubts: Bool) -> Text {
   moved = tally(trial.sensors, :discard)
   earlier = tally(trial.sensors, :leave_discarded)
   returned = tally(trial.sensors, :bring_back)
   var text = "Discarded {amount(moved)}.\n"
   if returned.chunks > 0 { text += "Brought back {amount(returned)}.\n" }
-  if moved.chunks + earlier.chunks > 0 {
-    size = printf.format_size(moved.bytes + earlier.bytes, :decimal)
-    text += "To free {size}, delete {printf.replace_control_chars(discard_path)}.\n"
+  if moved.chunks + earlier.chunks == 0 { return text }
+
+  folder = printf.replace_control_chars(discard_path)
+  if has_doubts {
+    return text + "Don't delete {folder} until you've checked the warnings.\n"
   }
 
-  text
+  text + "To free {printf.format_size(moved.bytes + earlier.bytes, :decimal)}, delete {folder}.\n"
 }
