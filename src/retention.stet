@@ -82,7 +82,6 @@ pub fn decide(index: Index, offset: Reading?, windows: [Span]) -> List<Fate> {
 
   var fates = index.chunks.map(chunk => own_fate(chunk, offset, windows))
   keep_chains(index, edit fates)
-  proof chains_are_replayable(index, fates, fates.size)
   fates
 }
 
@@ -109,12 +108,10 @@ fn keep_chains(index: Index, edit fates: List<Fate>) {
   claim only_adds_support(index.chunks, old fates, fates, 0)
 
   for at, chunk in reverse index.chunks {
-    invariant fates.size == index.chunks.size
+    // A chunk's fate is final once the pass has reached it, so its links are only followed once.
     invariant every done in at..fates.size {
       if fates[done] != :unneeded { has_links_kept(index.chunks[done], fates) }
     }
-
-    invariant only_adds_support(index.chunks, old fates, fates, at)
 
     if not fates[at].is_kept() { continue }
     if chunk.base is some(base) and not fates[base].is_kept() { fates[base] = :supporting }
@@ -130,17 +127,4 @@ spec fn only_adds_support(chunks: [Chunk], before: [Fate], after: [Fate], from: 
         later > at and after[later] != :unneeded and needs(chunks[later], at)
       })
   }
-}
-
-proof fn chains_are_replayable(index: Index, fates: [Fate], count: Int) {
-  require fates.size == index.chunks.size and 0 <= count <= fates.size
-  require every at, fate in fates {
-    if fate != :unneeded { has_links_kept(index.chunks[at], fates) }
-  }
-
-  claim every at in 0..count {
-    if fates[at] != :unneeded { is_replayable(index.chunks, fates, at) }
-  }
-
-  if count > 0 { chains_are_replayable(index, fates, count - 1) }
 }

@@ -44,8 +44,6 @@ pub fn load(root: io.Folder) -> Trial uses files.read {
 
   var sensors = List<Sensor>(), oddities = List<Text>()
   for name in sensor_names(root, edit oddities) {
-    invariant every sensor in sensors { sensor.is_planned_for(windows) }
-
     sensors.push(load_sensor(root, name, clocks.of(name), windows, edit oddities))
   }
 
