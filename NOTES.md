@@ -18,3 +18,22 @@
 5. A preview changes nothing, and a trim moves just what the preview showed.
 6. A chunk that no moment needs goes to the discard folder.
 7. If an index, an offset or a moment can't be understood, nothing moves.
+
+## Other rules
+- Windows and chunks include both of their ends, so a chunk that only touches a window is kept.
+- A calibration whose own time is in a window is kept, even if no kept chunk names it.
+- A chunk can only need chunks of its own sensor.
+- A trial with no moments or no sensors is refused. So is one mistake in any of its CSV files.
+- Every heading is required. Extra columns, blank rows and spaces around a cell are ignored.
+- A file that no index lists, a folder with no index and a link to a folder are left alone, with a
+  warning that doesn't change the exit code. Nothing is kept for the sake of an unlisted file.
+- A chunk, a CSV file or the discard folder can't be a link, and no sensor can be named "discard".
+- Indexes are never rewritten, so they still list the discarded chunks. A chunk that's gone is only
+  reported if it's needed.
+- If a chunk's name is in both its sensor's folder and the discard folder, the trial is refused,
+  unless they're one file, as a power cut can leave it. If that isn't needed, it moves as `spare-N`.
+- A moment needs every chunk of a sensor whose offset is unknown.
+- `needs` prints paths from the trial's folder, with `discard/` first if the chunk is there now.
+- The timeline and the stretches leave out calibrations. A stretch ends at a chunk that's unneeded
+  or missing, and not at a pause in the recording.
+- A command waits for a trim of the same trial to finish.

@@ -1,3 +1,74 @@
 # trimmer
 
-Keeps the sensor chunks needed to replay the marked moments of a rescue robot trial.
+Keeps the sensor chunks needed to replay the marked moments of a rescue robot trial, along with the
+snapshots and calibrations that make them readable. It moves the rest to a discard folder, which you
+delete when you're satisfied.
+
+## Try it
+    stet build -o tmp/trimmer
+    sh demo.sh tmp/trial             # makes a small trial
+    tmp/trimmer preview tmp/trial    # shows what would be kept, and changes nothing
+    tmp/trimmer trim tmp/trial       # shows the same, and moves the rest to tmp/trial/discard
+    tmp/trimmer needs tmp/trial 1    # lists the files that replay moment 1
+
+The preview lists the moments, draws this timeline (`--width` sets its columns), and then gives each
+sensor's kept stretches and sizes.
+
+              0 s                                                  302.5 s
+    Moments  |              1====                      2===               |
+    camera   |............+#######....................#####...............|
+    lidar    |...........++#######...............++++#######..............|
+    thermal  all kept, since its clock offset is unknown
+    # in a moment  + needed to read those  . not needed  ! needed, but missing
+
+If you mark another moment or correct an offset, trim again: it brings back what's needed from the
+discard folder. Do the same if a trim is interrupted. **No space is freed until you delete that
+folder.**
+
+| Exit code | Meaning |
+|-|-|
+| 0 | Done. |
+| 1 | Done, but look before you delete: a needed chunk is missing, or a moment or an offset misses the recording. |
+| 2 | Refused, and nothing moved. |
+| 3 | Stopped partway, as on a disk error. It's safe to run again. |
+
+## A trial's folder
+    moments.csv         name,start,end
+    clocks.csv          sensor,offset
+    lidar/index.csv     file,kind,start,end,base,calibration
+    lidar/0.bin …       the chunks; each folder that has an index.csv is a sensor
+    discard/lidar/…     made by a trim
+
+The CSV files are UTF-8, and start with those headings. Times are in seconds, with up to nine
+decimals, and within 4,000,000,000 of zero, so Unix times work.
+
+- **moments.csv** has a window for each moment, on the trial's clock.
+- **clocks.csv** has what to add to each sensor's clock: **sensor time + offset = trial time**. If
+  the cell is empty, or the sensor has no row, its offset is unknown.
+- **index.csv** has a row for each chunk, on the sensor's own clock. Its `kind` is `snapshot`,
+  `delta` or `calibration`. A delta names the snapshot or delta that it builds on as its `base`. Any
+  chunk may name a `calibration`. Both have to be on earlier rows.
+
+      file,kind,start,end,base,calibration
+      cal.yaml,calibration,1000,1000,,
+      0.bin,snapshot,1000,1010,,cal.yaml
+      1.bin,delta,1010,1020,0.bin,
+
+## What's proved, and what's only tested
+Proved of the plan, for any index, offset and windows:
+- Every chunk that holds an instant of a marked window is kept.
+- A kept chunk keeps its whole chain back to a snapshot, and each calibration that the chain names.
+- A sensor with an unknown offset keeps every chunk. Any other keeps only the chunks above.
+
+Proved of the commands:
+- The step that discards only moves files that the index lists and the plan doesn't keep.
+- Nothing moves until the trial has been read without a refusal.
+- The only changes that the program can make are new folders, and renames that replace nothing.
+  `preview` and `needs` can make neither.
+
+Only tested: reading the CSV files, matching each offset to its sensor, that moves go between the
+right folders, that every unneeded chunk is moved, bringing chunks back, and all that's printed.
+Whole trims are compared with a simple model, and are run with simulated kills, power cuts, disk
+errors and a second command at the same time.
+
+The index is trusted. Chunks are never opened, so a wrong index or a damaged chunk goes unnoticed.
