@@ -18,6 +18,8 @@
 5. A preview changes nothing, and a trim moves just what the preview showed.
 6. A chunk that no moment needs goes to the discard folder.
 7. If an index, an offset or a moment can't be understood, nothing moves.
+8. A trim that's killed, or stopped by a disk error, doesn't part a chunk that's left in its sensor's
+   folder from its chain.
 
 ## Other rules
 - Windows and chunks include both of their ends, so a chunk that only touches a window is kept.
@@ -32,6 +34,8 @@
   reported if it's needed.
 - If a chunk's name is in both its sensor's folder and the discard folder, the trial is refused,
   unless they're one file, as a power cut can leave it. If that isn't needed, it moves as `spare-N`.
+- After a power cut, a chain that was being moved may be split between the two folders in any way,
+  until the next trim. Ruling that out would take a sync for each link of a chain.
 - A moment needs every chunk of a sensor whose offset is unknown.
 - `needs` prints paths from the trial's folder, with `discard/` first if the chunk is there now.
 - The timeline and the stretches leave out calibrations. A stretch ends at a chunk that's unneeded
