@@ -1,4 +1,5 @@
 // These tests run the real main on a simulated machine.
+import file_details
 import server/scenarios {
   CommandResult, check_concurrent, main_host, read_file, remove_file, run_command, start_command,
   write_file,
@@ -239,6 +240,21 @@ test "an offset or a moment that misses the recording is reported" with scenario
   })
 }
 
+test "a calibration in a moment is kept, but doesn't count as a recording" with scenarios {
+  with_trial(() => {
+    write_file("run/moments.csv", "name,start,end\nsetup,-11,-9\n")
+    result = run_command("trim run")
+    expect result.exit_code == 1
+    expect result.stderr.lines() == [
+      "trimmer: lidar recorded nothing in any moment, so check its offset",
+      "trimmer: no sensor is known to have recorded moment 1, so check its times",
+    ]
+    expect result.stdout.lines()[1]
+      == "1 setup  -11 to -9 s  3 chunks (7 B)  lidar recorded nothing"
+    expect chunks_in("lidar") == "cal"
+  })
+}
+
 test "a trim that has doubts doesn't say to delete the discard folder" with scenarios {
   with_trial(() => {
     write_file("run/clocks.csv", "sensor,offset\nlidar,100\n")
@@ -264,6 +280,40 @@ test "needs lists one moment's files, wherever they are" with scenarios {
       stdout: "lidar/cal\ndiscard/lidar/s2\n" + thermal,
       stderr: "trimmer: lidar/d3 is needed, but it's missing\n",
     }
+  })
+}
+
+// Gives a file a second name, as a move that's cut short can.
+fn hard_link(from: Path, at: Path) {
+  main_host().run_function(() => file_details.make_hard_link(from, at))
+}
+
+test "a needed chunk that has both names is used from its sensor's folder" with scenarios {
+  with_trial(() => {
+    expect run_command("trim run").exit_code == 0
+    hard_link("run/lidar/s1", "run/discard/lidar/s1")
+    expect run_command("needs run 1")
+      == CommandResult { stdout: "lidar/cal\nlidar/s1\nlidar/d1\nthermal/t1\nthermal/t2\n" }
+    expect run_command("trim run").stdout
+      .ends_with("\nDiscarded 0 chunks (0 B).\nTo free 6 B, delete run/discard.\n")
+    expect chunks_in("lidar") == "cal s1 d1"
+  })
+}
+
+test "a link is never taken for a chunk or a sensor" with scenarios {
+  with_trial(() => {
+    main_host().run_function(() => file_details.make_symlink("lidar", "run/latest"))
+    result = run_command("trim run -w 30")
+    expect result.exit_code == 0 and result.stdout.starts_with(first_preview)
+    expect result.stderr == "trimmer: latest is a link, so it's left alone\n"
+
+    (link, chunk) = each(("lidar/d1", "lidar/d1"), ("discard/lidar/d3", "lidar/d3"))
+    remove_file("run/{link}")
+    main_host().run_function(() => {
+      file_details.make_symlink("s1", system.any_path("run/{link}"))
+    })
+
+    expect_refusal("run/{chunk}: a chunk has to be a plain file, and not a link or a folder")
   })
 }
 
@@ -315,7 +365,9 @@ fn check_round(sensors: [List<Recorded>], round: Round) {
   preview = run_command("preview run")
   trimmed = run_command("trim run")
   expect trimmed.stdout.starts_with(preview.stdout) and trimmed.stderr == preview.stderr
-  expect trimmed.exit_code == if trimmed.stderr.contains("so check its") { 1 } else { 0 }
+  expect trimmed.stderr == round.warnings(sensors)
+  expect trimmed.exit_code == if trimmed.stderr == "" { 0 } else { 1 }
+  expect preview.exit_code == trimmed.exit_code
 
   var first_needs = ""
   for at, chunks in sensors {

@@ -84,3 +84,41 @@ pub fn replay_files(chunks: [Recorded], offset: Int?, windows: [Stretch]) -> Set
 
   opened
 }
+
+// Whether a snapshot or a delta is known to hold some second of the window.
+fn has_recording(chunks: [Recorded], offset: Int?, window: Stretch) -> Bool {
+  known = offset else return false
+  for second in window.start..=window.start + window.length {
+    for chunk in chunks {
+      is_reading = chunk.kind == "snapshot" or chunk.kind == "delta"
+      if is_reading and 0 <= second - known - chunk.time.start <= chunk.time.length { return true }
+    }
+  }
+
+  false
+}
+
+// Returns the warnings about offsets and moments that miss the recording.
+pub fn Round.warnings(self, sensors: [List<Recorded>]) -> Text {
+  var text = "", recorded_moments = Set<Int>()
+  for at, chunks in sensors {
+    var is_in_a_moment = false
+    for number, window in @windows() {
+      if not has_recording(chunks, @offsets[at], window) { continue }
+      is_in_a_moment = true
+      recorded_moments.add(number)
+    }
+
+    if @offsets[at] is not none and chunks.size > 0 and not is_in_a_moment {
+      text += "trimmer: s{at} recorded nothing in any moment, so check its offset\n"
+    }
+  }
+
+  for number in 0..@windows().size {
+    if @offsets.any(offset => offset is not none) and not recorded_moments.has(number) {
+      text += "trimmer: no sensor is known to have recorded moment {number + 1}, so check its times\n"
+    }
+  }
+
+  text
+}
