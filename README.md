@@ -28,7 +28,7 @@ folder.**
 | Exit code | Meaning |
 |-|-|
 | 0 | Done. |
-| 1 | Done, but look before you delete: a needed chunk is missing, or a moment or an offset misses the recording. |
+| 1 | Done, but look before you delete: a needed chunk is missing, a moment or an offset misses the recording, or the discard folder has files that no index lists. |
 | 2 | Refused, and nothing moved. |
 | 3 | Stopped partway, as on a disk error. It's safe to run again. |
 

@@ -266,6 +266,83 @@ test "a trim that has doubts doesn't say to delete the discard folder" with scen
   })
 }
 
+// Expects this warning from a preview and a trim, and no advice to delete the discard folder.
+fn expect_strays(warning: Str) {
+  for command in ["preview run", "trim run"] {
+    result = run_command(command)
+    expect result.exit_code == 1
+    expect result.stderr.lines().last() == "trimmer: {warning} that no index accounts for"
+    expect not result.stdout.contains("To free")
+  }
+
+  expect run_command("trim run").stdout
+    .ends_with("\nDon't delete run/discard until you've checked the warnings.\n")
+}
+
+test "a discarded chunk whose index is gone isn't safe to delete" with scenarios {
+  with_trial(() => {
+    expect run_command("trim run").exit_code == 0
+
+    remove_file("run/lidar/index.csv")
+    write_file("run/clocks.csv", "sensor,offset\nlidar,\nthermal,\n")
+    expect_strays("discard/lidar holds 3 files (6 B)")
+
+    write_file("run/lidar/index.csv", lidar_index)
+    expect run_command("trim run").exit_code == 0
+    expect chunks_in("lidar") == lidar_files.join(" ")
+  })
+}
+
+test "a discarded chunk whose row is gone isn't safe to delete" with scenarios {
+  with_trial(() => {
+    expect run_command("trim run").exit_code == 0
+    write_file("run/lidar/index.csv", lidar_index.lines()[..6].join("\n"))
+    expect_strays("discard/lidar holds 1 file (2 B)")
+    expect chunks_in("discard/lidar") == "d2 s2 d3"
+  })
+}
+
+test "a file that's put in the discard folder isn't safe to delete" with scenarios {
+  with_trial(() => {
+    (folder, file) = each(
+      ("discard", "notes.txt"),
+      ("discard/lidar", "t1"),
+      ("discard/lidar", "spare-1"),
+      ("discard/lidar/old", "d2"),
+      ("discard/photos", "day 1/a.jpg"),
+    )
+    write_file("run/{folder}/{file}", "mine")
+    expect_strays("{folder} holds 1 file (4 B)")
+    expect read_file("run/{folder}/{file}") == "mine"
+  })
+}
+
+test "a chunk's spare and an empty folder are safe to delete" with scenarios {
+  with_trial(() => {
+    expect run_command("trim run").exit_code == 0
+    hard_link("run/discard/lidar/d3", "run/lidar/d3")
+    expect run_command("trim run").exit_code == 0
+
+    // `read_file` only finds a file under one of its names.
+    expect main_host().run_function(() => io.read_text("run/discard/lidar/spare-1")) == "d3"
+
+    write_file("run/discard/camera/old/0.bin", "")
+    remove_file("run/discard/camera/old/0.bin")
+    if each(false, true) {
+      write_file("run/moments.csv", "name,start,end\nvíctima,45,46\n")
+    }
+
+    for _ in 0..2 {
+      result = run_command("trim run")
+      expect result.exit_code == 0 and result.stdout.ends_with(", delete run/discard.\n")
+    }
+
+    // This could be another chunk, which had the same bytes and was linked to save space.
+    hard_link("run/lidar/cal", "run/discard/lidar/d9")
+    expect_strays("discard/lidar holds 1 file (3 B)")
+  })
+}
+
 test "needs lists one moment's files, wherever they are" with scenarios {
   with_trial(() => {
     expect run_command("trim run").exit_code == 0

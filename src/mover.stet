@@ -4,6 +4,7 @@
 // that's cut short needs no journal: the next one makes the same plan, and finishes it.
 import io
 import ./sensor { Sensor }
+import ./strays { spare_prefix }
 import ./trial { Trial, discard_folder }
 
 pub fn apply(root: io.Folder, trial: Trial) {
@@ -56,7 +57,7 @@ fn discard(root: io.Folder, sensor: Sensor) {
 fn spare_name(bin: io.Folder, sensor: Sensor, edit tried: Int) -> Text {
   loop {
     tried += 1
-    name = "spare-{tried}"
+    name = "{spare_prefix}{tried}"
     if not sensor.index.lists(name) and not bin.exists(name) { return name }
   }
 }

@@ -1,4 +1,5 @@
 // Finds what each moment needs for its replay, and what stands in the way.
+import printf
 import ./clock { Span }
 import ./retention
 import ./sensor { Sensor, Tally }
@@ -74,6 +75,12 @@ pub fn list(sensors: [Sensor], window: Span) -> Listing {
 // mistyped moment can't be told from a right one, but it often misses the recording altogether.
 pub fn doubts(trial: Trial) -> List<Text> {
   var found = List<Text>()
+  for folder, amount in trial.strays.by_folder {
+    files = amount.files.with_noun("file", "files")
+    size = printf.format_size(amount.bytes, :decimal)
+    found.push("{folder} holds {files} ({size}) that no index accounts for")
+  }
+
   for sensor in trial.sensors {
     for at, chunk in sensor.index.chunks {
       if sensor.action(at) == :report_missing { found.push(missing_chunk(sensor, chunk.file)) }

@@ -6,6 +6,7 @@ import ./moments { Mark }
 import ./offsets
 import ./sensor { Sensor, Stored }
 import ./sheet { Mistake }
+import ./strays { Contents, Strays, unaccounted }
 
 pub const discard_folder = "discard"
 
@@ -14,6 +15,7 @@ pub type Trial {
   pub readonly windows: List<Span>,
   pub readonly sensors: List<Sensor>,
   pub readonly oddities: List<Text>,  // What was left alone, and may be a slip.
+  pub readonly strays: Strays,
 }
   claim @windows == @marks.map(mark => mark.window)
   claim every sensor in @sensors { sensor.is_planned_for(@windows) }
@@ -42,9 +44,9 @@ pub fn load(root: io.Folder) -> Trial uses files.read {
   clocks = read_sheet(root, offsets.file_name, text => offsets.parse(text))
   windows = marks.map(mark => mark.window)
 
-  var sensors = List<Sensor>(), oddities = List<Text>()
+  var sensors = List<Sensor>(), oddities = List<Text>(), strays = Strays()
   for name in sensor_names(root, edit oddities) {
-    sensors.push(load_sensor(root, name, clocks.of(name), windows, edit oddities))
+    sensors.push(load_sensor(root, name, clocks.of(name), windows, edit oddities, edit strays))
   }
 
   for name in clocks.sensors() {
@@ -53,7 +55,14 @@ pub fn load(root: io.Folder) -> Trial uses files.read {
     }
   }
 
-  Trial { marks, windows, sensors, oddities }
+  // The discard folder may still have the chunks of a sensor that's gone, or has lost its index.
+  for name, stat in list_files(root, discard_folder) {
+    if not sensors.any(sensor => sensor.name == name) {
+      strays.add(root, discard_folder, name, stat)
+    }
+  }
+
+  Trial { marks, windows, sensors, oddities, strays }
 }
 
 // Each folder that has an index is a sensor's.
@@ -90,6 +99,7 @@ fn load_sensor(
   offset: Reading?,
   windows: [Span],
   edit oddities: List<Text>,
+  edit strays: Strays,
 ) -> Sensor {
   claim if succeeds { result.is_planned_for(windows) }
 
@@ -102,6 +112,10 @@ fn load_sensor(
     oddities.push("{name} has {unlisted.with_noun("file", "files")} not in its index, left alone")
   }
 
+  for file, stat in unaccounted(listed, present, discarded) {
+    strays.add(root, "{discard_folder}/{name}", file, stat)
+  }
+
   stored = listed.chunks.map(chunk => {
     locate(present.get(chunk.file), discarded.get(chunk.file)) catch doubt {
       fail unusable(root, "{name}/{chunk.file}", doubt.message)
@@ -111,7 +125,7 @@ fn load_sensor(
   Sensor(name, listed, offset, stored, windows)
 }
 
-fn list_files(root: io.Folder, path: Str) -> Map<Text, io.Stat> {
+fn list_files(root: io.Folder, path: Str) -> Contents {
   entries = root.list(path) catch io.Error { reason: :missing, .. } { [] }
   Map.of(entries, entry => (entry.name, entry.stat))
 }

@@ -66,6 +66,12 @@ test ! -e run/lidar/s2
 # A move that's cut short can leave one file with both names.
 ln run/discard/lidar/s2 run/lidar/s2
 echo taken > run/discard/lidar/spare-1
-expect_exit 0 "$PROGRAM" trim run
+expect_exit 1 "$PROGRAM" trim run
+expect_text err 'discard/lidar holds 1 file (6 B) that no index accounts for'
 test "$(ls run/discard/lidar | tr '\n' ' ')" = 's2 spare-1 spare-2 '
 test ! -e run/lidar/s2
+
+# The spare that the trim made is accounted for, unlike the file that had taken its name.
+rm run/discard/lidar/spare-1
+expect_exit 0 "$PROGRAM" trim run
+expect_text out 'delete run/discard.'
