@@ -1,7 +1,7 @@
 // A sensor's index: the chunks that it wrote, and what each one needs in order to be read.
 import csv
 import ./clock { Reading, Span }
-import ./sheet { Mistake }
+import ./sheet
 
 pub const file_name = "index.csv"
 
@@ -90,10 +90,10 @@ fn Index.add(edit self, row: Row) {
 pub fn Index.lists(self, file: Str) -> Bool { @positions.has(file) }
 
 pub fn parse(text: Str) -> Index {
-  var index = Index {}
-  sheet.each_row<Row>(text, (row, line) => {
-    index.add(row) catch refusal { fail Mistake { line, message: refusal.message } }
-  })
+  var index = Index {}, rows = sheet.open<Row>(text)
+  while rows.next() is some(row) {
+    index.add(row) catch refusal { fail rows.mistake(refusal.message) }
+  }
 
   index
 }

@@ -14,11 +14,11 @@ Row is csv.Csv
 pub fn parse(text: Str) -> List<Mark> {
   claim if succeeds { result.size > 0 }
 
-  var marks = List<Mark>()
-  sheet.each_row<Row>(text, (row, line) => {
-    if row.end < row.start { fail Mistake { line, message: "it ends before it starts" } }
+  var marks = List<Mark>(), rows = sheet.open<Row>(text)
+  while rows.next() is some(row) {
+    if row.end < row.start { fail rows.mistake("it ends before it starts") }
     marks.push(Mark { name: row.name else "", window: Span { start: row.start, end: row.end } })
-  })
+  }
 
   // It's likelier that the marks haven't been copied in yet than that the whole trial is worthless.
   if marks.is_empty() {

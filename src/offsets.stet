@@ -1,7 +1,7 @@
 // What to add to each sensor's clock to get the trial's.
 import csv
 import ./clock { Reading }
-import ./sheet { Mistake }
+import ./sheet
 
 pub const file_name = "clocks.csv"
 
@@ -11,14 +11,11 @@ data Row { sensor: Text, offset: Reading? }
 Row is csv.Csv
 
 pub fn parse(text: Str) -> Offsets {
-  var by_sensor = Map<Text, Reading?>()
-  sheet.each_row<Row>(text, (row, line) => {
-    if by_sensor.has(row.sensor) {
-      fail Mistake { line, message: "this sensor is already listed" }
-    }
-
+  var by_sensor = Map<Text, Reading?>(), rows = sheet.open<Row>(text)
+  while rows.next() is some(row) {
+    if by_sensor.has(row.sensor) { fail rows.mistake("this sensor is already listed") }
     by_sensor[row.sensor] = row.offset
-  })
+  }
 
   Offsets { by_sensor }
 }

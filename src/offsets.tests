@@ -1,3 +1,5 @@
+import ./sheet { Mistake }
+
 test "an empty cell or a missing row is an unknown offset, and zero isn't" {
   offsets = parse("sensor,offset\nlidar,-2.5\nimu,0\nthermal,\ngas, \n")
   expect offsets.of("lidar") == -2.5 and offsets.of("imu") == 0

@@ -3,30 +3,40 @@ import csv
 
 pub data Mistake { line: Int, message: Text }
 
-// Calls `handle` with each row and its line number. Every field of `Row` needs a column, since a
-// misspelled heading that passed for an empty column could cost a chunk its calibration.
-pub fn each_row<Row: csv.Csv + Owned>(text: Str, handle: fn(Row, Int) fails Mistake) {
-  {
-    var reader = csv.named_reader(text, ',')
-    reader.rename_columns(name => name.trim())
-    for column in csv.column_names<Row>() {
-      if not reader.names.has(column) {
-        fail Mistake { line: 1, message: "there's no column named {column}" }
-      }
-    }
+pub type Sheet<Row: csv.Csv + Owned> { reader: csv.Reader }
 
-    while reader.next() {
-      // A spreadsheet writes a blank row as commas.
-      if reader.row.all(cell => cell.is_blank()) { continue }
-      handle(reader.decode<Row>(csv.RecordOptions { trim_cells: true }), reader.line)
-    }
-  } catch e {
-    fail match e {
-      csv.ParseError(problem) => Mistake { line: problem.line, message: "{problem.kind.message()}" }
-      csv.RecordError(problem) => Mistake { line: problem.line, message: describe(problem) }
-      Mistake(mistake) => mistake
+// Every field of `Row` needs a column, since a misspelled heading that passed for an empty column
+// could cost a chunk its calibration.
+pub fn open<Row: csv.Csv + Owned>(text: Str) -> Sheet<Row> {
+  var reader = csv.named_reader(text, ',') catch e { fail malformed(e) }
+  reader.rename_columns(name => name.trim()) catch e { fail malformed(e) }
+  for column in csv.column_names<Row>() {
+    if not reader.names.has(column) {
+      fail Mistake { line: 1, message: "there's no column named {column}" }
     }
   }
+
+  Sheet { reader }
+}
+
+// Returns the next row, or none at the end of the file.
+pub fn Sheet.next(edit self) -> Row? {
+  while (@reader.next() catch e { fail malformed(e) }) {
+    // A spreadsheet writes a blank row as commas.
+    if @reader.row.all(cell => cell.is_blank()) { continue }
+    return @reader.decode<Row>(csv.RecordOptions { trim_cells: true }) catch e {
+      fail Mistake { line: e.line, message: describe(e) }
+    }
+  }
+
+  none
+}
+
+// Returns a mistake on the line of the latest row.
+pub fn Sheet.mistake(self, message: Str) -> Mistake { Mistake { line: @reader.line, message } }
+
+fn malformed(problem: csv.ParseError) -> Mistake {
+  Mistake { line: problem.line, message: "{problem.kind.message()}" }
 }
 
 fn describe(problem: csv.RecordError) -> Text {
