@@ -24,7 +24,7 @@ pub fn Chunk.on_trial_clock(self, offset: Reading) -> Span {
 pub type Index { pub readonly chunks: List<Chunk> = [], positions: Map<Text, Size> = Map() }
   // No file is listed twice.
   claim every at, chunk in @chunks { @positions.get(chunk.file) == at }
-  claim every _, at in @positions { at < @chunks.size }
+  claim every file, at in @positions { at < @chunks.size and @chunks[at].file == file }
   claim every at, chunk in @chunks { is_linked(@chunks, at, chunk) }
 
 // Only a delta has a base, which is an earlier snapshot or delta, so each chain ends at a snapshot.
@@ -67,7 +67,27 @@ fn Index.find_calibration(self, name: Str) -> Size {
   at
 }
 
+// Whether a link leads to the file that a row's cell names, or to none if the cell is empty.
+spec fn leads_to(chunks: [Chunk], link: Size?, name: Text?) -> Bool {
+  if link is some(at) { at < chunks.size and name == chunks[at].file } else { name is none }
+}
+
+spec fn is_from(chunks: [Chunk], chunk: Chunk, row: Row) -> Bool {
+  chunk.file == row.file
+    and chunk.kind == row.kind
+    and chunk.start == row.start
+    and chunk.end == row.end
+    and leads_to(chunks, chunk.base, row.base)
+    and leads_to(chunks, chunk.calibration, row.calibration)
+}
+
 fn Index.add(edit self, row: Row) {
+  claim if succeeds {
+    @chunks.last() is some(chunk)
+      and @chunks == old @chunks + [chunk]
+      and is_from(@chunks, chunk, row)
+  }
+
   if not is_chunk_name(row.file) { fail Refusal.bad_name }
   if @positions.has(row.file) { fail Refusal.listed_twice }
   if row.end < row.start { fail Refusal.backward }
@@ -90,8 +110,29 @@ fn Index.add(edit self, row: Row) {
 pub fn Index.lists(self, file: Str) -> Bool { @positions.has(file) }
 
 pub fn parse(text: Str) -> Index {
+  // Each row is a chunk, with the times and the links that the row names, and there are no others.
+  claim if succeeds {
+    sheet.was_read_to_end() and every csv.Reader.decode<Row>(_, _) returned row {
+      any chunk in result.chunks { is_from(result.chunks, chunk, row) }
+    }
+  }
+
+  claim if succeeds {
+    every chunk in result.chunks {
+      any csv.Reader.decode<Row>(_, _) returned row { is_from(result.chunks, chunk, row) }
+    }
+  }
+
   var index = Index {}, rows = sheet.open<Row>(text)
   while rows.next() is some(row) {
+    invariant every csv.Reader.decode<Row>(_, _) returned done {
+      any chunk in index.chunks { is_from(index.chunks, chunk, done) }
+    }
+
+    invariant every chunk in index.chunks {
+      any csv.Reader.decode<Row>(_, _) returned done { is_from(index.chunks, chunk, done) }
+    }
+
     index.add(row) catch refusal { fail rows.mistake(refusal.message) }
   }
 

@@ -11,8 +11,25 @@ pub data Mark { name: Text, window: Span }
 data Row { name: Text?, start: Reading, end: Reading }
 Row is csv.Csv
 
+spec fn is_from(mark: Mark, row: Row) -> Bool {
+  mark.window.start == row.start and mark.window.end == row.end
+}
+
 pub fn parse(text: Str) -> List<Mark> {
   claim if succeeds { result.size > 0 }
+
+  // Each row's window is marked, and no other.
+  claim if succeeds {
+    sheet.was_read_to_end() and every csv.Reader.decode<Row>(_, _) returned row {
+      any mark in result { is_from(mark, row) }
+    }
+  }
+
+  claim if succeeds {
+    every mark in result {
+      any csv.Reader.decode<Row>(_, _) returned row { is_from(mark, row) }
+    }
+  }
 
   var marks = List<Mark>(), rows = sheet.open<Row>(text)
   while rows.next() is some(row) {

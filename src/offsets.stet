@@ -11,8 +11,25 @@ data Row { sensor: Text, offset: Reading? }
 Row is csv.Csv
 
 pub fn parse(text: Str) -> Offsets {
+  // Each sensor gets its own row's offset, and one that has no row gets none.
+  claim if succeeds {
+    sheet.was_read_to_end()
+      and every csv.Reader.decode<Row>(_, _) returned row { result.of(row.sensor) == row.offset }
+  }
+
+  claim if succeeds {
+    every name: Text {
+      result.of(name) is none
+        or any csv.Reader.decode<Row>(_, _) returned row { row.sensor == name }
+    }
+  }
+
   var by_sensor = Map<Text, Reading?>(), rows = sheet.open<Row>(text)
   while rows.next() is some(row) {
+    invariant every csv.Reader.decode<Row>(_, _) returned done {
+      by_sensor.has(done.sensor) and by_sensor[done.sensor] == done.offset
+    }
+
     if by_sensor.has(row.sensor) { fail rows.mistake("this sensor is already listed") }
     by_sensor[row.sensor] = row.offset
   }

@@ -19,8 +19,30 @@ pub fn open<Row: csv.Csv + Owned>(text: Str) -> Sheet<Row> {
   Sheet { reader }
 }
 
+pub spec fn was_read_to_end() -> Bool { last csv.Reader.next returned false }
+
 // Returns the next row, or none at the end of the file.
 pub fn Sheet.next(edit self) -> Row? {
+  // Only a blank row is skipped.
+  claim if succeeds {
+    every csv.Reader.next(reader) returned has_row {
+      not has_row
+        or (every cell in reader.row { cell.is_blank() })
+        or (result is not none and identical(reader, @reader))
+    }
+  }
+
+  claim if succeeds and result is none { was_read_to_end() }
+
+  // The result is the one row that was decoded.
+  claim every csv.Reader.decode<Row>(_, _) returned row {
+    succeeds and result is some(found) and identical(found, row)
+  }
+
+  claim if succeeds and result is some(found) {
+    any csv.Reader.decode<Row>(_, _) returned row { identical(found, row) }
+  }
+
   while (@reader.next() catch e { fail malformed(e) }) {
     // A spreadsheet writes a blank row as commas.
     if @reader.row.all(cell => cell.is_blank()) { continue }
