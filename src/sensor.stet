@@ -30,6 +30,8 @@ pub fn Sensor.new(
 ) -> Sensor {
   require stored.size == index.chunks.size
   claim result.is_planned_for(windows)
+  claim result.name == name and result.offset == offset and result.stored == stored
+  claim result.index.chunks == index.chunks
 
   fates = retention.decide(index, offset, windows)
   Sensor { name, index, offset, stored, fates }

@@ -39,7 +39,57 @@ fn read_sheet<T: Owned>(root: io.Folder, path: Str, parse: fn(Str) -> T fails Mi
   }
 }
 
+spec fn was_read(path: Str, text: Str) -> Bool {
+  any io.Folder.read_text(_, from, _) returned contents { from == path and contents == text }
+}
+
+// Whether the sensor has the chunks that the index in its own folder lists.
+spec fn has_own_index(sensor: Sensor) -> Bool {
+  any index.parse(text) returned listed {
+    was_read("{sensor.name}/{index.file_name}", text) and sensor.index.chunks == listed.chunks
+  }
+}
+
+// Whether each chunk's place is where the listings of the sensor's two folders have it.
+spec fn was_located(sensor: Sensor) -> Bool {
+  any list_files(_, home) returned present {
+    home == sensor.name and any list_files(_, bin) returned discarded {
+      bin == "{discard_folder}/{sensor.name}" and every at, chunk in sensor.index.chunks {
+        place = sensor.stored[at].place
+        (place is :sensor_folder | :both_folders) == present.has(chunk.file)
+          and (place is :discard_folder | :both_folders) == discarded.has(chunk.file)
+      }
+    }
+  }
+}
+
 pub fn load(root: io.Folder) -> Trial uses files.read {
+  // The moments, and each sensor's offset and chunks, come from the right files.
+  claim if succeeds {
+    any moments.parse(text) returned marks {
+      was_read(moments.file_name, text) and result.marks == marks
+    }
+  }
+
+  claim if succeeds {
+    any offsets.parse(text) returned clocks {
+      was_read(offsets.file_name, text)
+        and every sensor in result.sensors { sensor.offset == clocks.of(sensor.name) }
+    }
+  }
+
+  claim if succeeds {
+    every sensor in result.sensors { has_own_index(sensor) and was_located(sensor) }
+  }
+
+  // One mistake in any of them refuses the whole trial.
+  claim if succeeds {
+    io.Folder.read_text never failed
+      and moments.parse never failed
+      and offsets.parse never failed
+      and index.parse never failed
+  }
+
   marks = read_sheet(root, moments.file_name, text => moments.parse(text))
   clocks = read_sheet(root, offsets.file_name, text => offsets.parse(text))
   windows = marks.map(mark => mark.window)
@@ -102,6 +152,12 @@ fn load_sensor(
   edit strays: Strays,
 ) -> Sensor {
   claim if succeeds { result.is_planned_for(windows) }
+  claim if succeeds {
+    result.name == name
+      and result.offset == offset
+      and has_own_index(result)
+      and was_located(result)
+  }
 
   listed = read_sheet(root, "{name}/{index.file_name}", text => index.parse(text))
   present = list_files(root, name)
@@ -126,6 +182,14 @@ fn load_sensor(
 }
 
 fn list_files(root: io.Folder, path: Str) -> Contents {
+  // Only a folder that isn't there passes for an empty one.
+  claim if succeeds {
+    (any io.Folder.list(_, folder) returned entries {
+      folder == path
+        and every file: Text { result.has(file) == entries.any(entry => entry.name == file) }
+    }) or (result.is_empty() and io.Folder.list failed io.Error { reason: :missing, .. })
+  }
+
   entries = root.list(path) catch io.Error { reason: :missing, .. } { [] }
   Map.of(entries, entry => (entry.name, entry.stat))
 }
