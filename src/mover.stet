@@ -7,18 +7,101 @@ import ./sensor { Sensor }
 import ./strays { spare_prefix }
 import ./trial { Trial, discard_folder }
 
+// Whether the folder was opened by this path from the trial's.
+spec fn is_at(root: io.Folder, folder: io.Folder, path: Str) -> Bool {
+  any io.Folder.subfolder(parent, below) returned opened {
+    identical(parent, root) and below == path and identical(opened, folder)
+  }
+}
+
+spec fn is_way_back(
+  root: io.Folder,
+  sensor: Sensor,
+  source: io.Folder,
+  into: read io.Folder?,
+) -> Bool {
+  is_at(root, source, "{discard_folder}/{sensor.name}")
+    and into is some(target)
+    and is_at(root, target, sensor.name)
+}
+
+spec fn is_way_out(
+  root: io.Folder,
+  sensor: Sensor,
+  source: io.Folder,
+  into: read io.Folder?,
+) -> Bool {
+  is_at(root, source, sensor.name)
+    and into is some(target)
+    and is_at(root, target, "{discard_folder}/{sensor.name}")
+}
+
+spec fn was_brought_back(root: io.Folder, sensor: Sensor, file: Str) -> Bool {
+  any io.Folder.rename_new(source, from, to, _, into) returned _ {
+    from == file and to == file and is_way_back(root, sensor, source, into)
+  }
+}
+
+spec fn was_discarded(root: io.Folder, sensor: Sensor, file: Str) -> Bool {
+  any io.Folder.rename_new(source, from, _, _, into) returned _ {
+    from == file and is_way_out(root, sensor, source, into)
+  }
+}
+
+spec fn has_kept_back(root: io.Folder, sensor: Sensor, until: Int) -> Bool {
+  every at, chunk in sensor.index.chunks {
+    if at < until and sensor.fates[at] != :unneeded and sensor.stored[at].place == :discard_folder {
+      was_brought_back(root, sensor, chunk.file)
+    }
+  }
+}
+
+spec fn has_unneeded_out(root: io.Folder, sensor: Sensor, from: Int) -> Bool {
+  every at, chunk in sensor.index.chunks {
+    if at >= from
+        and sensor.fates[at] == :unneeded
+        and sensor.stored[at].place is :sensor_folder | :both_folders {
+      was_discarded(root, sensor, chunk.file)
+    }
+  }
+}
+
 pub fn apply(root: io.Folder, trial: Trial) {
+  // Each move is between one sensor's two folders. A kept chunk only comes back, under its own
+  // name, and no other does.
+  claim before io.Folder.rename_new(source, from, to, _, into) {
+    any sensor in trial.sensors {
+      (is_way_out(root, sensor, source, into) and sensor.may_discard(from))
+        or (is_way_back(root, sensor, source, into) and sensor.keeps(from) and to == from)
+    }
+  }
+
+  // Each kept chunk in the discard folder has come back, and each unneeded one has gone there.
+  claim if succeeds {
+    every sensor in trial.sensors {
+      has_kept_back(root, sensor, sensor.fates.size) and has_unneeded_out(root, sensor, 0)
+    }
+  }
+
   // What's needed comes first, in case the rest is interrupted.
   for sensor in trial.sensors { bring_back(root, sensor) }
   for sensor in trial.sensors { discard(root, sensor) }
 }
 
 fn bring_back(root: io.Folder, sensor: Sensor) {
+  claim before io.Folder.rename_new(source, from, to, _, into) {
+    is_way_back(root, sensor, source, into) and sensor.keeps(from) and to == from
+  }
+
+  claim if succeeds { has_kept_back(root, sensor, sensor.fates.size) }
+
   if not sensor.has_any(:bring_back) { return }
 
   home = root.subfolder(sensor.name)
   bin = root.subfolder("{discard_folder}/{sensor.name}")
   for at, chunk in sensor.index.chunks {
+    invariant has_kept_back(root, sensor, at)
+
     if sensor.action(at) != :bring_back { continue }
     bin.rename_new(chunk.file, chunk.file, durable: false, into: home)
   }
@@ -31,6 +114,11 @@ fn bring_back(root: io.Folder, sensor: Sensor) {
 fn discard(root: io.Folder, sensor: Sensor) {
   // Only a chunk that isn't kept leaves its sensor's folder.
   claim before io.Folder.rename_new(_, from, _, _, _) { sensor.may_discard(from) }
+  claim before io.Folder.rename_new(source, _, _, _, into) {
+    is_way_out(root, sensor, source, into)
+  }
+
+  claim if succeeds { has_unneeded_out(root, sensor, 0) }
 
   // Even with nothing to move, an earlier trim may have stopped before it synced these folders.
   bin_path = "{discard_folder}/{sensor.name}"
@@ -43,6 +131,8 @@ fn discard(root: io.Folder, sensor: Sensor) {
   // The latest goes first, so that if this is interrupted, what's left still has its chains.
   var spares = 0
   for at, chunk in reverse sensor.index.chunks {
+    invariant has_unneeded_out(root, sensor, at)
+
     if sensor.action(at) != :discard { continue }
     is_there = sensor.stored[at].place == :both_folders
     name = if is_there { spare_name(bin, sensor, edit spares) } else { chunk.file }

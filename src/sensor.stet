@@ -80,6 +80,10 @@ pub spec fn Sensor.may_discard(self, file: Str) -> Bool {
   }
 }
 
+pub spec fn Sensor.keeps(self, file: Str) -> Bool {
+  any at, chunk in @index.chunks { chunk.file == file and @fates[at] != :unneeded }
+}
+
 pub data Tally { chunks: Int = 0, bytes: Int = 0 }
 
 // Adds up the chunks that get this action.
