@@ -3,6 +3,7 @@
 // Each move is one rename, and what to keep doesn't depend on where the chunks are. So a trim
 // that's cut short needs no journal: the next one makes the same plan, and finishes it.
 import io
+import ./retention { needs }
 import ./sensor { Sensor }
 import ./strays { spare_prefix }
 import ./trial { Trial, discard_folder }
@@ -95,6 +96,17 @@ fn bring_back(root: io.Folder, sensor: Sensor) {
 
   claim if succeeds { has_kept_back(root, sensor, sensor.fates.size) }
 
+  // A chunk doesn't come back before one that it needs.
+  claim before io.Folder.rename_new(_, from, _, _, _) {
+    every chunk in sensor.index.chunks {
+      every at, other in sensor.index.chunks {
+        if chunk.file == from and needs(chunk, at) and sensor.stored[at].place == :discard_folder {
+          was_brought_back(root, sensor, other.file)
+        }
+      }
+    }
+  }
+
   if not sensor.has_any(:bring_back) { return }
 
   home = root.subfolder(sensor.name)
@@ -119,6 +131,19 @@ fn discard(root: io.Folder, sensor: Sensor) {
   }
 
   claim if succeeds { has_unneeded_out(root, sensor, 0) }
+
+  // A chunk doesn't leave before one that needs it.
+  claim before io.Folder.rename_new(_, from, _, _, _) {
+    every at, chunk in sensor.index.chunks {
+      every other_at, other in sensor.index.chunks {
+        if chunk.file == from
+            and needs(other, at)
+            and sensor.stored[other_at].place is :sensor_folder | :both_folders {
+          was_discarded(root, sensor, other.file)
+        }
+      }
+    }
+  }
 
   // Even with nothing to move, an earlier trim may have stopped before it synced these folders.
   bin_path = "{discard_folder}/{sensor.name}"

@@ -20,7 +20,7 @@ spec fn touches(chunk: Chunk, offset: Reading, window: Span) -> Bool {
     and window.start.units - offset.units <= chunk.end.units
 }
 
-spec fn needs(chunk: Chunk, other: Int) -> Bool {
+pub spec fn needs(chunk: Chunk, other: Int) -> Bool {
   (chunk.base is some(base) and base == other)
     or (chunk.calibration is some(used) and used == other)
 }
@@ -92,7 +92,7 @@ fn own_fate(chunk: Chunk, offset: Reading?, windows: [Span]) -> Fate {
   if windows.any(window => window.overlaps(recorded)) { :marked } else { :unneeded }
 }
 
-spec fn has_links_kept(chunk: Chunk, fates: [Fate]) -> Bool {
+pub spec fn has_links_kept(chunk: Chunk, fates: [Fate]) -> Bool {
   (if chunk.base is some(base) { base < fates.size and fates[base] != :unneeded })
     and (if chunk.calibration is some(used) { used < fates.size and fates[used] != :unneeded })
 }

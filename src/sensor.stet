@@ -20,6 +20,10 @@ pub type Sensor {
   pub readonly stored: List<Stored>,
   pub readonly fates: List<Fate>,
 } where stored.size == index.chunks.size and fates.size == index.chunks.size
+  // A kept chunk only needs kept ones.
+  claim every at, chunk in @index.chunks {
+    if @fates[at] != :unneeded { retention.has_links_kept(chunk, @fates) }
+  }
 
 pub fn Sensor.new(
   name: Str,
