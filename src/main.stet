@@ -93,6 +93,19 @@ fn list_needs(path: Path, number: Int) -> u8 {
 fn trim(path: Path, width: Width) -> u8 {
   // Nothing moves until the whole trial has been understood, and then it's the plan that was shown.
   claim before mover.apply(_, plan) { load returned plan and show(plan, _) returned _ }
+  claim before mover.apply(root, plan) { trial.load(root) returned plan }
+
+  // It only says to delete the discard folder once all that's needed is out of it.
+  claim before report.advise_deleting(_, _) {
+    any mover.apply(_, plan) returned _ { plan.is_accounted_for() }
+  }
+
+  // The exit code tells the truth.
+  claim if fails :refused(_) { mover.apply never called }
+  claim if succeeds { mover.apply returned _ }
+  claim if succeeds and result == 0 {
+    any mover.apply(_, plan) returned _ { plan.is_accounted_for() }
+  }
 
   root = io.Folder.open_to_edit(path) catch e { fail Failure.refused(e.unquoted()) }
   _lock = root.lock() catch e { fail Failure.refused(e.unquoted()) }

@@ -466,17 +466,47 @@ fn check_round(sensors: [List<Recorded>], round: Round) {
   expect run_command("needs run 1") == CommandResult { stdout: first_needs }
 }
 
+fn write_sensors(sensors: [List<Recorded>]) {
+  for at, chunks in sensors {
+    write_file("run/s{at}/index.csv", model.index_csv(chunks))
+    for chunk in chunks { write_file("run/s{at}/{chunk.file}", "s{at}/{chunk.file}") }
+  }
+}
+
 test "after each of two trims, just what a replay opens is kept" (
   steps: [List<Step>; 2],
   rounds: [Round; 2],
 ) with scenarios {
   sensors = steps.map(each => model.record(each))
   scenarios.run(main, autostart: false, () => {
-    for at, chunks in sensors {
-      write_file("run/s{at}/index.csv", model.index_csv(chunks))
-      for chunk in chunks { write_file("run/s{at}/{chunk.file}", "s{at}/{chunk.file}") }
-    }
-
+    write_sensors(sensors)
     for round in rounds { check_round(sensors, round) }
+  })
+}
+
+test "whatever an index loses, the discarded chunks that it no longer lists are counted" (
+  steps: [List<Step>; 2],
+  round: Round,
+  rows_left: u8?,
+) with scenarios {
+  sensors = steps.map(each => model.record(each))
+  scenarios.run(main, autostart: false, () => {
+    write_sensors(sensors)
+    check_round(sensors, round)
+
+    chunks = sensors[0]
+    listed = Int(rows_left else 0) % (chunks.size + 1)
+    write_file("run/s0/index.csv", model.index_csv(chunks[..listed]))
+    if rows_left is none { remove_file("run/s0/index.csv") }
+
+    kept = model.replay_files(chunks, round.offsets[0], round.windows())
+    lost = chunks[listed..].count(chunk => not kept.has(chunk.file))
+    result = run_command("trim run")
+    if lost == 0 {
+      expect not result.stderr.contains("no index accounts for")
+    } else {
+      expect result.stderr.contains("discard/s0 holds {lost.with_noun("file", "files")} (")
+      expect result.exit_code == 1 and not result.stdout.contains("To free")
+    }
   })
 }

@@ -74,6 +74,8 @@ pub fn list(sensors: [Sensor], window: Span) -> Listing {
 // Returns the reasons to look again before the discard folder is deleted. A wrong offset or a
 // mistyped moment can't be told from a right one, but it often misses the recording altogether.
 pub fn doubts(trial: Trial) -> List<Text> {
+  claim if result.is_empty() { trial.is_accounted_for() }
+
   var found = List<Text>()
   for folder, amount in trial.strays.by_folder {
     files = amount.files.with_noun("file", "files")

@@ -90,5 +90,10 @@ pub fn outcome(trial: Trial, discard_path: Str, has_doubts: Bool) -> Text {
     return text + "Don't delete {folder} until you've checked the warnings.\n"
   }
 
-  text + "To free {printf.format_size(moved.bytes + earlier.bytes, :decimal)}, delete {folder}.\n"
+  text + advise_deleting(folder, moved.bytes + earlier.bytes)
+}
+
+// A claim on main's `trim` says when this may be called.
+fn advise_deleting(folder: Str, bytes: Int) -> Text {
+  "To free {printf.format_size(bytes, :decimal)}, delete {folder}.\n"
 }

@@ -20,6 +20,13 @@ pub type Trial {
   claim @windows == @marks.map(mark => mark.window)
   claim every sensor in @sensors { sensor.is_planned_for(@windows) }
 
+// Whether every kept chunk was found, and no stray.
+pub spec fn Trial.is_accounted_for(self) -> Bool {
+  @strays.by_folder.is_empty() and every sensor in @sensors {
+    every at, fate in sensor.fates { fate == :unneeded or sensor.stored[at].place != :nowhere }
+  }
+}
+
 // The reason that a trial can't be trimmed safely.
 pub data Unusable { message: Text }
 
