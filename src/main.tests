@@ -1,8 +1,8 @@
 // These tests run the real main on a simulated machine.
 import file_details
 import server/scenarios {
-  CommandResult, check_concurrent, main_host, read_file, remove_file, run_command, start_command,
-  write_file,
+  CommandResult, check_concurrent, main_host, read_file, remove_file, run_command, set_disk_fault,
+  start_command, write_file,
 }
 import ./model { Recorded, Round, Step }
 
@@ -177,6 +177,16 @@ test "a trim that can't show its preview moves nothing" with scenarios {
   })
 }
 
+test "a trim that the disk stops says that it's unfinished" with scenarios {
+  with_trial(() => {
+    set_disk_fault(:error)
+    result = run_command("trim run -w 30")
+    expect result.exit_code == 3 and result.stdout == first_preview
+    expect result.stderr.ends_with("; the trim is unfinished, and it's safe to run it again\n")
+    set_disk_fault(:ok)
+  })
+}
+
 test "a trim and another command at once act as if one ran after the other" with scenarios {
   with_trial(() => check_concurrent("trim run", each("trim run", "preview run")))
 }
@@ -190,9 +200,11 @@ fn trim_and_mark_again() {
 test "a moment that's marked after a trim gets its chunks back" with scenarios {
   with_trial(() => {
     trim_and_mark_again()
-    expect run_command("preview run").stdout.ends_with(
-      "Don't delete the discard folder before the trim: it holds 2 chunks (4 B) to keep.\n"
-    )
+    expect run_command("preview run").stdout.ends_with("""
+      Total             5 chunks (11 B)  2 chunks (4 B)
+      Don't delete the discard folder before the trim: it holds 2 chunks (4 B) to keep.
+
+      """)
     expect run_command("trim run").stdout.ends_with(
       "Discarded 2 chunks (4 B).\nBrought back 2 chunks (4 B).\nTo free 6 B, delete run/discard.\n"
     )
@@ -251,6 +263,7 @@ test "a calibration in a moment is kept, but doesn't count as a recording" with 
     ]
     expect result.stdout.lines()[1]
       == "1 setup  -11 to -9 s  3 chunks (7 B)  lidar recorded nothing"
+    expect result.stdout.contains("Kept stretches\nlidar    none\nthermal  all\n")
     expect chunks_in("lidar") == "cal"
   })
 }
@@ -314,6 +327,27 @@ test "a file that's put in the discard folder isn't safe to delete" with scenari
     write_file("run/{folder}/{file}", "mine")
     expect_strays("{folder} holds 1 file (4 B)")
     expect read_file("run/{folder}/{file}") == "mine"
+  })
+}
+
+test "a link in the discard folder isn't followed, and isn't safe to delete" with scenarios {
+  with_trial(() => {
+    expect run_command("trim run").exit_code == 0
+    main_host().run_function(() => file_details.make_symlink("../lidar", "run/discard/all"))
+    expect_strays("discard holds 1 file (8 B)")
+  })
+}
+
+test "a spare doesn't take the name of a chunk" with scenarios {
+  with_trial(() => {
+    write_file("run/lidar/index.csv", lidar_index + "\nspare-1,snapshot,200,210,,")
+    expect run_command("trim run").exit_code == 0
+    hard_link("run/discard/lidar/d3", "run/lidar/d3")
+    expect run_command("trim run").exit_code == 0
+
+    // That chunk was never there, so d3 mustn't pass for it.
+    write_file("run/moments.csv", "name,start,end\nlate,105,105\n")
+    expect run_command("trim run").stderr == "trimmer: lidar/spare-1 is needed, but it's missing\n"
   })
 }
 
@@ -391,6 +425,17 @@ test "a link is never taken for a chunk or a sensor" with scenarios {
     })
 
     expect_refusal("run/{chunk}: a chunk has to be a plain file, and not a link or a folder")
+  })
+}
+
+test "a control character in a name doesn't reach the terminal" with scenarios {
+  with_trial(() => {
+    write_file("run/moments.csv", "name,start,end\na\u{1b}[2J,12,15\n")
+    write_file("run/b\u{1b}/index.csv", thermal_index + "c\u{1b},snapshot,20,30,,\n")
+    write_file("run/b\u{1b}/c\u{1b}", "")
+    write_file("run/discard/d\u{1b}/e", "")
+    result = run_command(each("trim run", "needs run 1"))
+    expect result.exit_code == 1 and not (result.stdout + result.stderr).contains("\u{1b}")
   })
 }
 

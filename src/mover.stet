@@ -67,6 +67,10 @@ spec fn has_unneeded_out(root: io.Folder, sensor: Sensor, from: Int) -> Bool {
   }
 }
 
+spec fn was_synced(root: io.Folder, path: Str) -> Bool {
+  any io.Folder.sync(folder, _) returned _ { is_at(root, folder, path) }
+}
+
 pub fn apply(root: io.Folder, trial: Trial) {
   // Each move is between one sensor's two folders. A kept chunk only comes back, under its own
   // name, and no other does.
@@ -107,6 +111,15 @@ fn bring_back(root: io.Folder, sensor: Sensor) {
     }
   }
 
+  // The simulated disk never loses both of a file's names, so no test sees the order of the syncs.
+  claim if succeeds {
+    after io.Folder.rename_new returned _ { io.Folder.sync called }
+  }
+
+  claim before io.Folder.sync(folder, _) {
+    is_at(root, folder, sensor.name) or was_synced(root, sensor.name)
+  }
+
   if not sensor.has_any(:bring_back) { return }
 
   home = root.subfolder(sensor.name)
@@ -143,6 +156,12 @@ fn discard(root: io.Folder, sensor: Sensor) {
         }
       }
     }
+  }
+
+  // The new names are synced first here too.
+  claim before io.Folder.sync(folder, _) {
+    is_at(root, folder, "{discard_folder}/{sensor.name}")
+      or was_synced(root, "{discard_folder}/{sensor.name}")
   }
 
   // Even with nothing to move, an earlier trim may have stopped before it synced these folders.

@@ -55,3 +55,8 @@ test "stretches are in order and apart, even if the chunks aren't" {
   expect stretches(rows + "\nbetween,snapshot,10,11,,", ",5,5\n,25,25")
     == ["0 to 9 s", "20 to 30 s"]
 }
+
+test "a stretch ends at a chunk that's missing" {
+  rows = "a,snapshot,0,1,,\nlost,snapshot,1,2,,\nb,snapshot,2,3,,"
+  expect stretches(rows, ",0,3") == ["0 to 1 s", "2 to 3 s"]
+}

@@ -51,11 +51,13 @@ ln -s ../elsewhere planted/discard
 expect_exit 2 "$PROGRAM" trim planted
 test -f planted/lidar/s2
 
-# Only Linux can tell that a recorder still has an index open.
+# Only Linux can tell that a recorder still has a CSV file open.
 if [ "$(uname)" = Linux ]; then
-  expect_exit 2 "$PROGRAM" trim run 3>> run/lidar/index.csv
-  expect_text err "run/lidar/index.csv: it's still being written"
-  test -f run/lidar/s2
+  for sheet in run/lidar/index.csv run/moments.csv run/clocks.csv; do
+    expect_exit 2 "$PROGRAM" trim run 3>> $sheet
+    expect_text err "$sheet: it's still being written"
+    test -f run/lidar/s2
+  done
 fi
 
 expect_exit 0 "$PROGRAM" trim run/
