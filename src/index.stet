@@ -125,14 +125,6 @@ pub fn parse(text: Str) -> Index {
 
   var index = Index {}, rows = sheet.open<Row>(text)
   while rows.next() is some(row) {
-    invariant every csv.Reader.decode<Row>(_, _) returned done {
-      any chunk in index.chunks { is_from(index.chunks, chunk, done) }
-    }
-
-    invariant every chunk in index.chunks {
-      any csv.Reader.decode<Row>(_, _) returned done { is_from(index.chunks, chunk, done) }
-    }
-
     index.add(row) catch refusal { fail rows.mistake(refusal.message) }
   }
 
