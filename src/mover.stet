@@ -49,7 +49,8 @@ spec fn was_discarded(root: io.Folder, sensor: Sensor, file: Str) -> Bool {
   }
 }
 
-spec fn has_kept_back(root: io.Folder, sensor: Sensor, until: Int) -> Bool {
+// Whether each kept chunk before `until` that was in the discard folder has come back.
+spec fn has_restored_kept(root: io.Folder, sensor: Sensor, until: Int) -> Bool {
   every at, chunk in sensor.index.chunks {
     if at < until and sensor.fates[at] != :unneeded and sensor.stored[at].place == :discard_folder {
       was_brought_back(root, sensor, chunk.file)
@@ -57,7 +58,8 @@ spec fn has_kept_back(root: io.Folder, sensor: Sensor, until: Int) -> Bool {
   }
 }
 
-spec fn has_unneeded_out(root: io.Folder, sensor: Sensor, from: Int) -> Bool {
+// Whether each unneeded chunk at `from` or later has left its sensor's folder.
+spec fn has_discarded_unneeded(root: io.Folder, sensor: Sensor, from: Int) -> Bool {
   every at, chunk in sensor.index.chunks {
     if at >= from
         and sensor.fates[at] == :unneeded
@@ -72,8 +74,8 @@ spec fn was_synced(root: io.Folder, path: Str) -> Bool {
 }
 
 pub fn apply(root: io.Folder, trial: Trial) {
-  // Each move is between one sensor's two folders. A kept chunk only comes back, under its own
-  // name, and no other does.
+  // Each move is between one sensor's two folders. Only an unneeded chunk leaves, and only a kept
+  // one comes back.
   claim before io.Folder.rename_new(source, from, to, _, into) {
     any sensor in trial.sensors {
       (is_way_out(root, sensor, source, into) and sensor.may_discard(from))
@@ -84,7 +86,7 @@ pub fn apply(root: io.Folder, trial: Trial) {
   // Each kept chunk in the discard folder has come back, and each unneeded one has gone there.
   claim if succeeds {
     every sensor in trial.sensors {
-      has_kept_back(root, sensor, sensor.fates.size) and has_unneeded_out(root, sensor, 0)
+      has_restored_kept(root, sensor, sensor.fates.size) and has_discarded_unneeded(root, sensor, 0)
     }
   }
 
@@ -98,7 +100,7 @@ fn bring_back(root: io.Folder, sensor: Sensor) {
     is_way_back(root, sensor, source, into) and sensor.keeps(from) and to == from
   }
 
-  claim if succeeds { has_kept_back(root, sensor, sensor.fates.size) }
+  claim if succeeds { has_restored_kept(root, sensor, sensor.fates.size) }
 
   // A chunk doesn't come back before one that it needs.
   claim before io.Folder.rename_new(_, from, _, _, _) {
@@ -125,7 +127,7 @@ fn bring_back(root: io.Folder, sensor: Sensor) {
   home = root.subfolder(sensor.name)
   bin = root.subfolder("{discard_folder}/{sensor.name}")
   for at, chunk in sensor.index.chunks {
-    invariant has_kept_back(root, sensor, at)
+    invariant has_restored_kept(root, sensor, at)
 
     if sensor.action(at) != :bring_back { continue }
     bin.rename_new(chunk.file, chunk.file, durable: false, into: home)
@@ -143,7 +145,10 @@ fn discard(root: io.Folder, sensor: Sensor) {
     is_way_out(root, sensor, source, into)
   }
 
-  claim if succeeds { has_unneeded_out(root, sensor, 0) }
+  claim if succeeds { has_discarded_unneeded(root, sensor, 0) }
+
+  // A discarded chunk can't be mistaken for another.
+  claim before io.Folder.rename_new(_, from, to, _, _) { to == from or not sensor.index.lists(to) }
 
   // A chunk doesn't leave before one that needs it.
   claim before io.Folder.rename_new(_, from, _, _, _) {
@@ -175,7 +180,7 @@ fn discard(root: io.Folder, sensor: Sensor) {
   // The latest goes first, so that if this is interrupted, what's left still has its chains.
   var spares = 0
   for at, chunk in reverse sensor.index.chunks {
-    invariant has_unneeded_out(root, sensor, at)
+    invariant has_discarded_unneeded(root, sensor, at)
 
     if sensor.action(at) != :discard { continue }
     is_there = sensor.stored[at].place == :both_folders
