@@ -55,20 +55,49 @@ decimals, and within 4,000,000,000 of zero, so Unix times work.
       1.bin,delta,1010,1020,0.bin,
 
 ## What's proved, and what's only tested
-Proved of the plan, for any index, offset and windows:
+The proofs follow a trim from the rows of the CSV files to the renames that it asks the system for.
+
+**Reading,** for any trial that isn't refused:
+- Each row of an index is a chunk, with that row's times, base and calibration, and there are no
+  other chunks. Each row of moments.csv is a window, and there are no others.
+- A sensor has the index in its own folder, and the offset in its own row of clocks.csv. With no
+  row, its offset is unknown.
+- Each chunk is taken to be where the listings of its two folders have it.
+
+**The plan,** for any index, offset and windows:
 - Every chunk that holds an instant of a marked window is kept.
 - A kept chunk keeps its whole chain back to a snapshot, and each calibration that the chain names.
 - A sensor with an unknown offset keeps every chunk. Any other keeps only the chunks above.
 
-Proved of the commands:
-- The step that discards only moves files that the index lists and the plan doesn't keep.
-- Nothing moves until the trial has been read without a refusal.
+**The moves,** even if a trim stops partway:
 - The only changes that the program can make are new folders, and renames that replace nothing.
   `preview` and `needs` can make neither.
+- Nothing moves until the trial has been read without a refusal.
+- Only a listed chunk that the plan doesn't keep leaves its sensor's folder, for that sensor's part
+  of the discard folder. Only a kept one comes back, and under its own name.
+- A chunk doesn't leave before one that needs it, or come back before one that it needs.
 
-Only tested: reading the CSV files, matching each offset to its sensor, that moves go between the
-right folders, that every unneeded chunk is moved, bringing chunks back, and all that's printed.
-Whole trims are compared with a simple model, and are run with simulated kills, power cuts, disk
-errors and a second command at the same time.
+**The outcome:**
+- A trim that finishes has brought back each kept chunk that was in the discard folder, and has
+  discarded each unneeded one.
+- A trim only exits with 0, or says to delete the discard folder, if it has finished, no kept chunk
+  is missing, and it found no file there that it can't account for.
+
+**Where the proofs stop.** They'd all hold of a program that refused every trial. They start at the
+rows that Stet's CSV library decodes, and assume that nothing else changes the folders during a
+trim. They don't cover what a disk remembers after a power cut.
+
+**Only tested:**
+- That a valid trial is accepted, and that each kind of mistake is refused.
+- Turning cells into names and times, and finding the sensors' folders.
+- Finding the files in the discard folder that no index accounts for.
+- The warnings about an offset or a moment that misses the recording, the paths that `needs` lists,
+  and all else that's printed, including that the preview shows the plan correctly.
+- That a power cut loses no chunk, that the next trim finishes an interrupted one, and that two
+  commands take turns.
+
+Whole trims and their warnings are compared with a simple model. Trims are also stopped at each
+change to the disk, and are run with simulated kills, power cuts, disk errors and a second command
+at the same time.
 
 The index is trusted. Chunks are never opened, so a wrong index or a damaged chunk goes unnoticed.
