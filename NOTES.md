@@ -9,6 +9,9 @@
 - **Is a trial ever trimmed while it's still recording?** It's assumed not, since a chunk that's
   written later could need one that was discarded. A trial is refused if one of its CSV files is open
   for writing, but only Linux can tell, and not if the recorder closes its index between rows.
+- **Does rule 8 have to hold through a power cut too?** It's assumed not. A disk may save the moves
+  in any order, so a chain that was being moved can stay split between the two folders until the
+  next trim. No chunk is lost. Ruling that out would take a sync for each link of a chain.
 
 ## Rules that must always hold
 1. Every recorded instant within a marked window remains replayable, for every sensor.
@@ -38,8 +41,6 @@
   reported if it's needed.
 - If a chunk's name is in both its sensor's folder and the discard folder, the trial is refused,
   unless they're one file, as a power cut can leave it. If that isn't needed, it moves as `spare-N`.
-- After a power cut, a chain that was being moved may be split between the two folders in any way,
-  until the next trim. Ruling that out would take a sync for each link of a chain.
 - A moment needs every chunk of a sensor whose offset is unknown.
 - `needs` prints paths from the trial's folder, with `discard/` first if the chunk is there now.
 - The timeline and the stretches leave out calibrations. A stretch ends at a chunk that's unneeded
