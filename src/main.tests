@@ -315,6 +315,28 @@ test "a discarded chunk whose row is gone isn't safe to delete" with scenarios {
   })
 }
 
+test "the base of a chunk that its index never got isn't safe to delete" with scenarios {
+  with_trial(() => {
+    // The second moment is in lidar's d3, which builds on s2. Thermal recorded it too.
+    write_file("run/lidar/index.csv", lidar_index.lines()[..6].join("\n"))
+    write_file("run/moments.csv", "name,start,end\nvíctima,12,15\nstuck,45,46\n")
+    write_file("run/clocks.csv", "sensor,offset\nlidar,-100\nthermal,40\n")
+    expect run_command("preview run").exit_code == 1
+
+    result = run_command("trim run")
+    expect result.exit_code == 1
+    expect result.stdout.ends_with(
+      "\nDon't delete run/discard until you've checked the warnings.\n"
+    )
+    expect result.stderr
+      == "trimmer: lidar has 1 file not in its index (d3), so check that the index is complete\n"
+
+    write_file("run/lidar/index.csv", lidar_index)
+    expect run_command("trim run").exit_code == 0
+    expect chunks_in("lidar") == "cal s1 d1 s2 d3"
+  })
+}
+
 test "a file that's put in the discard folder isn't safe to delete" with scenarios {
   with_trial(() => {
     (folder, file) = each(
