@@ -551,7 +551,7 @@ test "after each of two trims, just what a replay opens is kept" (
   })
 }
 
-test "whatever an index loses, the discarded chunks that it no longer lists are counted" (
+test "whatever an index loses, the chunks that it no longer lists are counted" (
   steps: [List<Step>; 2],
   round: Round,
   rows_left: u8?,
@@ -573,6 +573,15 @@ test "whatever an index loses, the discarded chunks that it no longer lists are 
       expect not result.stderr.contains("no index accounts for")
     } else {
       expect result.stderr.contains("discard/s0 holds {lost.with_noun("file", "files")} (")
+      expect result.exit_code == 1 and not result.stdout.contains("To free")
+    }
+
+    // These stayed in the sensor's folder, and what they need may have just been discarded.
+    stayed = if rows_left is none { 0 } else { chunks.size - listed - lost }
+    if stayed == 0 {
+      expect not result.stderr.contains("not in its index")
+    } else {
+      expect result.stderr.contains("s0 has {stayed.with_noun("file", "files")} not in its index")
       expect result.exit_code == 1 and not result.stdout.contains("To free")
     }
   })

@@ -70,6 +70,15 @@ spec fn was_located(sensor: Sensor) -> Bool {
   }
 }
 
+// Whether the sensor's index lists every other file in its folder.
+spec fn is_fully_indexed(sensor: Sensor) -> Bool {
+  any list_files(_, home) returned present {
+    home == sensor.name and every file, _ in present {
+      file == index.file_name or any chunk in sensor.index.chunks { chunk.file == file }
+    }
+  }
+}
+
 pub fn load(root: io.Folder) -> Trial uses files.read {
   // The moments, and each sensor's offset and chunks, come from the right files.
   claim if succeeds {
@@ -87,6 +96,11 @@ pub fn load(root: io.Folder) -> Trial uses files.read {
 
   claim if succeeds {
     every sensor in result.sensors { has_own_index(sensor) and was_located(sensor) }
+  }
+
+  // Nobody can tell what an unlisted file needs, so a trial that has one is never accounted for.
+  claim if succeeds and result.is_accounted_for() {
+    every sensor in result.sensors { is_fully_indexed(sensor) }
   }
 
   // One mistake in any of them refuses the whole trial.
