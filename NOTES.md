@@ -24,7 +24,7 @@
 8. A trim that's killed, or stopped by a disk error, doesn't part a chunk that's left in its sensor's
    folder from its chain.
 9. A trim only advises deleting the discard folder if each file there is a chunk that no moment
-   needs, or a second name for a chunk.
+   needs, or a second name for a chunk, and each sensor's index lists every file in its folder.
 
 ## Other rules
 - Windows and chunks include both of their ends, so a chunk that only touches a window is kept.
@@ -32,10 +32,11 @@
 - A chunk can only need chunks of its own sensor.
 - A trial with no moments or no sensors is refused. So is one mistake in any of its CSV files.
 - Every heading is required. Extra columns, blank rows and spaces around a cell are ignored.
-- A file that no index lists, a folder with no index and a link to a folder are left alone, with a
-  warning that doesn't change the exit code. Nothing is kept for the sake of an unlisted file.
-- In the discard folder, such a file is left alone too, but `preview` and `trim` exit with 1. Any
-  file counts, even a hidden one, apart from a `spare-N` that's one file with a listed chunk.
+- A folder with no index and a link to a folder are left alone, with a warning that doesn't change
+  the exit code.
+- A file that no index lists, in a sensor's folder or the discard folder, is left alone too, and
+  nothing is kept for its sake. But `preview` and `trim` exit with 1. Any file counts, even a hidden
+  one, apart from a discarded `spare-N` that's one file with a listed chunk.
 - A chunk, a CSV file or the discard folder can't be a link, and no sensor can be named "discard".
 - Indexes are never rewritten, so they still list the discarded chunks. A chunk that's gone is only
   reported if it's needed.

@@ -28,7 +28,7 @@ folder.**
 | Exit code | Meaning |
 |-|-|
 | 0 | Done. |
-| 1 | Done, but look before you delete: a needed chunk is missing, a moment or an offset misses the recording, or the discard folder has files that no index lists. |
+| 1 | Done, but look before you delete: a needed chunk is missing, a moment or an offset misses the recording, or a sensor's folder or the discard folder has files that no index lists. |
 | 2 | Refused, and nothing moved. |
 | 3 | Stopped partway, as on a disk error. It's safe to run again. |
 
@@ -81,7 +81,8 @@ The proofs follow a trim from the rows of the CSV files to the renames that it a
 - A trim that finishes has brought back each kept chunk that was in the discard folder, and has
   discarded each unneeded one.
 - A trim only exits with 0, or says to delete the discard folder, if it has finished, no kept chunk
-  is missing, and it found no file there that it can't account for.
+  is missing, each sensor's index lists every file in its folder, and it found no file in the
+  discard folder that it can't account for.
 
 **Where the proofs stop.** They'd all hold of a program that refused every trial. They start at the
 rows that Stet's CSV library decodes, and assume that nothing else changes the folders during a

@@ -89,18 +89,32 @@ test "a preview shows what each sensor keeps" with scenarios {
   })
 }
 
-test "what no index lists is pointed out" with scenarios {
+test "a folder or a clock that isn't a sensor's is pointed out" with scenarios {
   with_trial(() => {
-    write_file("run/lidar/notes.txt", "")
     write_file("run/photos/a.jpg", "")
     write_file("run/clocks.csv", "sensor,offset\nlidar,-100\ntermal,0\n")
     result = run_command("preview run")
     expect result.exit_code == 0
     expect result.stderr.lines() == [
       "trimmer: photos has no index.csv, so it's left alone",
-      "trimmer: lidar has 1 file not in its index, left alone",
       "trimmer: clocks.csv lists termal, but there's no such sensor",
     ]
+  })
+}
+
+test "files that a sensor's index doesn't list are reported, and left alone" with scenarios {
+  with_trial(() => {
+    write_file("run/lidar/notes.txt", "mine")
+    write_file("run/lidar/old/d2", "older")
+    expect run_command("trim run -w 30") == CommandResult {
+      exit_code: 1,
+      stdout: first_preview
+        + "\nDiscarded 3 chunks (6 B).\nDon't delete run/discard until you've checked the warnings.\n",
+      stderr: "trimmer: lidar has 2 files not in its index (notes.txt, ...), "
+        + "so check that the index is complete\n",
+    }
+
+    expect read_file("run/lidar/notes.txt") == "mine" and read_file("run/lidar/old/d2") == "older"
   })
 }
 
@@ -144,14 +158,12 @@ test "two files with a chunk's name, one in each folder, are refused" with scena
 
 test "a trim shows the preview, and moves the rest to the discard folder" with scenarios {
   with_trial(() => {
-    write_file("run/lidar/notes.txt", "mine")
     result = run_command("trim run -w 30")
     expect result.exit_code == 0
     expect result.stdout
       == first_preview + "\nDiscarded 3 chunks (6 B).\nTo free 6 B, delete run/discard.\n"
     expect chunks_in("lidar") == "cal s1 d1" and chunks_in("discard/lidar") == "d2 s2 d3"
     expect has_all_of_thermal()
-    expect read_file("run/lidar/notes.txt") == "mine"
     expect read_file("run/lidar/index.csv") == lidar_index
   })
 }

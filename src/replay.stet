@@ -51,6 +51,13 @@ fn missing_chunk(sensor: Sensor, file: Str) -> Text {
   "{sensor.name}/{file} is needed, but it's missing"
 }
 
+// Such a file may be a chunk of a moment, and nobody can tell which others it needs.
+fn unlisted_files(sensor: Sensor) -> Text {
+  count = sensor.unlisted.size.with_noun("file", "files")
+  names = if sensor.unlisted.size == 1 { sensor.unlisted[0] } else { "{sensor.unlisted[0]}, ..." }
+  "{sensor.name} has {count} not in its index ({names}), so check that the index is complete"
+}
+
 // The paths start at the trial's folder. A chunk that's missing has a doubt in place of a path.
 pub data Listing { paths: List<Text> = [], doubts: List<Text> = [] }
 
@@ -84,6 +91,7 @@ pub fn doubts(trial: Trial) -> List<Text> {
   }
 
   for sensor in trial.sensors {
+    if not sensor.unlisted.is_empty() { found.push(unlisted_files(sensor)) }
     for at, chunk in sensor.index.chunks {
       if sensor.action(at) == :report_missing { found.push(missing_chunk(sensor, chunk.file)) }
     }

@@ -19,6 +19,7 @@ pub type Sensor {
   pub readonly offset: Reading?,
   pub readonly stored: List<Stored>,
   pub readonly fates: List<Fate>,
+  pub readonly unlisted: List<Text>,  // The files in its folder that have no row in the index.
 } where stored.size == index.chunks.size and fates.size == index.chunks.size
   // A kept chunk only needs kept ones.
   claim every at, chunk in @index.chunks {
@@ -30,15 +31,16 @@ pub fn Sensor.new(
   take index: Index,
   offset: Reading?,
   take stored: List<Stored>,
+  take unlisted: List<Text>,
   windows: [Span],
 ) -> Sensor {
   require stored.size == index.chunks.size
   claim result.is_planned_for(windows)
   claim result.name == name and result.offset == offset and result.stored == stored
-  claim result.index.chunks == index.chunks
+  claim result.index.chunks == index.chunks and result.unlisted == unlisted
 
   fates = retention.decide(index, offset, windows)
-  Sensor { name, index, offset, stored, fates }
+  Sensor { name, index, offset, stored, fates, unlisted }
 }
 
 pub fn Sensor.is_planned_for(self, windows: [Span]) -> Bool {

@@ -10,7 +10,7 @@ fn planned(rows: Str, offset: Reading, marks: [Mark]) -> Sensor {
     Stored { place: if chunk.file == "lost" { :nowhere } else { :sensor_folder }, bytes: 1 }
   })
 
-  Sensor("imu", listed, offset, stored, marks.map(mark => mark.window))
+  Sensor("imu", listed, offset, stored, [], marks.map(mark => mark.window))
 }
 
 // Returns the row of moments and the sensor's row.

@@ -1,7 +1,7 @@
 // Reads a trial's folder, and works out what to keep. Nothing here changes a file.
 import io
 import ./clock { Reading, Span }
-import ./index
+import ./index { Chunk, Index }
 import ./moments { Mark }
 import ./offsets
 import ./sensor { Sensor, Stored }
@@ -20,10 +20,12 @@ pub type Trial {
   claim @windows == @marks.map(mark => mark.window)
   claim every sensor in @sensors { sensor.is_planned_for(@windows) }
 
-// Whether every kept chunk was found, and no stray.
+// Whether every kept chunk was found, and no stray or unlisted file.
 pub spec fn Trial.is_accounted_for(self) -> Bool {
   @strays.by_folder.is_empty() and every sensor in @sensors {
-    every at, fate in sensor.fates { fate == :unneeded or sensor.stored[at].place != :nowhere }
+    sensor.unlisted.is_empty() and every at, fate in sensor.fates {
+      fate == :unneeded or sensor.stored[at].place != :nowhere
+    }
   }
 }
 
@@ -70,12 +72,16 @@ spec fn was_located(sensor: Sensor) -> Bool {
   }
 }
 
+spec fn lists_all(chunks: [Chunk], present: Contents) -> Bool {
+  every file, _ in present {
+    file == index.file_name or any chunk in chunks { chunk.file == file }
+  }
+}
+
 // Whether the sensor's index lists every other file in its folder.
 spec fn is_fully_indexed(sensor: Sensor) -> Bool {
   any list_files(_, home) returned present {
-    home == sensor.name and every file, _ in present {
-      file == index.file_name or any chunk in sensor.index.chunks { chunk.file == file }
-    }
+    home == sensor.name and lists_all(sensor.index.chunks, present)
   }
 }
 
@@ -117,7 +123,7 @@ pub fn load(root: io.Folder) -> Trial uses files.read {
 
   var sensors = List<Sensor>(), oddities = List<Text>(), strays = Strays()
   for name in sensor_names(root, edit oddities) {
-    sensors.push(load_sensor(root, name, clocks.of(name), windows, edit oddities, edit strays))
+    sensors.push(load_sensor(root, name, clocks.of(name), windows, edit strays))
   }
 
   for name in clocks.sensors() {
@@ -169,7 +175,6 @@ fn load_sensor(
   name: Str,
   offset: Reading?,
   windows: [Span],
-  edit oddities: List<Text>,
   edit strays: Strays,
 ) -> Sensor {
   claim if succeeds { result.is_planned_for(windows) }
@@ -180,14 +185,11 @@ fn load_sensor(
       and was_located(result)
   }
 
+  claim if succeeds and result.unlisted.is_empty() { is_fully_indexed(result) }
+
   listed = read_sheet(root, "{name}/{index.file_name}", text => index.parse(text))
   present = list_files(root, name)
   discarded = list_files(root, "{discard_folder}/{name}")
-
-  unlisted = present.count((file, _) => file != index.file_name and not listed.lists(file))
-  if unlisted > 0 {
-    oddities.push("{name} has {unlisted.with_noun("file", "files")} not in its index, left alone")
-  }
 
   for file, stat in unaccounted(listed, present, discarded) {
     strays.add(root, "{discard_folder}/{name}", file, stat)
@@ -199,7 +201,13 @@ fn load_sensor(
     }
   })
 
-  Sensor(name, listed, offset, stored, windows)
+  Sensor(name, listed, offset, stored, find_unlisted(listed, present), windows)
+}
+
+fn find_unlisted(listed: Index, present: Contents) -> List<Text> {
+  claim if result.is_empty() { lists_all(listed.chunks, present) }
+
+  present.keys().filter(file => file != index.file_name and not listed.lists(file))
 }
 
 fn list_files(root: io.Folder, path: Str) -> Contents {
