@@ -428,6 +428,31 @@ test "needs lists one moment's files, wherever they are" with scenarios {
   })
 }
 
+test "needs warns of a sensor that it had to leave out" with scenarios {
+  with_trial(() => {
+    remove_file("run/lidar/index.csv")
+    expect run_command("needs run 1") == CommandResult {
+      stdout: "thermal/t1\nthermal/t2\n",
+      stderr: """
+        trimmer: lidar has no index.csv, so it's left alone
+        trimmer: clocks.csv lists lidar, but there's no such sensor
+
+        """,
+    }
+  })
+}
+
+test "needs warns of an offset that misses the recording" with scenarios {
+  with_trial(() => {
+    write_file("run/clocks.csv", "sensor,offset\nlidar,100\nthermal,0\n")
+    expect run_command("needs run 1") == CommandResult {
+      exit_code: 1,
+      stdout: "thermal/t1\nthermal/t2\n",
+      stderr: "trimmer: lidar recorded nothing in any moment, so check its offset\n",
+    }
+  })
+}
+
 // Gives a file a second name, as a move that's cut short can.
 fn hard_link(from: Path, at: Path) {
   main_host().run_function(() => file_details.make_hard_link(from, at))
