@@ -546,7 +546,7 @@ fn check_round(sensors: [List<Recorded>], round: Round) {
   preview = run_command("preview run")
   trimmed = run_command("trim run")
   expect trimmed.stdout.starts_with(preview.stdout) and trimmed.stderr == preview.stderr
-  expect trimmed.stderr == round.warnings(sensors)
+  expect trimmed.stderr == round.warnings(sensors, round.windows().size)
   expect trimmed.exit_code == if trimmed.stderr == "" { 0 } else { 1 }
   expect preview.exit_code == trimmed.exit_code
 
@@ -567,7 +567,12 @@ fn check_round(sensors: [List<Recorded>], round: Round) {
     }
   }
 
-  expect run_command("needs run 1") == CommandResult { stdout: first_needs }
+  warnings = round.warnings(sensors, 1)
+  expect run_command("needs run 1") == CommandResult {
+    exit_code: if warnings == "" { 0 } else { 1 },
+    stdout: first_needs,
+    stderr: warnings,
+  }
 }
 
 fn write_sensors(sensors: [List<Recorded>]) {
@@ -621,5 +626,32 @@ test "whatever an index loses, the chunks that it no longer lists are counted" (
       expect result.stderr.contains("s0 has {stayed.with_noun("file", "files")} not in its index")
       expect result.exit_code == 1 and not result.stdout.contains("To free")
     }
+  })
+}
+
+test "whatever is gone or added, needs warns about a trial's one moment as a preview does" (
+  steps: [List<Step>; 2],
+  round: Round,
+  gone: List<u8>,
+  has_extra: [Bool; 4],
+) with scenarios {
+  sensors = steps.map(each => model.record(each))
+  scenarios.run(main, autostart: false, () => {
+    write_sensors(sensors)
+    check_round(sensors, Round { ..round, more: [] })
+
+    files = ["index.csv"] + sensors[0].map(chunk => chunk.file)
+    for choice in gone {
+      path = "run/s0/{files[Int(choice) % files.size]}"
+      if read_file(path) is not none { remove_file(path) }
+    }
+
+    for at, folder in ["s1", "photos", "discard", "discard/s1"] {
+      if has_extra[at] { write_file("run/{folder}/extra", "") }
+    }
+
+    preview = run_command("preview run")
+    listing = run_command("needs run 1")
+    expect listing.stderr == preview.stderr and listing.exit_code == preview.exit_code
   })
 }

@@ -98,8 +98,9 @@ fn has_recording(chunks: [Recorded], offset: Int?, window: Stretch) -> Bool {
   false
 }
 
-// Returns the warnings about offsets and moments that miss the recording.
-pub fn Round.warnings(self, sensors: [List<Recorded>]) -> Text {
+// Returns the warnings about offsets that miss the recording, and about those of the first
+// `moments` that do.
+pub fn Round.warnings(self, sensors: [List<Recorded>], moments: Int) -> Text {
   var text = "", recorded_moments = Set<Int>()
   for at, chunks in sensors {
     var is_in_a_moment = false
@@ -114,7 +115,7 @@ pub fn Round.warnings(self, sensors: [List<Recorded>]) -> Text {
     }
   }
 
-  for number in 0..@windows().size {
+  for number in 0..moments {
     if @offsets.any(offset => offset is not none) and not recorded_moments.has(number) {
       text += "trimmer: no sensor is known to have recorded moment {number + 1}, so check its times\n"
     }
