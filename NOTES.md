@@ -35,7 +35,7 @@
 - A folder with no index and a link to a folder are left alone, with a warning that doesn't change
   the exit code.
 - A file that no index lists, in a sensor's folder or the discard folder, is left alone too, and
-  nothing is kept for its sake. But `preview` and `trim` exit with 1. Any file counts, even a hidden
+  nothing is kept for its sake. But every command exits with 1. Any file counts, even a hidden
   one, apart from a discarded `spare-N` that's one file with a listed chunk.
 - A chunk, a CSV file or the discard folder can't be a link, and no sensor can be named "discard".
 - Indexes are never rewritten, so they still list the discarded chunks. A chunk that's gone is only
@@ -43,7 +43,8 @@
 - If a chunk's name is in both its sensor's folder and the discard folder, the trial is refused,
   unless they're one file, as a power cut can leave it. If that isn't needed, it moves as `spare-N`.
 - A moment needs every chunk of a sensor whose offset is unknown.
-- `needs` prints paths from the trial's folder, with `discard/` first if the chunk is there now.
+- `needs` prints paths from the trial's folder, with `discard/` first if the chunk is there now. It
+  gives the preview's warnings, apart from those that only affect other moments.
 - The timeline and the stretches leave out calibrations. A stretch ends at a chunk that's unneeded
   or missing, and not at a pause in the recording.
 - A command waits for a trim of the same trial to finish.

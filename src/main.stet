@@ -50,9 +50,13 @@ fn load(root: io.Folder) -> Trial {
   }
 }
 
+fn point_out_oddities(loaded: Trial) {
+  for oddity in loaded.oddities { say(oddity) }
+}
+
 fn show(loaded: Trial, width: Width) {
   print(report.preview(loaded, width))
-  for oddity in loaded.oddities { say(oddity) }
+  point_out_oddities(loaded)
 }
 
 // Prints each doubt, and returns the exit code.
@@ -85,9 +89,10 @@ fn list_needs(path: Path, number: Int) -> u8 {
     fail Failure.refused("there's no moment {number}: they go from 1 to {loaded.marks.size}")
   }
 
-  listing = replay.list(loaded.sensors, loaded.marks[number - 1].window)
-  print(listing.paths.map(file => "{printf.replace_control_chars(file)}\n").join(""))
-  raise(listing.doubts)
+  paths = replay.paths(loaded.sensors, loaded.marks[number - 1].window)
+  print(paths.map(file => "{printf.replace_control_chars(file)}\n").join(""))
+  point_out_oddities(loaded)
+  raise(replay.doubts(loaded, only: number - 1))
 }
 
 fn trim(path: Path, width: Width) -> u8 {

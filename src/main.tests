@@ -425,6 +425,10 @@ test "needs lists one moment's files, wherever they are" with scenarios {
       stdout: "lidar/cal\ndiscard/lidar/s2\n" + thermal,
       stderr: "trimmer: lidar/d3 is needed, but it's missing\n",
     }
+
+    // The first moment doesn't need that chunk.
+    expect run_command("needs run 1")
+      == CommandResult { stdout: "lidar/cal\nlidar/s1\nlidar/d1\n" + thermal }
   })
 }
 

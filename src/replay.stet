@@ -1,15 +1,20 @@
 // Finds what each moment needs for its replay, and what stands in the way.
 import printf
 import ./clock { Span }
-import ./retention
+import ./retention { Fate }
 import ./sensor { Sensor, Tally }
 import ./trial { Trial, discard_folder }
+
+// Returns what the sensor would keep if this were the only window.
+fn fates_for(sensor: Sensor, window: Span) -> List<Fate> {
+  retention.decide(sensor.index, sensor.offset, [window])
+}
 
 // Returns the positions of the chunks that a replay of the window reads, each after those it needs.
 // If the sensor's offset is unknown, that could be any of them.
 fn needed_chunks(sensor: Sensor, window: Span) -> List<Size> {
   var needed = List<Size>()
-  for at, fate in retention.decide(sensor.index, sensor.offset, [window]) {
+  for at, fate in fates_for(sensor, window) {
     if fate.is_kept() { needed.push(at) }
   }
 
@@ -47,8 +52,22 @@ pub fn assess(sensors: [Sensor], window: Span) -> Replay {
   Replay { needs, gaps }
 }
 
-fn missing_chunk(sensor: Sensor, file: Str) -> Text {
-  "{sensor.name}/{file} is needed, but it's missing"
+// Finds the files that a replay of the window reads, wherever they are now. The paths start at the
+// trial's folder. A chunk that's missing is left out, and `doubts` reports it.
+pub fn paths(sensors: [Sensor], window: Span) -> List<Text> {
+  var found = List<Text>()
+  for sensor in sensors {
+    for at in needed_chunks(sensor, window) {
+      file = sensor.index.chunks[at].file
+      match sensor.stored[at].place {
+        :sensor_folder | :both_folders => found.push("{sensor.name}/{file}")
+        :discard_folder => found.push("{discard_folder}/{sensor.name}/{file}")
+        :nowhere => {}
+      }
+    }
+  }
+
+  found
 }
 
 // Such a file may be a chunk of a moment, and nobody can tell which others it needs.
@@ -58,30 +77,12 @@ fn unlisted_files(sensor: Sensor) -> Text {
   "{sensor.name} has {count} not in its index ({names}), so check that the index is complete"
 }
 
-// The paths start at the trial's folder. A chunk that's missing has a doubt in place of a path.
-pub data Listing { paths: List<Text> = [], doubts: List<Text> = [] }
-
-// Finds the files that a replay of the window reads, wherever they are now.
-pub fn list(sensors: [Sensor], window: Span) -> Listing {
-  var listing = Listing {}
-  for sensor in sensors {
-    for at in needed_chunks(sensor, window) {
-      file = sensor.index.chunks[at].file
-      match sensor.stored[at].place {
-        :sensor_folder | :both_folders => listing.paths.push("{sensor.name}/{file}")
-        :discard_folder => listing.paths.push("{discard_folder}/{sensor.name}/{file}")
-        :nowhere => listing.doubts.push(missing_chunk(sensor, file))
-      }
-    }
-  }
-
-  listing
-}
-
 // Returns the reasons to look again before the discard folder is deleted. A wrong offset or a
 // mistyped moment can't be told from a right one, but it often misses the recording altogether.
-pub fn doubts(trial: Trial) -> List<Text> {
-  claim if result.is_empty() { trial.is_accounted_for() }
+//
+// If `only` is a moment's position, this leaves out what only affects the other moments.
+pub fn doubts(trial: Trial, only: Size? = none) -> List<Text> {
+  claim if only is none and result.is_empty() { trial.is_accounted_for() }
 
   var found = List<Text>()
   for folder, amount in trial.strays.by_folder {
@@ -92,8 +93,12 @@ pub fn doubts(trial: Trial) -> List<Text> {
 
   for sensor in trial.sensors {
     if not sensor.unlisted.is_empty() { found.push(unlisted_files(sensor)) }
+
+    fates = if only is some(at) { fates_for(sensor, trial.windows[at]) } else { sensor.fates }
     for at, chunk in sensor.index.chunks {
-      if sensor.action(at) == :report_missing { found.push(missing_chunk(sensor, chunk.file)) }
+      if fates[at].is_kept() and sensor.stored[at].place == :nowhere {
+        found.push("{sensor.name}/{chunk.file} is needed, but it's missing")
+      }
     }
 
     if not sensor.index.chunks.is_empty()
@@ -104,6 +109,7 @@ pub fn doubts(trial: Trial) -> List<Text> {
 
   if trial.sensors.all(sensor => sensor.offset is none) { return found }
   for at, window in trial.windows {
+    if only is some(chosen) and chosen != at { continue }
     if trial.sensors.all(sensor => sensor.offset is none or is_silent(sensor, window)) {
       found.push("no sensor is known to have recorded moment {at + 1}, so check its times")
     }
