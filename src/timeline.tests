@@ -60,3 +60,8 @@ test "a stretch ends at a chunk that's missing" {
   rows = "a,snapshot,0,1,,\nlost,snapshot,1,2,,\nb,snapshot,2,3,,"
   expect stretches(rows, ",0,3") == ["0 to 1 s", "2 to 3 s"]
 }
+
+test "a stretch doesn't run through a discarded chunk that began before a kept one" {
+  rows = "s0,snapshot,0,0,,\nd0,delta,0,60,s0,\ns1,snapshot,30,30,,\nd1,delta,60,90,s1,"
+  expect stretches(rows, ",70,75") == ["30 to 30 s", "60 to 90 s"]
+}
