@@ -1,4 +1,4 @@
-import ./clock { Reading }
+import ./clock { Reading, Seconds }
 import ./index
 import ./moments
 import ./sensor { Stored }
@@ -64,4 +64,65 @@ test "a stretch ends at a chunk that's missing" {
 test "a stretch doesn't run through a discarded chunk that began before a kept one" {
   rows = "s0,snapshot,0,0,,\nd0,delta,0,60,s0,\ns1,snapshot,30,30,,\nd1,delta,60,90,s1,"
   expect stretches(rows, ",70,75") == ["30 to 30 s", "60 to 90 s"]
+}
+
+type Second = Int where 0 <= it <= 6
+type Outcome = kept | unneeded | lost
+data Recorded { from: Second, to: Second, outcome: Outcome }
+
+fn Recorded.span(self) -> Span {
+  Span { start: Seconds(min(@from, @to)), end: Seconds(max(@from, @to)) }
+}
+
+// Returns the stretches of these snapshots. Each that's needed is the base of a delta in a much
+// later moment, so that any of them can be kept without the others.
+fn stretches_of(chunks: [Recorded]) -> List<Span> {
+  var rows = "file,kind,start,end,base,calibration\n", stored = List<Stored>()
+  for at, chunk in chunks {
+    rows += "s{at},snapshot,{chunk.span().start},{chunk.span().end},,\n"
+    stored.push(Stored {
+      place: if chunk.outcome == :lost { :nowhere } else { :sensor_folder },
+      bytes: 1,
+    })
+
+    if chunk.outcome == :unneeded { continue }
+    rows += "d{at},delta,99,99,s{at},\n"
+    stored.push(Stored { place: :nowhere, bytes: 0 })
+  }
+
+  kept_stretches(Sensor("imu", index.parse(rows), 0, stored, [], [Span { start: 99, end: 99 }]))
+}
+
+fn is_within(spans: [Span], half_seconds: Int) -> Bool {
+  spans.any(span => span.start.units <= half_seconds * 500_000_000 <= span.end.units)
+}
+
+fn check_stretches(chunks: [Recorded]) {
+  found = stretches_of(chunks)
+  kept = chunks.filter(chunk => chunk.outcome == :kept).map(chunk => chunk.span())
+  dropped = chunks.filter(chunk => chunk.outcome != :kept).map(chunk => chunk.span())
+  for instant in 0..=12 {
+    if is_within(kept, instant) {
+      expect is_within(found, instant)
+    } else if is_within(dropped, instant) {
+      expect not is_within(found, instant)
+    }
+  }
+
+  // Each begins and ends with a kept chunk, and only a dropped one parts it from the next.
+  for at, stretch in found {
+    expect kept.any(span => span.start == stretch.start)
+    expect kept.any(span => span.end == stretch.end)
+    if found.get(at + 1) is some(next) {
+      expect stretch.end < next.start
+      expect dropped.any(span => span.overlaps(Span { start: stretch.end, end: next.start }))
+    }
+  }
+}
+
+// A few chunks leave more gaps than many do, so this tries each short run of them.
+test "stretches hold all that's kept, and beyond that only pauses" (chunks: [Recorded; 24]) {
+  for count in 0..=6 {
+    for first in 0..=chunks.size - count { check_stretches(chunks[first..first + count]) }
+  }
 }
