@@ -45,6 +45,6 @@
 - A moment needs every chunk of a sensor whose offset is unknown.
 - `needs` prints paths from the trial's folder, with `discard/` first if the chunk is there now. It
   gives the preview's warnings, apart from those that only affect other moments.
-- The timeline and the stretches leave out calibrations. A stretch ends at a chunk that's unneeded
-  or missing, and not at a pause in the recording.
+- The timeline and the stretches leave out calibrations. A stretch ends at a time that only an
+  unneeded or missing chunk recorded, and not at a pause in the recording.
 - A command waits for a trim of the same trial to finish.

@@ -3,7 +3,7 @@
 // Calibrations are left out, since one that was made weeks earlier would squash the whole trial
 // into a column.
 import unicode
-import ./clock { Span }
+import ./clock { Seconds, Span }
 import ./moments { Mark }
 import ./sensor { Sensor }
 
@@ -131,21 +131,23 @@ pub fn draw(marks: [Mark], sensors: [Sensor], width: Width) -> Text {
   unicode.format_table(rows, []) + legend() + "\n"
 }
 
-// A stretch runs on until a chunk that isn't kept. It doesn't end at a pause in the recording,
-// since many sensors have one after every chunk.
+// A stretch runs on until a time that only a dropped chunk recorded. It doesn't end at a pause in
+// the recording, since many sensors have one after every chunk.
 pub fn kept_stretches(sensor: Sensor) -> List<Span> {
-  var stretches = List<Span>(), is_running = false
+  // Chunks may overlap, so the dropped one that ends last isn't always the latest to start.
+  var stretches = List<Span>(), dropped_until: Seconds? = none
   for piece in pieces_of(sensor) {
-    is_kept = piece.shade is :marked | :supporting
-    if is_kept {
-      if edit stretches.last() is some(last) and (is_running or last.overlaps(piece.span)) {
-        last = last.hull(piece.span)
-      } else {
-        stretches.push(piece.span)
-      }
+    if piece.shade is not :marked | :supporting {
+      dropped_until = max(dropped_until else piece.span.end, piece.span.end)
+      continue
     }
 
-    is_running = is_kept
+    if edit stretches.last() is some(last)
+        and (last.overlaps(piece.span) or (dropped_until else last.end) <= last.end) {
+      last = last.hull(piece.span)
+    } else {
+      stretches.push(piece.span)
+    }
   }
 
   stretches

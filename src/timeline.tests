@@ -1,4 +1,4 @@
-import ./clock { Reading, Seconds }
+import ./clock { Reading }
 import ./index
 import ./moments
 import ./sensor { Stored }
