@@ -20,3 +20,8 @@ test "a list with no moments is refused" {
     message: "no moment is marked, so everything would be discarded",
   }
 }
+
+test "a line of spaces is a blank row" {
+  expect parse("name,start,end\na,1,2\n \n")
+    == [Mark { name: "a", window: Span { start: 1, end: 2 } }]
+}
