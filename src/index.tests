@@ -23,6 +23,16 @@ test "a spreadsheet's marks, spaces, blank rows and extra columns are accepted" 
     == [Chunk { file: "s", kind: :snapshot, start: 1, end: 2, base: none, calibration: none }]
 }
 
+const blank_rows: List<Text> = ["", " ", "\t  ", ",,,,,", " , ,\t,,, ", `"","","","","",""`]
+
+test "a blank row changes nothing but the numbers of later lines" {
+  var lines = chain.lines().map(line => Text(line))
+  lines.insert(each(1..=lines.size), each(blank_rows))
+  ending = each("\n", "\r\n")
+  expect parse(lines.join(ending) + each("", ending)).chunks == parse(chain).chunks
+  expect mistake_in(lines.join(ending) + "{ending}e,delta,3,4,,") == "6: a delta needs a base"
+}
+
 test "a Unix time is exact to the nanosecond" {
   index = parse(header + "s,snapshot,1799330000.000000001,1799330001,,")
   expect index.chunks[0].start.units == 1_799_330_000_000_000_001
