@@ -31,7 +31,9 @@
 - A calibration whose own time is in a window is kept, even if no kept chunk names it.
 - A chunk can only need chunks of its own sensor.
 - A trial with no moments or no sensors is refused. So is one mistake in any of its CSV files.
-- Every heading is required. Extra columns, blank rows and spaces around a cell are ignored.
+- Every heading is required. Extra columns, blank rows and spaces around a cell are ignored. But a
+  row with commas needs a cell for each heading, no two headings can be the same, and no space can
+  be outside a cell's quotes.
 - A folder with no index and a link to a folder are left alone, with a warning that doesn't change
   the exit code.
 - A file that no index lists, in a sensor's folder or the discard folder, is left alone too, and

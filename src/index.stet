@@ -123,7 +123,8 @@ pub fn parse(text: Str) -> Index {
     }
   }
 
-  var index = Index {}, rows = sheet.open<Row>(text)
+  source = sheet.Source(text)
+  var index = Index {}, rows = sheet.open<Row>(source)
   while rows.next() is some(row) {
     index.add(row) catch refusal { fail rows.mistake(refusal.message) }
   }

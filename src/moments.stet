@@ -31,7 +31,8 @@ pub fn parse(text: Str) -> List<Mark> {
     }
   }
 
-  var marks = List<Mark>(), rows = sheet.open<Row>(text)
+  source = sheet.Source(text)
+  var marks = List<Mark>(), rows = sheet.open<Row>(source)
   while rows.next() is some(row) {
     if row.end < row.start { fail rows.mistake("it ends before it starts") }
     marks.push(Mark { name: row.name else "", window: Span { start: row.start, end: row.end } })

@@ -24,7 +24,8 @@ pub fn parse(text: Str) -> Offsets {
     }
   }
 
-  var by_sensor = Map<Text, Reading?>(), rows = sheet.open<Row>(text)
+  source = sheet.Source(text)
+  var by_sensor = Map<Text, Reading?>(), rows = sheet.open<Row>(source)
   while rows.next() is some(row) {
     invariant every csv.Reader.decode<Row>(_, _) returned done {
       by_sensor.has(done.sensor) and by_sensor[done.sensor] == done.offset

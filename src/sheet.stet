@@ -5,10 +5,18 @@ pub data Mistake { line: Int, message: Text }
 
 pub type Sheet<Row: csv.Csv + Owned> { reader: csv.Reader }
 
+// A file's text, with each line of spaces emptied. The reader skips an empty line, but it would
+// refuse one of spaces as a row with too few cells.
+pub type Source { text: Text }
+
+pub fn Source.new(text: Str) -> Source {
+  Source { text: text.split('\n').map(line => if line.is_blank() { "" } else { line }).join("\n") }
+}
+
 // Every field of `Row` needs a column, since a misspelled heading that passed for an empty column
 // could cost a chunk its calibration.
-pub fn open<Row: csv.Csv + Owned>(text: Str) -> Sheet<Row> {
-  var reader = csv.named_reader(text, ',') catch e { fail malformed(e) }
+pub fn open<Row: csv.Csv + Owned>(source: Source) -> Sheet<Row> {
+  var reader = csv.named_reader(source.text, ',') catch e { fail malformed(e) }
   reader.rename_columns(name => name.trim()) catch e { fail malformed(e) }
   for column in csv.column_names<Row>() {
     if not reader.names.has(column) {
