@@ -19,6 +19,7 @@ claim never uses files except [
 ]
 
 claim never uses io.Folder.rename_new except [mover.apply]
+claim never uses mover.apply except [trim]
 
 // Keeps the sensor chunks that are needed to replay a trial's marked moments.
 type Command =
@@ -126,6 +127,10 @@ fn trim(path: Path, width: Width) -> u8 {
 }
 
 fn run(command: Command) -> u8 {
+  // Only the trim command trims, and its exit code is the trim's.
+  claim before trim(_, _) { command is :trim(_, _) }
+  claim if succeeds and command is :trim(_, _) { trim returned result }
+
   match command {
     :preview(folder, view) => preview(folder.path(), view.width)
     :trim(folder, view) => trim(folder.path(), view.width)
@@ -134,6 +139,9 @@ fn run(command: Command) -> u8 {
 }
 
 fn main() -> u8 {
+  // A command that fails never exits with 0.
+  claim if result == 0 { run never called or run returned 0 }
+
   command = cli.read<Command>("trimmer") catch e { return cli.report(e) }
   run(command) catch failure {
     (exit_code, message) = match failure {

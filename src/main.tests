@@ -502,6 +502,13 @@ test "a control character in a name doesn't reach the terminal" with scenarios {
   })
 }
 
+test "a control character in the trial's path doesn't reach the terminal" with scenarios {
+  with_trial(() => {
+    main_host().run_function(() => io.rename("run", "r\u{1b}"))
+    expect run_command("trim r\u{1b}").stdout.ends_with(", delete r\u{fffd}/discard.\n")
+  })
+}
+
 test "needs refuses a number that no moment has" with scenarios {
   with_trial(() => {
     number = each(Int.min_value(), 0, 2)
