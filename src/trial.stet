@@ -123,6 +123,11 @@ pub fn load(root: io.Folder) -> Trial uses files.read {
 
   var sensors = List<Sensor>(), oddities = List<Text>(), strays = Strays()
   for name in sensor_names(root, edit oddities) {
+    // The prover can find this by itself, but only by a long search.
+    invariant every sensor in sensors {
+      if sensor.unlisted.is_empty() { is_fully_indexed(sensor) }
+    }
+
     sensors.push(load_sensor(root, name, clocks.of(name), windows, edit strays))
   }
 
