@@ -12,6 +12,21 @@
 - **Does rule 8 have to hold through a power cut too?** It's assumed not. A disk may save the moves
   in any order, so a chain that was being moved can stay split between the two folders until the
   next trim. No chunk is lost. Ruling that out would take a sync for each link of a chain.
+- **Do the sensors' folders hold anything but chunks?** It's assumed not, so any other file there
+  counts as a chunk that lost its row, and a trim won't advise deleting. If they do, say which
+  names to pass over.
+- **Should a CSV file have to end with a line break?** It doesn't, since spreadsheets and editors
+  often leave it off. So if a full disk cuts an index just before its last row's calibration, that
+  calibration can be discarded with no warning. A cut offset or end time is likewise read as a
+  smaller one. Requiring the line break would catch these.
+- **May a cell run over several lines?** It may, as in any CSV. So two bare `"` that are typed as
+  ditto marks in moments.csv make one cell of what's between them, and a moment is lost with no
+  warning. Refusing such cells would also refuse a spreadsheet's notes of several lines.
+- **Should an empty chunk count as missing?** It doesn't, since a sensor may have had nothing to
+  write. So a needed chunk that a full disk left empty passes for a whole one.
+- **Is a trial ever a whole disk, or spread over several?** It's assumed not. A folder that can't be
+  read, such as lost+found, gets the trial refused, and a sensor on a disk of its own stops every
+  trim with exit code 3. A trim also needs room to make its folders. None of these loses a chunk.
 
 ## Rules that must always hold
 1. Every recorded instant within a marked window remains replayable, for every sensor.
@@ -47,6 +62,8 @@
 - A moment needs every chunk of a sensor whose offset is unknown.
 - `needs` prints paths from the trial's folder, with `discard/` first if the chunk is there now. It
   gives the preview's warnings, apart from those that only affect other moments.
+- What's printed has a stand-in for each control character or byte that isn't UTF-8, so `needs`
+  can't give a usable path for a name that has one.
 - The timeline and the stretches leave out calibrations. A stretch ends at a time that only an
   unneeded or missing chunk recorded, and not at a pause in the recording.
 - A command waits for a trim of the same trial to finish.

@@ -90,7 +90,7 @@ trim. They don't cover what a disk remembers after a power cut.
 
 **Only tested:**
 - That a valid trial is accepted, and that each kind of mistake is refused.
-- Turning cells into names and times, and finding the sensors' folders.
+- Turning a file's text into rows, and cells into names and times. Finding the sensors' folders.
 - Finding the files in the discard folder that no index accounts for.
 - The warnings about an offset or a moment that misses the recording, the paths that `needs` lists,
   and all else that's printed, including that the preview shows the plan correctly.
@@ -101,4 +101,6 @@ Whole trims and their warnings are compared with a simple model. Trims are also 
 change to the disk, and are run with simulated kills, power cuts, disk errors and a second command
 at the same time.
 
-The index is trusted. Chunks are never opened, so a wrong index or a damaged chunk goes unnoticed.
+The index is trusted. Chunks are never opened, so a wrong row or a damaged chunk, even an empty
+one, goes unnoticed. So does a CSV file that's cut short within the last cell of a row, unless that
+leaves a chunk unlisted.
