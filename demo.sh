@@ -1,5 +1,5 @@
 #!/bin/sh
-# Makes a five-minute trial to try the trimmer on, in a new folder. Its chunks are only zeros.
+# Makes a five-minute trial to try the trimmer on, in a new folder. Its readings are only zeros.
 set -eu
 
 trial=${1:?usage: demo.sh NEW_FOLDER}
@@ -24,7 +24,7 @@ record() {
   {
     echo file,kind,start,end,base,calibration
     echo "cal.yaml,calibration,$2,$2,,"
-    : > "$trial/$1/cal.yaml"
+    echo 'scale: 1' > "$trial/$1/cal.yaml"
     n=0
     while [ $((n * $3)) -lt 300 ]; do
       times=$(($2 + n * $3)),$(($2 + (n + 1) * $3))

@@ -30,40 +30,40 @@ test "a blank row changes nothing but the numbers of later lines" {
   lines.insert(each(1..=lines.size), each(blank_rows))
   ending = each("\n", "\r\n")
   expect parse(lines.join(ending) + each("", ending)).chunks == parse(chain).chunks
-  expect mistake_in(lines.join(ending) + "{ending}e,delta,3,4,,") == "6: a delta needs a base"
+  expect mistake_in(lines.join(ending) + "{ending}e,delta,3,4,,\n") == "6: a delta needs a base"
 }
 
 test "a Unix time is exact to the nanosecond" {
-  index = parse(header + "s,snapshot,1799330000.000000001,1799330001,,")
+  index = parse(header + "s,snapshot,1799330000.000000001,1799330001,,\n")
   expect index.chunks[0].start.units == 1_799_330_000_000_000_001
 }
 
 test "a broken chain is refused" {
-  expect mistake_in(chain + "e,delta,3,4,,") == "5: a delta needs a base"
-  expect mistake_in(chain + "e,snapshot,3,4,d,") == "5: only a delta has a base"
-  expect mistake_in(chain + "e,delta,3,4,{each("lost", "cal", "e", "f")},\nf,snapshot,4,5,,")
+  expect mistake_in(chain + "e,delta,3,4,,\n") == "5: a delta needs a base"
+  expect mistake_in(chain + "e,snapshot,3,4,d,\n") == "5: only a delta has a base"
+  expect mistake_in(chain + "e,delta,3,4,{each("lost", "cal", "e", "f")},\nf,snapshot,4,5,,\n")
     == "5: its base isn't a snapshot or a delta on an earlier line"
-  expect mistake_in(chain + "e,delta,3,4,d,{each("lost", "s", "e")}")
+  expect mistake_in(chain + "e,delta,3,4,d,{each("lost", "s", "e")}\n")
     == "5: its calibration isn't a calibration on an earlier line"
 }
 
 test "a name is one file of the sensor's folder, and is listed once" {
-  expect mistake_in(header + "{each("../x", "/x", "a/b", ".", "..", "index.csv")},snapshot,0,1,,")
+  expect mistake_in(header + "{each("../x", "/x", "a/b", ".", "..", "index.csv")},snapshot,0,1,,\n")
     == "2: the file has to be the name of a chunk in this folder"
-  expect mistake_in(chain + "s,snapshot,3,4,,") == "5: this file is already listed"
+  expect mistake_in(chain + "s,snapshot,3,4,,\n") == "5: this file is already listed"
 }
 
 test "a mistake in a heading or a cell is refused" {
   expect mistake_in("") == "1: there's no column named file"
   expect mistake_in("file,kind,start,end,base,calib\n") == "1: there's no column named calibration"
-  expect mistake_in(header + "s,snapshot,2,1,,") == "2: it ends before it starts"
-  expect mistake_in(header + "s,snapshot,0,1")
+  expect mistake_in(header + "s,snapshot,2,1,,\n") == "2: it ends before it starts"
+  expect mistake_in(header + "s,snapshot,0,1\n")
     == "2: a row has a different number of cells than the header"
-  expect mistake_in(header + "s,full,0,1,,")
+  expect mistake_in(header + "s,full,0,1,,\n")
     == "2: kind must be one of the allowed values (snapshot, delta, calibration)"
-  expect mistake_in(header + "s,snapshot,{each("x", "1e3", "0.0000000001")},1,,")
+  expect mistake_in(header + "s,snapshot,{each("x", "1e3", "0.0000000001")},1,,\n")
     == "2: start must be a number with at most 9 decimal places"
-  expect mistake_in(header + "s,snapshot,0,4000000001,,")
+  expect mistake_in(header + "s,snapshot,0,4000000001,,\n")
     == "2: end must be -4000000000 to 4000000000"
 }
 

@@ -14,6 +14,7 @@ const lidar_index = """
   d2,delta,120,130,d1,
   s2,snapshot,130,140,,cal
   d3,delta,140,160,s2,
+
   """
 
 const thermal_index = "file,kind,start,end,base,calibration\nt1,snapshot,0,9,,\nt2,delta,9,20,t1,\n"
@@ -321,7 +322,7 @@ test "a discarded chunk whose index is gone isn't safe to delete" with scenarios
 test "a discarded chunk whose row is gone isn't safe to delete" with scenarios {
   with_trial(() => {
     expect run_command("trim run").exit_code == 0
-    write_file("run/lidar/index.csv", lidar_index.lines()[..6].join("\n"))
+    write_file("run/lidar/index.csv", lidar_index.lines()[..6].join("\n") + "\n")
     expect_strays("discard/lidar holds 1 file (2 B)")
     expect chunks_in("discard/lidar") == "d2 s2 d3"
   })
@@ -330,7 +331,7 @@ test "a discarded chunk whose row is gone isn't safe to delete" with scenarios {
 test "the base of a chunk that its index never got isn't safe to delete" with scenarios {
   with_trial(() => {
     // The second moment is in lidar's d3, which builds on s2. Thermal recorded it too.
-    write_file("run/lidar/index.csv", lidar_index.lines()[..6].join("\n"))
+    write_file("run/lidar/index.csv", lidar_index.lines()[..6].join("\n") + "\n")
     write_file("run/moments.csv", "name,start,end\nvíctima,12,15\nstuck,45,46\n")
     write_file("run/clocks.csv", "sensor,offset\nlidar,-100\nthermal,40\n")
     expect run_command("preview run").exit_code == 1
@@ -374,7 +375,7 @@ test "a link in the discard folder isn't followed, and isn't safe to delete" wit
 
 test "a spare doesn't take the name of a chunk" with scenarios {
   with_trial(() => {
-    write_file("run/lidar/index.csv", lidar_index + "\nspare-1,snapshot,200,210,,")
+    write_file("run/lidar/index.csv", lidar_index + "spare-1,snapshot,200,210,,\n")
     expect run_command("trim run").exit_code == 0
     hard_link("run/discard/lidar/d3", "run/lidar/d3")
     expect run_command("trim run").exit_code == 0

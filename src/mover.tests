@@ -10,6 +10,7 @@ const lidar_index = """
   c2,calibration,30,30,,
   s2,snapshot,30,40,,c2
   d2,delta,40,50,s2,
+
   """
 
 // Each chunk of a chain needs the one before it.

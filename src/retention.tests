@@ -12,6 +12,7 @@ fn lidar() -> Index {
     d3,delta,40,50,s2,
     cal2,calibration,51,51,,
     d4,delta,52,60,s2,cal2
+
     """) catch e {
     panic("line {e.line} is valid")
   }
@@ -56,7 +57,8 @@ test "a sensor with an unknown offset keeps everything" {
 }
 
 test "the largest times and offsets add up" {
-  sensor = index.parse("file,kind,start,end,base,calibration\ns,snapshot,-4000000000,4000000000,,")
+  sensor =
+    index.parse("file,kind,start,end,base,calibration\ns,snapshot,-4000000000,4000000000,,\n")
   expect decide(sensor, each(-4_000_000_000, 4_000_000_000), [Span { start: 0, end: 0 }])
     == [:marked]
 }

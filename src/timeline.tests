@@ -5,7 +5,7 @@ import ./sensor { Stored }
 
 // Plans a sensor with these rows in its index. A chunk whose name is "lost" isn't on the disk.
 fn planned(rows: Str, offset: Reading, marks: [Mark]) -> Sensor {
-  listed = index.parse("file,kind,start,end,base,calibration\n{rows}")
+  listed = index.parse("file,kind,start,end,base,calibration\n{rows}\n")
   stored = listed.chunks.map(chunk => {
     Stored { place: if chunk.file == "lost" { :nowhere } else { :sensor_folder }, bytes: 1 }
   })

@@ -21,7 +21,7 @@ record() {
       else print "c" t ",delta," times ",c" t - 1 ","
     }
   }' > "run/$1/index.csv"
-  (cd "run/$1" && tail -n +2 index.csv | cut -d, -f1 | xargs touch)
+  (cd "run/$1" && awk -F, 'NR > 1 { print "x" > $1; close($1) }' index.csv)
   echo "$1,$3" >> run/clocks.csv
 }
 
