@@ -520,6 +520,44 @@ test "needs refuses a number that no moment has" with scenarios {
   })
 }
 
+const cam_index = """
+  file,kind,start,end,base,calibration
+  cal,calibration,0,0,,
+  0,snapshot,0,10,,cal
+  1,snapshot,10,20,,cal
+  2,snapshot,20,30,,cal
+
+  """
+
+const cam_files: List<Text> = ["cal", "0", "1", "2"]
+
+// A trial with one sensor, whose snapshots share a calibration. The one moment falls in the last.
+fn with_cam(scene: fn()) {
+  scenarios.run(main, autostart: false, () => {
+    write_file("t/moments.csv", "name,start,end\na,21,22\n")
+    write_file("t/clocks.csv", "sensor,offset\ncam,0\n")
+    write_file("t/cam/index.csv", cam_index)
+    for file in cam_files { write_file("t/cam/{file}", "x\n") }
+    scene()
+  })
+}
+
+fn expect_cam_refusal(message: Str) {
+  for command in ["trim t", "preview t", "needs t 1"] {
+    expect run_command(command) == CommandResult { exit_code: 2, stderr: "trimmer: {message}\n" }
+    expect cam_files.all(file => read_file("t/cam/{file}") == "x\n")
+  }
+}
+
+const cut_short = "it may be cut short, so check this row and then end the line"
+
+test "an index that's cut before its last calibration is refused" with scenarios {
+  with_cam(() => {
+    write_file("t/cam/index.csv", cam_index.trim_suffix("cal\n"))
+    expect_cam_refusal("t/cam/index.csv:5: {cut_short}")
+  })
+}
+
 // Runs a trim with faults, and checks that no chunk is lost and that `stays` never left. A trim
 // that says it has finished is followed by a power cut, and any other by a second trim.
 fn trim_with_faults(stays: Str) {
