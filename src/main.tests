@@ -679,6 +679,42 @@ test "whatever an index loses, the chunks that it no longer lists are counted" (
   })
 }
 
+test "wherever an index is cut, a trim that exits with 0 has kept what the whole one needs" (
+  steps: [List<Step>; 2],
+  round: Round,
+  bytes_lost: u16,
+  has_cr: Bool,
+) with scenarios {
+  sensors = steps.map(each => model.record(each))
+  scenarios.run(main, autostart: false, () => {
+    write_sensors(sensors)
+    write_file("run/moments.csv", round.moments_csv())
+    write_file("run/clocks.csv", round.clocks_csv())
+    whole = model.index_csv(sensors[1]).replace("\n", if has_cr { "\r\n" } else { "\n" })
+    left = whole[..whole.size - Int(bytes_lost) % (whole.size + 1)]
+    write_file("run/s1/index.csv", left)
+
+    result = run_command("trim run")
+    if result.exit_code == 0 {
+      for file in model.replay_files(sensors[1], round.offsets[1], round.windows()) {
+        expect read_file("run/s1/{file}") is not none
+      }
+    }
+
+    if left.ends_with("\n") {
+      is_clean = left == whole and round.warnings(sensors, round.windows().size) == ""
+      expect result.exit_code == if is_clean { 0 } else { 1 }
+      return
+    }
+
+    stderr = "trimmer: run/s1/index.csv:{max(left.lines().size, 1)}: {cut_short}\n"
+    expect result == CommandResult { exit_code: 2, stderr }
+    for at, chunks in sensors {
+      expect chunks.all(chunk => read_file("run/s{at}/{chunk.file}") is not none)
+    }
+  })
+}
+
 test "whatever is gone or added, needs warns about a trial's one moment as a preview does" (
   steps: [List<Step>; 2],
   round: Round,

@@ -52,10 +52,13 @@ spec fn was_read(path: Str, text: Str) -> Bool {
   any io.Folder.read_text(_, from, _) returned contents { from == path and contents == text }
 }
 
-// Whether the sensor has the chunks that the index in its own folder lists.
+// Whether the sensor has the chunks that the index in its own folder lists, and that index doesn't
+// end partway through a line.
 spec fn has_own_index(sensor: Sensor) -> Bool {
   any index.parse(text) returned listed {
-    was_read("{sensor.name}/{index.file_name}", text) and sensor.index.chunks == listed.chunks
+    was_read("{sensor.name}/{index.file_name}", text)
+      and text.ends_with("\n")
+      and sensor.index.chunks == listed.chunks
   }
 }
 
