@@ -15,10 +15,6 @@
 - **Do the sensors' folders hold anything but chunks?** It's assumed not, so any other file there
   counts as a chunk that lost its row, and a trim won't advise deleting. If they do, say which
   names to pass over.
-- **Should a CSV file have to end with a line break?** It doesn't, since spreadsheets and editors
-  often leave it off. So if a full disk cuts an index just before its last row's calibration, that
-  calibration can be discarded with no warning. A cut offset or end time is likewise read as a
-  smaller one. Requiring the line break would catch these.
 - **May a cell run over several lines?** It may, as in any CSV. So two bare `"` that are typed as
   ditto marks in moments.csv make one cell of what's between them, and a moment is lost with no
   warning. Refusing such cells would also refuse a spreadsheet's notes of several lines.
@@ -40,12 +36,15 @@
    folder from its chain.
 9. A trim only advises deleting the discard folder if each file there is a chunk that no moment
    needs, or a second name for a chunk, and each sensor's index lists every file in its folder.
+10. Nothing moves if an index ends partway through a line.
 
 ## Other rules
 - Windows and chunks include both of their ends, so a chunk that only touches a window is kept.
 - A calibration whose own time is in a window is kept, even if no kept chunk names it.
 - A chunk can only need chunks of its own sensor.
 - A trial with no moments or no sensors is refused. So is one mistake in any of its CSV files.
+- An index that doesn't end with a line break is refused as cut short, even if it has no bytes or
+  its last line is blank. One that's cut inside a character is refused as not being UTF-8.
 - Every heading is required. Extra columns, blank rows and spaces around a cell are ignored. But a
   row with commas needs a cell for each heading, no two headings can be the same, and no space can
   be outside a cell's quotes.

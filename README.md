@@ -47,7 +47,9 @@ decimals, and within 4,000,000,000 of zero, so Unix times work.
   the cell is empty, or the sensor has no row, its offset is unknown.
 - **index.csv** has a row for each chunk, on the sensor's own clock. Its `kind` is `snapshot`,
   `delta` or `calibration`. A delta names the snapshot or delta that it builds on as its `base`. Any
-  chunk may name a `calibration`. Both have to be on earlier rows.
+  chunk may name a `calibration`. Both have to be on earlier rows. The file has to end with a line
+  break (LF or CRLF), or it's refused, since a full disk may have cut it short. The other two
+  needn't.
 
       file,kind,start,end,base,calibration
       cal.yaml,calibration,1000,1000,,
@@ -62,6 +64,7 @@ The proofs follow a trim from the rows of the CSV files to the renames that it a
   other chunks. Each row of moments.csv is a window, and there are no others.
 - A sensor has the index in its own folder, and the offset in its own row of clocks.csv. With no
   row, its offset is unknown.
+- Each sensor's index ends with a line break.
 - Each chunk is taken to be where the listings of its two folders have it.
 
 **The plan,** for any index, offset and windows:
@@ -102,5 +105,4 @@ change to the disk, and are run with simulated kills, power cuts, disk errors an
 at the same time.
 
 The index is trusted. Chunks are never opened, so a wrong row or a damaged chunk, even an empty
-one, goes unnoticed. So does a CSV file that's cut short within the last cell of a row, unless that
-leaves a chunk unlisted.
+one, goes unnoticed. So can a cut in moments.csv or clocks.csv.

@@ -1,7 +1,7 @@
 // A sensor's index: the chunks that it wrote, and what each one needs in order to be read.
 import csv
 import ./clock { Reading, Span }
-import ./sheet
+import ./sheet { Mistake }
 
 pub const file_name = "index.csv"
 
@@ -120,6 +120,14 @@ pub fn parse(text: Str) -> Index {
   claim if succeeds {
     every chunk in result.chunks {
       any csv.Reader.decode<Row>(_, _) returned row { is_from(result.chunks, chunk, row) }
+    }
+  }
+
+  // A full disk can cut a row where what's left is valid, as it is just before the calibration.
+  if not text.ends_with("\n") {
+    fail Mistake {
+      line: text.count("\n") + 1,
+      message: "it may be cut short, so check this row and then end the line",
     }
   }
 

@@ -29,8 +29,15 @@ test "a blank row changes nothing but the numbers of later lines" {
   var lines = chain.lines().map(line => Text(line))
   lines.insert(each(1..=lines.size), each(blank_rows))
   ending = each("\n", "\r\n")
-  expect parse(lines.join(ending) + each("", ending)).chunks == parse(chain).chunks
+  expect parse(lines.join(ending) + ending).chunks == parse(chain).chunks
   expect mistake_in(lines.join(ending) + "{ending}e,delta,3,4,,\n") == "6: a delta needs a base"
+}
+
+test "an index has to end with a line break, even after a whole row or a blank one" {
+  cut_short = "it may be cut short, so check this row and then end the line"
+  expect mistake_in(chain.trim_suffix("\n") + each("", "\r")) == "4: {cut_short}"
+  expect mistake_in(chain + each(blank_rows[1..])) == "5: {cut_short}"
+  expect mistake_in("") == "1: {cut_short}"
 }
 
 test "a Unix time is exact to the nanosecond" {
@@ -54,7 +61,7 @@ test "a name is one file of the sensor's folder, and is listed once" {
 }
 
 test "a mistake in a heading or a cell is refused" {
-  expect mistake_in("") == "1: there's no column named file"
+  expect mistake_in("\n") == "1: there's no column named file"
   expect mistake_in("file,kind,start,end,base,calib\n") == "1: there's no column named calibration"
   expect mistake_in(header + "s,snapshot,2,1,,\n") == "2: it ends before it starts"
   expect mistake_in(header + "s,snapshot,0,1\n")

@@ -558,6 +558,22 @@ test "an index that's cut before its last calibration is refused" with scenarios
   })
 }
 
+test "an index that's cut inside a character is refused" with scenarios {
+  with_cam(() => {
+    write_file("t/cam/index.csv", concat([cam_index, "calibraci", "ó".bytes[..1]]))
+    expect_cam_refusal("t/cam/index.csv: it isn't UTF-8 text")
+  })
+}
+
+test "only an index has to end with a line break, which may be CRLF" with scenarios {
+  with_cam(() => {
+    write_file("t/moments.csv", "name,start,end\n\"stuck, 6\"\" step\",1,2\nb,21,22")
+    write_file("t/clocks.csv", "sensor,offset\ncam,0")
+    write_file("t/cam/index.csv", cam_index.replace("\n", "\r\n"))
+    expect run_command("needs t 2") == CommandResult { stdout: "cam/cal\ncam/2\n" }
+  })
+}
+
 // Runs a trim with faults, and checks that no chunk is lost and that `stays` never left. A trim
 // that says it has finished is followed by a power cut, and any other by a second trim.
 fn trim_with_faults(stays: Str) {
