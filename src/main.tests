@@ -574,6 +574,21 @@ test "only an index has to end with a line break, which may be CRLF" with scenar
   })
 }
 
+const several_lines = "a cell runs over several lines, so check this row's quotes"
+
+test "ditto marks that would swallow a moment are refused" with scenarios {
+  with_cam(() => {
+    write_file(
+      "t/moments.csv",
+      each(
+        "name,start,end\nstuck,1,2\n\",12,13\n\",21,22\n",
+        "name,start,end,operator\na,1,2,left\nb,12,13,\"\nc,21,22,\"\n",
+      ),
+    )
+    expect_cam_refusal("t/moments.csv:3: {several_lines}")
+  })
+}
+
 // Runs a trim with faults, and checks that no chunk is lost and that `stays` never left. A trim
 // that says it has finished is followed by a power cut, and any other by a second trim.
 fn trim_with_faults(stays: Str) {
