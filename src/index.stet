@@ -123,6 +123,8 @@ pub fn parse(text: Str) -> Index {
     }
   }
 
+  claim if succeeds { sheet.had_one_line_per_row() }
+
   // A full disk can cut a row where what's left is valid, as it is just before the calibration.
   if not text.ends_with("\n") {
     fail Mistake {

@@ -31,6 +31,8 @@ pub fn parse(text: Str) -> List<Mark> {
     }
   }
 
+  claim if succeeds { sheet.had_one_line_per_row() }
+
   source = sheet.Source(text)
   var marks = List<Mark>(), rows = sheet.open<Row>(source)
   while rows.next() is some(row) {

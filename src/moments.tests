@@ -25,3 +25,46 @@ test "a line of spaces is a blank row" {
   expect parse("name,start,end\na,1,2\n \n")
     == [Mark { name: "a", window: Span { start: 1, end: 2 } }]
 }
+
+// What an operator might type as a name or a note. Only `whole` cells are valid by themselves.
+table Cell | text: Str           | is_whole: Bool {
+  empty    | ""                  | true
+  word     | "stuck"             | true
+  quoted   | `"stuck, 6"" step"` | true
+  ditto    | `"`                 | false
+  opening  | `"stuck`            | false
+  closing  | `stuck"`            | false
+}
+
+data Line { name: Cell, note: Cell, is_blank: Bool }
+
+// Each line that isn't blank marks the second that's its position.
+fn check_lines(lines: [Line], ending: Str) {
+  var text = "name,start,end,note", starts = List<Reading>()
+  for at, line in lines {
+    text += ending
+    if line.is_blank { continue }
+    text += "{line.name.text},{at},{at},{line.note.text}"
+    starts.push(Reading(at))
+  }
+
+  is_valid = lines.all(line => line.is_blank or (line.name.is_whole and line.note.is_whole))
+  marks = parse(text) catch _ {
+    expect not is_valid or starts.is_empty()
+    return
+  }
+
+  expect marks.map(mark => mark.window.start) == starts
+}
+
+// One stray quote gets a whole file refused, so this tries each short run of the lines.
+test "if the moments are accepted, each line is blank or is a moment of its own" (
+  lines: [Line; 12],
+  has_cr: Bool,
+) {
+  for count in 1..=4 {
+    for first in 0..=lines.size - count {
+      check_lines(lines[first..first + count], if has_cr { "\r\n" } else { "\n" })
+    }
+  }
+}

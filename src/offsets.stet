@@ -24,6 +24,8 @@ pub fn parse(text: Str) -> Offsets {
     }
   }
 
+  claim if succeeds { sheet.had_one_line_per_row() }
+
   source = sheet.Source(text)
   var by_sensor = Map<Text, Reading?>(), rows = sheet.open<Row>(source)
   while rows.next() is some(row) {

@@ -13,9 +13,21 @@ pub fn Source.new(text: Str) -> Source {
   Source { text: text.split('\n').map(line => if line.is_blank() { "" } else { line }).join("\n") }
 }
 
+spec fn is_one_line(cells: [Text]) -> Bool {
+  every cell in cells { not cell.has('\n') }
+}
+
+// Whether no row that was read, even the headings or a blank one, took in the line after it.
+pub spec fn had_one_line_per_row() -> Bool {
+  (every csv.named_reader(_, _, _) returned reader { is_one_line(reader.names) })
+    and every csv.Reader.next(reader) returned has_row { not has_row or is_one_line(reader.row) }
+}
+
 // Every field of `Row` needs a column, since a misspelled heading that passed for an empty column
 // could cost a chunk its calibration.
 pub fn open<Row: csv.Csv + Owned>(source: Source) -> Sheet<Row> {
+  claim if succeeds { had_one_line_per_row() }
+
   var reader = csv.named_reader(source.text, ',') catch e { fail malformed(e) }
   reader.rename_columns(name => name.trim()) catch e { fail malformed(e) }
   for column in csv.column_names<Row>() {
@@ -41,6 +53,7 @@ pub fn Sheet.next(edit self) -> Row? {
   }
 
   claim if succeeds and result is none { was_read_to_end() }
+  claim if succeeds { had_one_line_per_row() }
 
   // The result is the one row that was decoded.
   claim every csv.Reader.decode<Row>(_, _) returned row {

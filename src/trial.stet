@@ -112,6 +112,9 @@ pub fn load(root: io.Folder) -> Trial uses files.read {
     every sensor in result.sensors { is_fully_indexed(sensor) }
   }
 
+  // No line of a CSV file is hidden in a cell of another.
+  claim if succeeds { sheet.had_one_line_per_row() }
+
   // One mistake in any of them refuses the whole trial.
   claim if succeeds {
     io.Folder.read_text never failed
