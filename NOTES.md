@@ -15,9 +15,6 @@
 - **Do the sensors' folders hold anything but chunks?** It's assumed not, so any other file there
   counts as a chunk that lost its row, and a trim won't advise deleting. If they do, say which
   names to pass over.
-- **May a cell run over several lines?** It may, as in any CSV. So two bare `"` that are typed as
-  ditto marks in moments.csv make one cell of what's between them, and a moment is lost with no
-  warning. Refusing such cells would also refuse a spreadsheet's notes of several lines.
 - **Should an empty chunk count as missing?** It doesn't, since a sensor may have had nothing to
   write. So a needed chunk that a full disk left empty passes for a whole one.
 - **Is a trial ever a whole disk, or spread over several?** It's assumed not. A folder that can't be
@@ -37,6 +34,8 @@
 9. A trim only advises deleting the discard folder if each file there is a chunk that no moment
    needs, or a second name for a chunk, and each sensor's index lists every file in its folder.
 10. Nothing moves if an index ends partway through a line.
+11. In a trial that's accepted, each line of moments.csv after the headings is blank or is a moment
+    of its own.
 
 ## Other rules
 - Windows and chunks include both of their ends, so a chunk that only touches a window is kept.
@@ -48,6 +47,8 @@
 - Every heading is required. Extra columns, blank rows and spaces around a cell are ignored. But a
   row with commas needs a cell for each heading, no two headings can be the same, and no space can
   be outside a cell's quotes.
+- Only LF or CRLF ends a line, so a quoted cell may hold a CR by itself. A row of several lines that
+  also has a misplaced quote or the wrong number of cells is refused for that instead.
 - A folder with no index and a link to a folder are left alone, with a warning that doesn't change
   the exit code.
 - A file that no index lists, in a sensor's folder or the discard folder, is left alone too, and

@@ -40,7 +40,9 @@ folder.**
     discard/lidar/…     made by a trim
 
 The CSV files are UTF-8, and start with those headings. Times are in seconds, with up to nine
-decimals, and within 4,000,000,000 of zero, so Unix times work.
+decimals, and within 4,000,000,000 of zero, so Unix times work. A quoted cell may hold commas and
+doubled quotes, but a cell that runs over several lines gets the trial refused, wherever it is. So
+don't type `"` as a ditto mark.
 
 - **moments.csv** has a window for each moment, on the trial's clock.
 - **clocks.csv** has what to add to each sensor's clock: **sensor time + offset = trial time**. If
@@ -64,7 +66,7 @@ The proofs follow a trim from the rows of the CSV files to the renames that it a
   other chunks. Each row of moments.csv is a window, and there are no others.
 - A sensor has the index in its own folder, and the offset in its own row of clocks.csv. With no
   row, its offset is unknown.
-- Each sensor's index ends with a line break.
+- Each sensor's index ends with a line break, and no cell of any CSV file holds one.
 - Each chunk is taken to be where the listings of its two folders have it.
 
 **The plan,** for any index, offset and windows:
@@ -93,7 +95,8 @@ trim. They don't cover what a disk remembers after a power cut.
 
 **Only tested:**
 - That a valid trial is accepted, and that each kind of mistake is refused.
-- Turning a file's text into rows, and cells into names and times. Finding the sensors' folders.
+- Turning a file's text into rows, and cells into names and times, and so that each line of
+  moments.csv is blank or is a moment of its own. Finding the sensors' folders.
 - Finding the files in the discard folder that no index accounts for.
 - The warnings about an offset or a moment that misses the recording, the paths that `needs` lists,
   and all else that's printed, including that the preview shows the plan correctly.

@@ -589,6 +589,26 @@ test "ditto marks that would swallow a moment are refused" with scenarios {
   })
 }
 
+test "a cell of several lines is refused in any file and any row" with scenarios {
+  with_cam(() => {
+    (file, headings, row) = each(
+      ("moments.csv", "name,start,end", "a,21,22"),
+      ("clocks.csv", "sensor,offset", "cam,0"),
+      ("cam/index.csv", "file,kind,start,end,base,calibration", "cal,calibration,0,0,,"),
+    )
+    cell = each("\"one\ntwo\"", "\"one\r\n \r\ntwo\"", "\"one\n\"", "\"\n\"")
+    blank = ",".repeat(headings.count(","))
+    (line, text) = each(
+      (1, "{headings},{cell}\n{row},\n"),
+      (2, "\n{cell},{headings}\n,{row}\n"),
+      (3, "{headings},note\n \n{row},{cell}\n"),
+      (3, "{headings}\n{row}\n{cell}{blank}\n"),
+    )
+    write_file("t/{file}", text)
+    expect_cam_refusal("t/{file}:{line}: {several_lines}")
+  })
+}
+
 // Runs a trim with faults, and checks that no chunk is lost and that `stays` never left. A trim
 // that says it has finished is followed by a power cut, and any other by a second trim.
 fn trim_with_faults(stays: Str) {

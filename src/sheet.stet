@@ -29,6 +29,7 @@ pub fn open<Row: csv.Csv + Owned>(source: Source) -> Sheet<Row> {
   claim if succeeds { had_one_line_per_row() }
 
   var reader = csv.named_reader(source.text, ',') catch e { fail malformed(e) }
+  check_one_line(reader.names, reader.line)  // Trimming a heading could hide its line break.
   reader.rename_columns(name => name.trim()) catch e { fail malformed(e) }
   for column in csv.column_names<Row>() {
     if not reader.names.has(column) {
@@ -65,6 +66,8 @@ pub fn Sheet.next(edit self) -> Row? {
   }
 
   while (@reader.next() catch e { fail malformed(e) }) {
+    check_one_line(@reader.row, @reader.line)
+
     // A spreadsheet writes a blank row as commas.
     if @reader.row.all(cell => cell.is_blank()) { continue }
     return @reader.decode<Row>(csv.RecordOptions { trim_cells: true }) catch e {
@@ -77,6 +80,13 @@ pub fn Sheet.next(edit self) -> Row? {
 
 // Returns a mistake on the line of the latest row.
 pub fn Sheet.mistake(self, message: Str) -> Mistake { Mistake { line: @reader.line, message } }
+
+// CSV allows a line break in a quoted cell, but then two ditto marks swallow the rows between them.
+fn check_one_line(cells: [Text], line: Int) {
+  if cells.any(cell => cell.has('\n')) {
+    fail Mistake { line, message: "a cell runs over several lines, so check this row's quotes" }
+  }
+}
 
 fn malformed(problem: csv.ParseError) -> Mistake {
   Mistake { line: problem.line, message: "{problem.kind.message()}" }
