@@ -609,6 +609,42 @@ test "a cell of several lines is refused in any file and any row" with scenarios
   })
 }
 
+test "a needed chunk that's empty is reported, and is otherwise kept as usual" with scenarios {
+  with_cam(() => {
+    write_file("t/moments.csv", "name,start,end\na,1,2\nb,21,22\n")
+    write_file("t/cam/2", "")
+    expect run_command("trim t -w 20") == CommandResult {
+      exit_code: 1,
+      stdout: """
+        Moment  Window      Needs
+        1 a     1 to 2 s    2 chunks (4 B)
+        2 b     21 to 22 s  2 chunks (2 B)
+
+                  0 s             30 s
+        Moments  |1=            2     |
+        cam      |#######......#######|
+        # in a moment  + needed to read those  . not needed  ! needed, but missing
+
+        Sensor  Kept stretches
+        cam     0 to 10 s
+                20 to 30 s
+
+        Sensor  Offset  Keep            Discard
+        cam        0 s  3 chunks (4 B)  1 chunk (2 B)
+        Total           3 chunks (4 B)  1 chunk (2 B)
+
+        Discarded 1 chunk (2 B).
+        Don't delete t/discard until you've checked the warnings.
+
+        """,
+      stderr: "trimmer: cam/2 is needed, but it's empty\n",
+    }
+
+    // The first moment doesn't need that chunk.
+    expect run_command("needs t 1") == CommandResult { stdout: "cam/cal\ncam/0\n" }
+  })
+}
+
 // Runs a trim with faults, and checks that no chunk is lost and that `stays` never left. A trim
 // that says it has finished is followed by a power cut, and any other by a second trim.
 fn trim_with_faults(stays: Str) {
