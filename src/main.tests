@@ -4,7 +4,7 @@ import server/scenarios {
   CommandResult, check_concurrent, main_host, read_file, remove_file, run_command, set_disk_fault,
   start_command, write_file,
 }
-import ./model { Recorded, Round, Step }
+import ./model { Recorded, Round, Step, Stretch }
 
 const lidar_index = """
   file,kind,start,end,base,calibration
@@ -798,6 +798,56 @@ test "wherever an index is cut, a trim that exits with 0 has kept what the whole
     expect result == CommandResult { exit_code: 2, stderr }
     for at, chunks in sensors {
       expect chunks.all(chunk => read_file("run/s{at}/{chunk.file}") is not none)
+    }
+  })
+}
+
+// Returns the warnings about those of the first sensor's `empty` chunks that the windows need.
+fn empty_warnings(chunks: [Recorded], empty: Set<Text>, offset: Int?, windows: [Stretch]) -> Text {
+  needed = model.replay_files(chunks, offset, windows)
+  chunks
+    .filter(chunk => needed.has(chunk.file) and empty.has(chunk.file))
+    .map(chunk => "trimmer: s0/{chunk.file} is needed, but it's empty\n")
+    .join("")
+}
+
+test "whichever chunks are empty, in either folder, just the needed ones are reported" (
+  steps: [List<Step>; 2],
+  earlier: Round,
+  round: Round,
+  emptied: List<u8>,
+) with scenarios {
+  sensors = steps.map(each => model.record(each))
+  scenarios.run(main, autostart: false, () => {
+    write_sensors(sensors)
+    check_round(sensors, earlier)
+
+    chunks = sensors[0]
+    empty = Set.of(emptied.map(choice => model.choose(chunks, choice)))
+    for chunk in chunks.filter(chunk => empty.has(chunk.file)) {
+      folder = if read_file("run/s0/{chunk.file}") is none { "run/discard" } else { "run" }
+      write_file("{folder}/s0/{chunk.file}", "")
+    }
+
+    write_file("run/moments.csv", round.moments_csv())
+    write_file("run/clocks.csv", round.clocks_csv())
+    for (command, windows) in [
+      ("needs run 1", round.windows().first_items(1)),
+      ("preview run", round.windows()[..]),
+      ("trim run", round.windows()[..]),
+    ] {
+      warnings = empty_warnings(chunks, empty, round.offsets[0], windows)
+        + round.warnings(sensors, windows.size)
+      result = run_command(command)
+      expect result.stderr == warnings
+      expect result.exit_code == if warnings == "" { 0 } else { 1 }
+      expect warnings == "" or not result.stdout.contains("To free")
+    }
+
+    kept = model.replay_files(chunks, round.offsets[0], round.windows())
+    for chunk in chunks {
+      folder = if kept.has(chunk.file) { "run" } else { "run/discard" }
+      expect read_file("{folder}/s0/{chunk.file}") is not none
     }
   })
 }

@@ -14,7 +14,7 @@ pub data Round { offsets: [Offset?; 2], first: Stretch, more: List<Stretch> }
 
 pub data Recorded { file: Text, kind: Text, time: Stretch, base: Text, calibration: Text }
 
-fn choose(chunks: [Recorded], choice: u8?) -> Text {
+pub fn choose(chunks: [Recorded], choice: u8?) -> Text {
   if choice is some(n) and chunks.size > 0 { chunks[Int(n) % chunks.size].file } else { "" }
 }
 

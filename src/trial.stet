@@ -20,11 +20,11 @@ pub type Trial {
   claim @windows == @marks.map(mark => mark.window)
   claim every sensor in @sensors { sensor.is_planned_for(@windows) }
 
-// Whether every kept chunk was found, and no stray or unlisted file.
+// Whether every kept chunk was found and isn't empty, and no stray or unlisted file was found.
 pub spec fn Trial.is_accounted_for(self) -> Bool {
   @strays.by_folder.is_empty() and every sensor in @sensors {
     sensor.unlisted.is_empty() and every at, fate in sensor.fates {
-      fate == :unneeded or sensor.stored[at].place != :nowhere
+      fate == :unneeded or (sensor.stored[at].place != :nowhere and sensor.stored[at].bytes != 0)
     }
   }
 }
@@ -62,7 +62,7 @@ spec fn has_own_index(sensor: Sensor) -> Bool {
   }
 }
 
-// Whether each chunk's place is where the listings of the sensor's two folders have it.
+// Whether each chunk has the place and the size that the listings of the sensor's two folders give.
 spec fn was_located(sensor: Sensor) -> Bool {
   any list_files(_, home) returned present {
     home == sensor.name and any list_files(_, bin) returned discarded {
@@ -70,6 +70,9 @@ spec fn was_located(sensor: Sensor) -> Bool {
         place = sensor.stored[at].place
         (place is :sensor_folder | :both_folders) == present.has(chunk.file)
           and (place is :discard_folder | :both_folders) == discarded.has(chunk.file)
+          and if (present.get(chunk.file) else discarded.get(chunk.file)) is some(stat) {
+            sensor.stored[at].bytes == stat.size
+          }
       }
     }
   }
@@ -227,6 +230,9 @@ fn list_files(root: io.Folder, path: Str) -> Contents {
     (any io.Folder.list(_, folder) returned entries {
       folder == path
         and every file: Text { result.has(file) == entries.any(entry => entry.name == file) }
+        and every file, stat in result {
+          any entry in entries { entry.name == file and entry.stat.size == stat.size }
+        }
     }) or (result.is_empty() and io.Folder.list failed io.Error { reason: :missing, .. })
   }
 
