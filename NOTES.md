@@ -15,8 +15,6 @@
 - **Do the sensors' folders hold anything but chunks?** It's assumed not, so any other file there
   counts as a chunk that lost its row, and a trim won't advise deleting. If they do, say which
   names to pass over.
-- **Should an empty chunk count as missing?** It doesn't, since a sensor may have had nothing to
-  write. So a needed chunk that a full disk left empty passes for a whole one.
 - **Is a trial ever a whole disk, or spread over several?** It's assumed not. A folder that can't be
   read, such as lost+found, gets the trial refused, and a sensor on a disk of its own stops every
   trim with exit code 3. A trim also needs room to make its folders. None of these loses a chunk.
@@ -36,6 +34,7 @@
 10. Nothing moves if an index ends partway through a line.
 11. In a trial that's accepted, each line of moments.csv after the headings is blank or is a moment
     of its own.
+12. A trim never exits with 0, or advises deleting, while a needed chunk is empty.
 
 ## Other rules
 - Windows and chunks include both of their ends, so a chunk that only touches a window is kept.
@@ -57,6 +56,8 @@
 - A chunk, a CSV file or the discard folder can't be a link, and no sensor can be named "discard".
 - Indexes are never rewritten, so they still list the discarded chunks. A chunk that's gone is only
   reported if it's needed.
+- A needed chunk of 0 bytes gets a warning, in either folder, but is kept, counted, drawn and listed
+  like any other. An empty one that isn't needed is discarded without a word.
 - If a chunk's name is in both its sensor's folder and the discard folder, the trial is refused,
   unless they're one file, as a power cut can leave it. If that isn't needed, it moves as `spare-N`.
 - A moment needs every chunk of a sensor whose offset is unknown.

@@ -28,7 +28,7 @@ folder.**
 | Exit code | Meaning |
 |-|-|
 | 0 | Done. |
-| 1 | Done, but look before you delete: a needed chunk is missing, a moment or an offset misses the recording, or a sensor's folder or the discard folder has files that no index lists. |
+| 1 | Done, but look before you delete: a needed chunk is missing or empty, a moment or an offset misses the recording, or a sensor's folder or the discard folder has files that no index lists. |
 | 2 | Refused, and nothing moved. |
 | 3 | Stopped partway, as on a disk error. It's safe to run again. |
 
@@ -67,7 +67,7 @@ The proofs follow a trim from the rows of the CSV files to the renames that it a
 - A sensor has the index in its own folder, and the offset in its own row of clocks.csv. With no
   row, its offset is unknown.
 - Each sensor's index ends with a line break, and no cell of any CSV file holds one.
-- Each chunk is taken to be where the listings of its two folders have it.
+- Each chunk is taken to have the place and the size that the listings of its two folders give.
 
 **The plan,** for any index, offset and windows:
 - Every chunk that holds an instant of a marked window is kept.
@@ -86,8 +86,8 @@ The proofs follow a trim from the rows of the CSV files to the renames that it a
 - A trim that finishes has brought back each kept chunk that was in the discard folder, and has
   discarded each unneeded one.
 - A trim only exits with 0, or says to delete the discard folder, if it has finished, no kept chunk
-  is missing, each sensor's index lists every file in its folder, and it found no file in the
-  discard folder that it can't account for.
+  is missing or empty, each sensor's index lists every file in its folder, and it found no file in
+  the discard folder that it can't account for.
 
 **Where the proofs stop.** They'd all hold of a program that refused every trial. They start at the
 rows that Stet's CSV library decodes, and assume that nothing else changes the folders during a
@@ -107,5 +107,5 @@ Whole trims and their warnings are compared with a simple model. Trims are also 
 change to the disk, and are run with simulated kills, power cuts, disk errors and a second command
 at the same time.
 
-The index is trusted. Chunks are never opened, so a wrong row or a damaged chunk, even an empty
-one, goes unnoticed. So can a cut in moments.csv or clocks.csv.
+The index is trusted. Chunks are never opened, so a wrong row, or a chunk that's damaged but not
+empty, can go unnoticed. So can a cut in moments.csv or clocks.csv.

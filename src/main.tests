@@ -645,6 +645,39 @@ test "a needed chunk that's empty is reported, and is otherwise kept as usual" w
   })
 }
 
+test "a needed chunk that's empty in the discard folder is listed, and comes back" with scenarios {
+  with_cam(() => {
+    remove_file("t/cam/cal")
+    write_file("t/discard/cam/cal", "")
+    stderr = "trimmer: cam/cal is needed, but it's empty\n"
+    expect run_command("needs t 1")
+      == CommandResult { exit_code: 1, stdout: "discard/cam/cal\ncam/2\n", stderr }
+
+    result = run_command("trim t")
+    expect result.exit_code == 1 and result.stderr == stderr
+    expect result.stdout.ends_with(
+      "Brought back 1 chunk (0 B).\nDon't delete t/discard until you've checked the warnings.\n"
+    )
+    expect read_file("t/cam/cal") == ""
+  })
+}
+
+test "an empty chunk that isn't needed is discarded without a word" with scenarios {
+  with_cam(() => {
+    write_file("t/cam/1", "")
+    result = run_command("trim t")
+    expect result.exit_code == 0 and result.stderr == ""
+    expect result.stdout.ends_with("""
+      Total           2 chunks (4 B)  2 chunks (2 B)
+
+      Discarded 2 chunks (2 B).
+      To free 2 B, delete t/discard.
+
+      """)
+    expect read_file("t/discard/cam/1") == ""
+  })
+}
+
 // Runs a trim with faults, and checks that no chunk is lost and that `stays` never left. A trim
 // that says it has finished is followed by a power cut, and any other by a second trim.
 fn trim_with_faults(stays: Str) {

@@ -96,8 +96,11 @@ pub fn doubts(trial: Trial, only: Size? = none) -> List<Text> {
 
     fates = if only is some(at) { fates_for(sensor, trial.windows[at]) } else { sensor.fates }
     for at, chunk in sensor.index.chunks {
-      if fates[at].is_kept() and sensor.stored[at].place == :nowhere {
+      if not fates[at].is_kept() { continue }
+      if sensor.stored[at].place == :nowhere {
         found.push("{sensor.name}/{chunk.file} is needed, but it's missing")
+      } else if sensor.stored[at].bytes == 0 {
+        found.push("{sensor.name}/{chunk.file} is needed, but it's empty")
       }
     }
 
