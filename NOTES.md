@@ -1,23 +1,7 @@
 # Notes
 
 ## Open questions
-- **What do the group's indexes look like?** SPEC.md gives no format, so README.md defines one in
-  CSV. Each chunk names what it builds on and its calibration, and nothing is inferred from order.
-- **Which way does an offset point?** Here, sensor time + offset = trial time.
-- **Do the clocks drift?** Each sensor has one offset for the whole trial. If that's only roughly
-  right, the operators have to mark wider windows, or leave the offset unknown.
-- **Is a trial ever trimmed while it's still recording?** It's assumed not, since a chunk that's
-  written later could need one that was discarded. A trial is refused if one of its CSV files is open
-  for writing, but only Linux can tell, and not if the recorder closes its index between rows.
-- **Does rule 8 have to hold through a power cut too?** It's assumed not. A disk may save the moves
-  in any order, so a chain that was being moved can stay split between the two folders until the
-  next trim. No chunk is lost. Ruling that out would take a sync for each link of a chain.
-- **Do the sensors' folders hold anything but chunks?** It's assumed not, so any other file there
-  counts as a chunk that lost its row, and a trim won't advise deleting. If they do, say which
-  names to pass over.
-- **Is a trial ever a whole disk, or spread over several?** It's assumed not. A folder that can't be
-  read, such as lost+found, gets the trial refused, and a sensor on a disk of its own stops every
-  trim with exit code 3. A trim also needs room to make its folders. None of these loses a chunk.
+None.
 
 ## Rules that must always hold
 1. Every recorded instant within a marked window remains replayable, for every sensor.
@@ -28,7 +12,7 @@
 6. A chunk that no moment needs goes to the discard folder.
 7. If an index, an offset or a moment can't be understood, nothing moves.
 8. A trim that's killed, or stopped by a disk error, doesn't part a chunk that's left in its sensor's
-   folder from its chain.
+   folder from its chain. A power cut may, but it loses no chunk, and the next trim mends the split.
 9. A trim only advises deleting the discard folder if each file there is a chunk that no moment
    needs, or a second name for a chunk, and each sensor's index lists every file in its folder.
 10. Nothing moves if an index ends partway through a line.
@@ -39,7 +23,12 @@
 ## Other rules
 - Windows and chunks include both of their ends, so a chunk that only touches a window is kept.
 - A calibration whose own time is in a window is kept, even if no kept chunk names it.
-- A chunk can only need chunks of its own sensor.
+- A chunk can only need chunks of its own sensor, and only those that its row names. Nothing is
+  inferred from the order of the rows.
+- A trial is refused if one of its CSV files is open for writing, but only Linux can tell, and not
+  if the recorder closes its index between rows.
+- A folder that can't be read, such as lost+found, gets the trial refused. A sensor on a disk of its
+  own stops a trim with exit code 3.
 - A trial with no moments or no sensors is refused. So is one mistake in any of its CSV files.
 - An index that doesn't end with a line break is refused as cut short, even if it has no bytes or
   its last line is blank. One that's cut inside a character is refused as not being UTF-8.
@@ -51,8 +40,8 @@
 - A folder with no index and a link to a folder are left alone, with a warning that doesn't change
   the exit code.
 - A file that no index lists, in a sensor's folder or the discard folder, is left alone too, and
-  nothing is kept for its sake. But every command exits with 1. Any file counts, even a hidden
-  one, apart from a discarded `spare-N` that's one file with a listed chunk.
+  nothing is kept for its sake. But every command exits with 1. No name is passed over, even a
+  hidden one, apart from a discarded `spare-N` that's one file with a listed chunk.
 - A chunk, a CSV file or the discard folder can't be a link, and no sensor can be named "discard".
 - Indexes are never rewritten, so they still list the discarded chunks. A chunk that's gone is only
   reported if it's needed.

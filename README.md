@@ -58,6 +58,17 @@ don't type `"` as a ditto mark.
       0.bin,snapshot,1000,1010,,cal.yaml
       1.bin,delta,1010,1020,0.bin,
 
+## Limits
+- Trim a trial only after its recording has ended, since a later chunk could need a discarded one.
+- A trial is one folder on one disk, and a trim needs room there to make its folders.
+- A sensor has one offset for the whole trial. If its clock drifts, mark wider windows, or leave its
+  offset unknown.
+- A power cut during a trim loses no chunk, but can split a chain between the two folders. The next
+  trim mends that, so run one before you delete anything.
+- A cut in moments.csv or clocks.csv can go unnoticed.
+- The index is trusted, and chunks are never opened. So a wrong row, or a chunk that's damaged but
+  not empty, can go unnoticed.
+
 ## What's proved, and what's only tested
 The proofs follow a trim from the rows of the CSV files to the renames that it asks the system for.
 
@@ -95,8 +106,9 @@ trim. They don't cover what a disk remembers after a power cut.
 
 **Only tested:**
 - That a valid trial is accepted, and that each kind of mistake is refused.
-- Turning a file's text into rows, and cells into names and times, and so that each line of
-  moments.csv is blank or is a moment of its own. Finding the sensors' folders.
+- Turning a file's text into rows, and cells into names and times. That includes checking that each
+  line of moments.csv after the headings is blank or is a moment of its own.
+- Finding the sensors' folders.
 - Finding the files in the discard folder that no index accounts for.
 - The warnings about an offset or a moment that misses the recording, the paths that `needs` lists,
   and all else that's printed, including that the preview shows the plan correctly.
@@ -106,6 +118,3 @@ trim. They don't cover what a disk remembers after a power cut.
 Whole trims and their warnings are compared with a simple model. Trims are also stopped at each
 change to the disk, and are run with simulated kills, power cuts, disk errors and a second command
 at the same time.
-
-The index is trusted. Chunks are never opened, so a wrong row, or a chunk that's damaged but not
-empty, can go unnoticed. So can a cut in moments.csv or clocks.csv.
