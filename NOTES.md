@@ -4,13 +4,14 @@
 None.
 
 ## Rules that must always hold
-1. Every recorded instant within a marked window remains replayable, for every sensor.
+1. Every recorded instant within a marked window remains replayable, for every sensor. For one with
+   readings, that's while its clock runs forward and keeps within what they allow.
 2. A kept chunk keeps its whole chain back to a snapshot, and its calibration.
-3. A sensor with an unknown clock offset loses nothing.
+3. A sensor with neither an offset nor readings loses nothing.
 4. No file is ever deleted or overwritten, even if a trim is cut short.
 5. A preview changes nothing, and a trim moves just what the preview showed.
 6. A chunk that no moment needs goes to the discard folder.
-7. If an index, an offset or a moment can't be understood, nothing moves.
+7. If an index, an offset, a reading or a moment can't be understood, nothing moves.
 8. A trim that's killed, or stopped by a disk error, doesn't part a chunk that's left in its sensor's
    folder from its chain. A power cut may, but it loses no chunk, and the next trim mends the split.
 9. A trim only advises deleting the discard folder if each file there is a chunk that no moment
@@ -22,7 +23,7 @@ None.
 
 ## Other rules
 - Windows and chunks include both of their ends, so a chunk that only touches a window is kept.
-- A calibration whose own time is in a window is kept, even if no kept chunk names it.
+- A calibration whose own span touches a window is kept, even if no kept chunk names it.
 - A chunk can only need chunks of its own sensor, and only those that its row names. Nothing is
   inferred from the order of the rows.
 - A trial is refused if one of its CSV files is open for writing, but only Linux can tell, and not
@@ -49,7 +50,15 @@ None.
   like any other. An empty one that isn't needed is discarded without a word.
 - If a chunk's name is in both its sensor's folder and the discard folder, the trial is refused,
   unless they're one file, as a power cut can leave it. If that isn't needed, it moves as `spare-N`.
-- A moment needs every chunk of a sensor whose offset is unknown.
+- A moment needs every chunk of a sensor that has neither an offset nor readings.
+- A mistake in syncs.csv is refused even if its sensor isn't there, as in clocks.csv. That includes
+  having an offset too. Two rows with the same times are refused, since neither is later.
+- For readings that disagree, the refusal names both lines. For a sensor that has an offset too, it
+  names the line of its first row in syncs.csv.
+- The warning that no moment lies between a sensor's readings goes by all the moments, even in
+  `needs`. A sensor with one reading gets it unless a window holds that reading's trial time.
+- `when` looks in no folder but its sensor's, and only to see that it has an index. So it works
+  while the index is being written, and whatever is wrong with the other folders.
 - `needs` prints paths from the trial's folder, with `discard/` first if the chunk is there now. It
   gives the preview's warnings, apart from those that only affect other moments.
 - What's printed has a stand-in for each control character or byte that isn't UTF-8, so `needs`
