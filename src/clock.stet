@@ -1,4 +1,5 @@
 // Times and stretches of time, on a sensor's clock or the trial's.
+import csv
 
 // Seconds, exact to the nanosecond.
 pub type Seconds = Decimal(9)
@@ -17,5 +18,30 @@ pub fn Span.hull(self, other: Span) -> Span {
 }
 
 pub fn Span.show(self) -> Text { "{show(@start)} to {show(@end)} s" }
+
+// When something may have happened, with both ends included. An end that's none is open.
+pub data Bounds { earliest: Seconds?, latest: Seconds? }
+
+pub fn Bounds.show(self) -> Text {
+  match (@earliest, @latest) {
+    (some(start), some(end)) => Span { start, end }.show()
+    (none, some(end)) => "up to {show(end)} s"
+    (some(start), none) => "from {show(start)} s"
+    (none, none) => "unknown"
+  }
+}
+
+data Cell { time: Reading }
+Cell is csv.Csv
+
+// Reads a time as a cell, since `Seconds.read` accepts forms that the files don't, such as 1e3.
+pub fn parse(text: Str) -> Reading? {
+  var writer = csv.Writer.for_programs(',')
+  writer.write_header<Cell>()
+  writer.write_row([text])
+  options = csv.RecordOptions { trim_cells: true }
+  cells = csv.decode<Cell>(writer.take_text(), ',', options) catch _ { return none }
+  cells.first()?.time
+}
 
 pub fn show(time: Seconds) -> Text { time.text().without_trailing_zeros() }

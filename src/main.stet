@@ -2,6 +2,7 @@ import cli
 import io
 import printf
 import system
+import ./clock
 import ./mover
 import ./replay
 import ./report
@@ -23,9 +24,10 @@ claim never uses mover.apply except [trim]
 
 // Keeps the sensor chunks that are needed to replay a trial's marked moments.
 type Command =
-  | preview(trial: cli.File, View)       // show what would be kept, and change nothing
-  | trim(trial: cli.File, View)          // show the same, and move the rest to TRIAL/discard
+  | preview(trial: cli.File, View)  // show what would be kept, and change nothing
+  | trim(trial: cli.File, View)  // show the same, and move the rest to TRIAL/discard
   | needs(trial: cli.File, moment: Int)  // list the files that replay the moment with this number
+  | when(trial: cli.File, sensor: Text, time: Text)  // place a sensor's time on the trial's clock
 
 data View {
   width: Width = 60,  // draw the timeline in N columns
@@ -42,14 +44,17 @@ fn print(text: Str) {
   io.write_stdout(text) catch e { fail Failure.unfinished("the output is incomplete: {e}") }
 }
 
-fn load(root: io.Folder) -> Trial {
-  trial.load(root) catch e {
+// Refuses the trial if it can't be read.
+fn or_refuse<T: Owned>(reading: fn() -> T fails Unusable | io.Error) -> T {
+  reading() catch e {
     fail Failure.refused(match e {
       Unusable(problem) => problem.message
       io.Error(problem) => problem.unquoted()
     })
   }
 }
+
+fn load(root: io.Folder) -> Trial { or_refuse(() => trial.load(root)) }
 
 fn point_out_oddities(loaded: Trial) {
   for oddity in loaded.oddities { say(oddity) }
@@ -67,17 +72,17 @@ fn raise(doubts: [Text]) -> u8 {
 }
 
 // Waits for any trim to finish, and reads the trial.
-fn inspect(path: Path) -> Trial {
+fn inspect<T: Owned>(path: Path, reading: fn(io.Folder) -> T fails Unusable | io.Error) -> T {
   root = io.Folder.open_to_read(path) catch e { fail Failure.refused(e.unquoted()) }
   _lock = root.lock(shared: true) catch e { fail Failure.refused(e.unquoted()) }
-  load(root)
+  or_refuse(() => reading(root))
 }
 
 fn preview(path: Path, width: Width) -> u8 {
   // A preview changes nothing.
   claim never uses files except [files.read, io.Folder.lock]
 
-  loaded = inspect(path)
+  loaded = inspect(path, root => trial.load(root))
   show(loaded, width)
   raise(replay.doubts(loaded))
 }
@@ -85,7 +90,7 @@ fn preview(path: Path, width: Width) -> u8 {
 fn list_needs(path: Path, number: Int) -> u8 {
   claim never uses files except [files.read, io.Folder.lock]
 
-  loaded = inspect(path)
+  loaded = inspect(path, root => trial.load(root))
   if not 1 <= number <= loaded.marks.size {
     fail Failure.refused("there's no moment {number}: they go from 1 to {loaded.marks.size}")
   }
@@ -94,6 +99,18 @@ fn list_needs(path: Path, number: Int) -> u8 {
   print(paths.map(file => "{printf.replace_control_chars(file)}\n").join(""))
   point_out_oddities(loaded)
   raise(replay.doubts(loaded, only: number - 1))
+}
+
+fn say_when(path: Path, sensor: Str, text: Str) -> u8 {
+  claim never uses files except [files.read, io.Folder.lock]
+
+  time = clock.parse(text) else fail Failure.refused(
+    "TIME has to be in seconds, with up to nine decimals, and within 4,000,000,000 of zero"
+  )
+
+  timing = inspect(path, root => trial.load_timing(root, sensor))
+  print("{timing.place(time).show()}\n")
+  0
 }
 
 fn trim(path: Path, width: Width) -> u8 {
@@ -135,6 +152,7 @@ fn run(command: Command) -> u8 {
     :preview(folder, view) => preview(folder.path(), view.width)
     :trim(folder, view) => trim(folder.path(), view.width)
     :needs(folder, number) => list_needs(folder.path(), number)
+    :when(folder, sensor, time) => say_when(folder.path(), sensor, time)
   }
 }
 

@@ -201,7 +201,9 @@ test "a trim that the disk stops says that it's unfinished" with scenarios {
 }
 
 test "a trim and another command at once act as if one ran after the other" with scenarios {
-  with_trial(() => check_concurrent("trim run", each("trim run", "preview run")))
+  with_trial(
+    () => check_concurrent("trim run", each("trim run", "preview run", "when run lidar 1"))
+  )
 }
 
 // Trims the trial, and then moves its moment from lidar's d1 to d3.
@@ -675,6 +677,63 @@ test "an empty chunk that isn't needed is discarded without a word" with scenari
 
       """)
     expect read_file("t/discard/cam/1") == ""
+  })
+}
+
+fn expect_when(operands: Str, answer: Str) {
+  expect run_command("when {operands}") == CommandResult { stdout: "{answer}\n" }
+}
+
+fn expect_when_refusal(operands: Str, message: Str) {
+  expect run_command("when {operands}")
+    == CommandResult { exit_code: 2, stderr: "trimmer: {message}\n" }
+}
+
+test "when adds a sensor's offset, if it has one" with scenarios {
+  with_trial(() => {
+    expect_when("run lidar 112.5", "12.5 to 12.5 s")
+    expect_when("run lidar -.5", "-100.5 to -100.5 s")
+    expect_when("run thermal 3", "unknown")
+  })
+}
+
+test "when ignores the moments, the chunks and the indexes' rows, and warns of nothing"
+    with scenarios {
+  with_trial(() => {
+    if each(false, true) {
+      remove_file("run/moments.csv")
+    } else {
+      write_file("run/moments.csv", "?")
+    }
+
+    write_file("run/clocks.csv", "sensor,offset\nlidar,-100\ntermal,0\n")
+    write_file("run/lidar/index.csv", lidar_index + "d4,del")
+    write_file("run/discard/lidar/d2", "from another trial")
+    write_file("run/photos/a.jpg", "")
+    expect_when("run lidar 100", "0 to 0 s")
+    expect chunks_in("lidar") == lidar_files.join(" ")
+  })
+}
+
+test "when refuses a sensor that the trial doesn't have" with scenarios {
+  with_trial(() => {
+    write_file("run/clocks.csv", "sensor,offset\ntermal,0\n")
+    write_file("run/photos/a.jpg", "")
+    write_file("run/discard/index.csv", thermal_index)
+    main_host().run_function(() => file_details.make_symlink("lidar", "run/latest"))
+    name = each("termal", "Lidar", "photos", "discard", "latest", "lidar/", "..", "clocks.csv")
+    expect_when_refusal("run {name} 1", "run: there's no sensor named {name}")
+  })
+}
+
+test "when refuses a bad time, or a mistake in clocks.csv" with scenarios {
+  with_trial(() => {
+    expect_when_refusal(
+      "run lidar {each("1:30", "1e3", "0.0000000001", "-4000000000.5")}",
+      "TIME has to be in seconds, with up to nine decimals, and within 4,000,000,000 of zero",
+    )
+    write_file("run/clocks.csv", "sensor,offset\nlidar,0\nthermal,\nthermal,\n")
+    expect_when_refusal("run lidar 1", "run/clocks.csv:4: this sensor is already listed")
   })
 }
 

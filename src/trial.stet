@@ -7,6 +7,7 @@ import ./offsets
 import ./sensor { Sensor, Stored }
 import ./sheet { Mistake }
 import ./strays { Contents, Strays, unaccounted }
+import ./timing { Timing }
 
 pub const discard_folder = "discard"
 
@@ -154,6 +155,20 @@ pub fn load(root: io.Folder) -> Trial uses files.read {
   }
 
   Trial { marks, windows, sensors, oddities, strays }
+}
+
+// Reads what's known of one sensor's clock. The rest of the trial needn't be ready.
+pub fn load_timing(root: io.Folder, name: Str) -> Timing uses files.read {
+  clocks = read_sheet(root, offsets.file_name, text => offsets.parse(text))
+  if not has_sensor(root, name) { fail unusable(root, "", "there's no sensor named {name}") }
+  timing.of(clocks.of(name))
+}
+
+// The name has to be spelled as it's listed, even on a disk that ignores case.
+fn has_sensor(root: io.Folder, name: Str) -> Bool {
+  name.lower_ascii() != discard_folder
+    and root.list().any(entry => entry.name == name and entry.stat.kind == :folder)
+    and root.exists("{name}/{index.file_name}")
 }
 
 // Each folder that has an index is a sensor's.
