@@ -737,6 +737,52 @@ test "when refuses a bad time, or a mistake in clocks.csv" with scenarios {
   })
 }
 
+const sync_headings = "sensor,sensor_time,trial_time,error\n"
+
+const drifting_index = """
+  file,kind,start,end,base,calibration
+  cal,calibration,90,90,,
+  0,snapshot,90,100,,cal
+  1,snapshot,100,140,,cal
+  2,snapshot,140,145,,cal
+  3,delta,145,150,2,
+  4,snapshot,150,155,,cal
+  5,snapshot,155,200,,cal
+  6,snapshot,200,210,,cal
+
+  """
+
+const drifting_files: List<Text> = ["cal", "0", "1", "2", "3", "4", "5", "6"]
+
+// A trial with one sensor, whose clock is known by two readings. No moment is marked yet.
+fn with_readings(scene: fn()) {
+  scenarios.run(main, autostart: false, () => {
+    write_file("t/clocks.csv", "sensor,offset\n")
+    write_file("t/syncs.csv", sync_headings + "cam,200,103,0.5\ncam,100,0,1\n")
+    write_file("t/cam/index.csv", drifting_index)
+    for file in drifting_files { write_file("t/cam/{file}", "x\n") }
+    scene()
+  })
+}
+
+test "when goes by a sensor's readings" with scenarios {
+  with_readings(() => {
+    expect_when("t cam 150", "49 to 53.5 s")
+    expect_when("t cam -5", "up to 1 s")
+    expect_when("t cam 201", "from 102.5 s")
+  })
+}
+
+test "when refuses a mistake in syncs.csv, even in another sensor's readings" with scenarios {
+  with_readings(() => {
+    write_file("t/syncs.csv", sync_headings + "cam,100,0,1\nimu,1,1,0\nimu,1,1,0\n")
+    expect_when_refusal(
+      "t cam 100",
+      "t/syncs.csv:4: of this reading and the one on line 3, neither is later in both times",
+    )
+  })
+}
+
 // Runs a trim with faults, and checks that no chunk is lost and that `stays` never left. A trim
 // that says it has finished is followed by a power cut, and any other by a second trim.
 fn trim_with_faults(stays: Str) {

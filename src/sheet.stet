@@ -78,6 +78,9 @@ pub fn Sheet.next(edit self) -> Row? {
   none
 }
 
+// Returns the line of the latest row.
+pub fn Sheet.line(self) -> Int { @reader.line }
+
 // Returns a mistake on the line of the latest row.
 pub fn Sheet.mistake(self, message: Str) -> Mistake { Mistake { line: @reader.line, message } }
 

@@ -1,16 +1,24 @@
 // What's known of a sensor's clock, and so when its times may have been on the trial's.
 import ./clock { Bounds, Reading }
+import ./drift { Drift }
+import ./offsets { Offsets }
+import ./syncs { Syncs }
 
-pub type Timing = unknown | offset(Reading)
+pub type Timing = unknown | offset(Reading) | readings(Drift)
 
 // Returns when the sensor's clock may have read this time.
 pub fn Timing.place(self, time: Reading) -> Bounds {
   match self {
     :unknown => Bounds { earliest: none, latest: none }
     :offset(offset) => Bounds { earliest: time + offset, latest: time + offset }
+    :readings(drift) => drift.place(time)
   }
 }
 
-pub fn of(offset: Reading?) -> Timing {
-  if offset is some(known) { :offset(known) } else { :unknown }
+// What the two clock files say. No sensor has both an offset and readings.
+pub data Clocks { offsets: Offsets, syncs: Syncs }
+
+pub fn Clocks.of(self, sensor: Str) -> Timing {
+  if @offsets.of(sensor) is some(offset) { return :offset(offset) }
+  if @syncs.of(sensor) is some(drift) { :readings(drift) } else { :unknown }
 }

@@ -7,7 +7,8 @@ import ./offsets
 import ./sensor { Sensor, Stored }
 import ./sheet { Mistake }
 import ./strays { Contents, Strays, unaccounted }
-import ./timing { Timing }
+import ./syncs { Syncs }
+import ./timing { Clocks, Timing }
 
 pub const discard_folder = "discard"
 
@@ -159,9 +160,20 @@ pub fn load(root: io.Folder) -> Trial uses files.read {
 
 // Reads what's known of one sensor's clock. The rest of the trial needn't be ready.
 pub fn load_timing(root: io.Folder, name: Str) -> Timing uses files.read {
-  clocks = read_sheet(root, offsets.file_name, text => offsets.parse(text))
+  clocks = read_clocks(root)
   if not has_sensor(root, name) { fail unusable(root, "", "there's no sensor named {name}") }
-  timing.of(clocks.of(name))
+  clocks.of(name)
+}
+
+fn read_clocks(root: io.Folder) -> Clocks {
+  fixed = read_sheet(root, offsets.file_name, text => offsets.parse(text))
+  readings = if root.exists(syncs.file_name) {
+    read_sheet(root, syncs.file_name, text => syncs.parse(text, fixed))
+  } else {
+    Syncs()
+  }
+
+  Clocks { offsets: fixed, syncs: readings }
 }
 
 // The name has to be spelled as it's listed, even on a disk that ignores case.
