@@ -17,10 +17,16 @@ pub fn Span.hull(self, other: Span) -> Span {
   Span { start: min(@start, other.start), end: max(@end, other.end) }
 }
 
+pub fn Span.including(self, time: Seconds) -> Span { @hull(Span { start: time, end: time }) }
+
 pub fn Span.show(self) -> Text { "{show(@start)} to {show(@end)} s" }
 
 // When something may have happened, with both ends included. An end that's none is open.
 pub data Bounds { earliest: Seconds?, latest: Seconds? }
+
+pub fn Bounds.touches(self, window: Span) -> Bool {
+  (@earliest else window.end) <= window.end and window.start <= (@latest else window.start)
+}
 
 pub fn Bounds.show(self) -> Text {
   match (@earliest, @latest) {

@@ -17,7 +17,7 @@ pub data Chunk {
   calibration: Size?,
 } where start <= end
 
-pub fn Chunk.on_trial_clock(self, offset: Reading) -> Span {
+pub fn Chunk.shifted(self, offset: Reading) -> Span {
   Span { start: @start + offset, end: @end + offset }
 }
 

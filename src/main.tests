@@ -596,6 +596,7 @@ test "a cell of several lines is refused in any file and any row" with scenarios
     (file, headings, row) = each(
       ("moments.csv", "name,start,end", "a,21,22"),
       ("clocks.csv", "sensor,offset", "cam,0"),
+      ("syncs.csv", "sensor,sensor_time,trial_time,error", "imu,0,0,0"),
       ("cam/index.csv", "file,kind,start,end,base,calibration", "cal,calibration,0,0,,"),
     )
     cell = each("\"one\ntwo\"", "\"one\r\n \r\ntwo\"", "\"one\n\"", "\"\n\"")
@@ -780,6 +781,112 @@ test "when refuses a mistake in syncs.csv, even in another sensor's readings" wi
       "t cam 100",
       "t/syncs.csv:4: of this reading and the one on line 3, neither is later in both times",
     )
+  })
+}
+
+fn drifting_chunks_in(folder: Str) -> Text {
+  drifting_files.filter(file => read_file("t/{folder}/{file}") == "x\n").join(" ")
+}
+
+test "a trim keeps each chunk whose span touches a window" with scenarios {
+  with_readings(() => {
+    write_file("t/clocks.csv", "sensor,offset\ncam,\nimu,0\n")
+    write_file("t/moments.csv", "name,start,end\na,52,53\n")
+    write_file(
+      "t/imu/index.csv",
+      "file,kind,start,end,base,calibration\n0,snapshot,0,50,,\n1,snapshot,50,100,,\n",
+    )
+    for file in ["0", "1"] { write_file("t/imu/{file}", "x\n") }
+    expect run_command("trim t -w 20") == CommandResult {
+      stdout: """
+        Moment  Window      Needs
+        1 a     52 to 53 s  5 chunks (10 B)
+
+                  -1 s         103.5 s
+        Moments  |          1         |
+        cam      |.......+####........|
+        imu      |.........###########|
+        # in a moment  + needed to read those  . not needed  ! needed, but missing
+
+        Sensor  Kept stretches
+        cam     140 to 155 s on its own clock
+        imu     50 to 100 s
+
+        Sensor           Offset  Keep             Discard
+        cam     -101 to -96.5 s  4 chunks (8 B)   4 chunks (8 B)
+        imu                 0 s  1 chunk (2 B)    1 chunk (2 B)
+        Total                    5 chunks (10 B)  5 chunks (10 B)
+
+        Discarded 5 chunks (10 B).
+        To free 10 B, delete t/discard.
+
+        """,
+    }
+
+    expect drifting_chunks_in("cam") == "cal 2 3 4"
+    expect drifting_chunks_in("discard/cam") == "0 1 5 6"
+  })
+}
+
+test "needs and when follow a clock that jumps" with scenarios {
+  scenarios.run(main, autostart: false, () => {
+    write_file("t/clocks.csv", "sensor,offset\n")
+    write_file("t/moments.csv", "name,start,end\na,30,31\n")
+    write_file("t/syncs.csv", sync_headings + "lidar,1200,200,0\nlidar,0,0,0\nlidar,1100,100,0\n")
+    write_file(
+      "t/lidar/index.csv",
+      """
+        file,kind,start,end,base,calibration
+        0,snapshot,0,20,,
+        1,snapshot,20,40,,
+        2,snapshot,1040,1100,,
+        3,snapshot,1100,1150,,
+        4,delta,1150,1200,3,
+
+        """,
+    )
+    for file in ["lidar/0", "discard/lidar/1", "lidar/2", "lidar/3", "lidar/4"] {
+      write_file("t/{file}", "x\n")
+    }
+
+    expect run_command("needs t 1") == CommandResult { stdout: "discard/lidar/1\n" }
+    expect_when("t lidar 1040", "40 to 100 s")
+  })
+}
+
+fn expect_readings_refusal(message: Str) {
+  write_file("t/moments.csv", "name,start,end\na,52,53\n")
+  for command in ["trim t", "preview t", "needs t 1", "when t cam 150"] {
+    expect run_command(command) == CommandResult { exit_code: 2, stderr: "trimmer: {message}\n" }
+    expect drifting_chunks_in("cam") == drifting_files.join(" ")
+  }
+}
+
+test "a sensor that has both readings and an offset is refused" with scenarios {
+  with_readings(() => {
+    write_file("t/clocks.csv", "sensor,offset\ncam,-100\n")
+    expect_readings_refusal(
+      "t/syncs.csv:2: this sensor has an offset in clocks.csv too, and can't have both"
+    )
+  })
+}
+
+test "readings that run backward are refused" with scenarios {
+  with_readings(() => {
+    write_file("t/syncs.csv", sync_headings + "cam,100,0,1\ncam,40,103,0.5\n")
+    expect_readings_refusal(
+      "t/syncs.csv:3: of this reading and the one on line 2, neither is later in both times"
+    )
+  })
+}
+
+test "readings of a sensor that isn't there are pointed out, and change nothing" with scenarios {
+  with_trial(() => {
+    write_file("run/syncs.csv", sync_headings + "termal,0,100,0\ntermal,9,109,0\n")
+    expect run_command("preview run -w 30") == CommandResult {
+      stdout: first_preview,
+      stderr: "trimmer: syncs.csv lists termal, but there's no such sensor\n",
+    }
   })
 }
 

@@ -7,11 +7,11 @@ import ./trial { Trial, discard_folder }
 
 // Returns what the sensor would keep if this were the only window.
 fn fates_for(sensor: Sensor, window: Span) -> List<Fate> {
-  retention.decide(sensor.index, sensor.offset, [window])
+  retention.decide(sensor.index, sensor.timing, [window])
 }
 
 // Returns the positions of the chunks that a replay of the window reads, each after those it needs.
-// If the sensor's offset is unknown, that could be any of them.
+// If the sensor's clock is unknown, that could be any of them.
 fn needed_chunks(sensor: Sensor, window: Span) -> List<Size> {
   var needed = List<Size>()
   for at, fate in fates_for(sensor, window) {
@@ -23,9 +23,9 @@ fn needed_chunks(sensor: Sensor, window: Span) -> List<Size> {
 
 // Whether the sensor is known to have recorded nothing in the window. A calibration doesn't count.
 fn is_silent(sensor: Sensor, window: Span) -> Bool {
-  offset = sensor.offset else return false
+  if sensor.timing is :unknown { return false }
   not sensor.index.chunks.any(chunk => {
-    chunk.kind != :calibration and chunk.on_trial_clock(offset).overlaps(window)
+    chunk.kind != :calibration and sensor.timing.span_of(chunk).touches(window)
   })
 }
 
@@ -110,10 +110,10 @@ pub fn doubts(trial: Trial, only: Size? = none) -> List<Text> {
     }
   }
 
-  if trial.sensors.all(sensor => sensor.offset is none) { return found }
+  if trial.sensors.all(sensor => sensor.timing is :unknown) { return found }
   for at, window in trial.windows {
     if only is some(chosen) and chosen != at { continue }
-    if trial.sensors.all(sensor => sensor.offset is none or is_silent(sensor, window)) {
+    if trial.sensors.all(sensor => sensor.timing is :unknown or is_silent(sensor, window)) {
       found.push("no sensor is known to have recorded moment {at + 1}, so check its times")
     }
   }

@@ -25,7 +25,12 @@ fn totals_row(title: Str, offset: Str, sensors: [Sensor]) -> List<Text> {
 fn totals(sensors: [Sensor]) -> Text {
   var rows: List<List<Text>> = [["Sensor", "Offset", "Keep", "Discard"]]
   for at, sensor in sensors {
-    offset = if sensor.offset is some(known) { "{clock.show(known)} s" } else { "unknown" }
+    offset = match sensor.timing {
+      :unknown => "unknown"
+      :offset(known) => "{clock.show(known)} s"
+      :readings(drift) => drift.offsets().show()
+    }
+
     rows.push(totals_row(sensor.name, offset, sensors[at..at + 1]))
   }
 
@@ -56,11 +61,12 @@ fn stretch_list(sensors: [Sensor]) -> Text {
   for sensor in sensors {
     stretches = timeline.kept_stretches(sensor)
     if stretches.is_empty() {
-      rows.push([sensor.name, if sensor.offset is none { "all" } else { "none" }])
+      rows.push([sensor.name, if sensor.timing is :unknown { "all" } else { "none" }])
     }
 
+    suffix = if sensor.timing is :readings(_) { " on its own clock" } else { "" }
     for at, stretch in stretches {
-      rows.push([if at == 0 { sensor.name } else { "" }, stretch.show()])
+      rows.push([if at == 0 { sensor.name } else { "" }, stretch.show() + suffix])
     }
   }
 

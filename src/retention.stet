@@ -1,9 +1,10 @@
 // Decides which of a sensor's chunks to keep.
 import ./clock { Reading, Seconds, Span }
 import ./index { Chunk, Index }
+import ./timing { Timing }
 
 pub type Fate =
-  | marked         // It was recorded during a marked window.
+  | marked         // It may have been recorded during a marked window.
   | supporting     // A kept chunk can't be read without it.
   | unknown_clock  // Nobody can tell when it was recorded.
   | unneeded
@@ -43,11 +44,11 @@ spec fn is_replayable(chunks: [Chunk], fates: [Fate], at: Int) -> Bool {
 }
 
 // Returns a fate for each chunk of the index. The windows are on the trial's clock.
-pub fn decide(index: Index, offset: Reading?, windows: [Span]) -> List<Fate> {
+pub fn decide(index: Index, timing: Timing, windows: [Span]) -> List<Fate> {
   claim result.size == index.chunks.size
 
   // Every recorded instant within a marked window is kept.
-  claim if offset is some(known) {
+  claim if timing is :offset(known) {
     every at, chunk in index.chunks {
       every window in windows {
         every instant: Seconds {
@@ -64,13 +65,13 @@ pub fn decide(index: Index, offset: Reading?, windows: [Span]) -> List<Fate> {
     if fate != :unneeded { is_replayable(index.chunks, result, at) }
   }
 
-  // A sensor with an unknown clock offset loses nothing.
-  claim if offset is none {
+  // A sensor with neither an offset nor readings loses nothing.
+  claim if timing is :unknown {
     every fate in result { fate != :unneeded }
   }
 
   // Nothing else is kept.
-  claim if offset is some(known) {
+  claim if timing is :offset(known) {
     every at, fate in result {
       fate == :unneeded
         or (any window in windows { touches(index.chunks[at], known, window) })
@@ -80,16 +81,16 @@ pub fn decide(index: Index, offset: Reading?, windows: [Span]) -> List<Fate> {
     }
   }
 
-  var fates = index.chunks.map(chunk => own_fate(chunk, offset, windows))
+  var fates = index.chunks.map(chunk => own_fate(chunk, timing, windows))
   keep_chains(index, edit fates)
   fates
 }
 
 // Returns the fate that a chunk has if no other needs it.
-fn own_fate(chunk: Chunk, offset: Reading?, windows: [Span]) -> Fate {
-  known = offset else return :unknown_clock
-  recorded = chunk.on_trial_clock(known)
-  if windows.any(window => window.overlaps(recorded)) { :marked } else { :unneeded }
+fn own_fate(chunk: Chunk, timing: Timing, windows: [Span]) -> Fate {
+  if timing is :unknown { return :unknown_clock }
+  recorded = timing.span_of(chunk)
+  if windows.any(window => recorded.touches(window)) { :marked } else { :unneeded }
 }
 
 pub spec fn has_links_kept(chunk: Chunk, fates: [Fate]) -> Bool {

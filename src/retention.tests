@@ -18,10 +18,10 @@ fn lidar() -> Index {
   }
 }
 
-fn kept(offset: Reading?, windows: [Span]) -> Text {
+fn kept(timing: Timing, windows: [Span]) -> Text {
   sensor = lidar()
   var names = List<Text>()
-  for at, fate in decide(sensor, offset, windows) {
+  for at, fate in decide(sensor, timing, windows) {
     if fate.is_kept() { names.push(sensor.chunks[at].file) }
   }
 
@@ -29,36 +29,36 @@ fn kept(offset: Reading?, windows: [Span]) -> Text {
 }
 
 test "a delta keeps its chain and its snapshot's calibration" {
-  expect decide(lidar(), 0, [Span { start: 21, end: 22 }])
+  expect decide(lidar(), :offset(0), [Span { start: 21, end: 22 }])
     == [:supporting, :supporting, :supporting, :marked, :unneeded, :unneeded, :unneeded, :unneeded]
 }
 
 test "a chain may skip chunks, and use two calibrations" {
-  expect kept(0, [Span { start: 55, end: 55 }]) == "cal1 s2 cal2 d4"
+  expect kept(:offset(0), [Span { start: 55, end: 55 }]) == "cal1 s2 cal2 d4"
 }
 
 test "the offset is added to the sensor's clock" {
-  expect kept(100, [Span { start: 105, end: 106 }]) == "cal1 s1"
-  expect kept(-30, [Span { start: 5, end: 6 }]) == "cal1 s2"
+  expect kept(:offset(100), [Span { start: 105, end: 106 }]) == "cal1 s1"
+  expect kept(:offset(-30), [Span { start: 5, end: 6 }]) == "cal1 s2"
 }
 
 test "a chunk that shares one instant with a window is kept, and one a nanosecond away isn't" {
-  expect kept(0, [Span { start: 25, end: 30 }]) == "cal1 s1 d1 d2 s2"
-  expect kept(0, [Span { start: 25.000000001, end: 29.999999999 }]) == ""
+  expect kept(:offset(0), [Span { start: 25, end: 30 }]) == "cal1 s1 d1 d2 s2"
+  expect kept(:offset(0), [Span { start: 25.000000001, end: 29.999999999 }]) == ""
 }
 
 test "windows may overlap, and come in any order" {
   windows = [Span { start: 41, end: 45 }, Span { start: 1, end: 2 }, Span { start: 35, end: 42 }]
-  expect kept(0, windows) == "cal1 s1 s2 d3"
+  expect kept(:offset(0), windows) == "cal1 s1 s2 d3"
 }
 
 test "a sensor with an unknown offset keeps everything" {
-  expect kept(none, []) == "cal1 s1 d1 d2 s2 d3 cal2 d4"
+  expect kept(:unknown, []) == "cal1 s1 d1 d2 s2 d3 cal2 d4"
 }
 
 test "the largest times and offsets add up" {
   sensor =
     index.parse("file,kind,start,end,base,calibration\ns,snapshot,-4000000000,4000000000,,\n")
-  expect decide(sensor, each(-4_000_000_000, 4_000_000_000), [Span { start: 0, end: 0 }])
+  expect decide(sensor, :offset(each(-4_000_000_000, 4_000_000_000)), [Span { start: 0, end: 0 }])
     == [:marked]
 }

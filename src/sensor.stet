@@ -1,7 +1,8 @@
 // One sensor of a trial: its chunks, where each one is now, and where it should be.
-import ./clock { Reading, Span }
+import ./clock { Span }
 import ./index { Index }
 import ./retention { Fate }
+import ./timing { Timing }
 
 pub type Place =
   | sensor_folder
@@ -16,7 +17,7 @@ pub data Stored { place: Place, bytes: Int }
 pub type Sensor {
   pub readonly name: Text,
   pub readonly index: Index,
-  pub readonly offset: Reading?,
+  pub readonly timing: Timing,
   pub readonly stored: List<Stored>,
   pub readonly fates: List<Fate>,
   pub readonly unlisted: List<Text>,  // The files in its folder that have no row in the index.
@@ -29,22 +30,22 @@ pub type Sensor {
 pub fn Sensor.new(
   name: Str,
   take index: Index,
-  offset: Reading?,
+  take timing: Timing,
   take stored: List<Stored>,
   take unlisted: List<Text>,
   windows: [Span],
 ) -> Sensor {
   require stored.size == index.chunks.size
   claim result.is_planned_for(windows)
-  claim result.name == name and result.offset == offset and result.stored == stored
+  claim result.name == name and result.timing == timing and result.stored == stored
   claim result.index.chunks == index.chunks and result.unlisted == unlisted
 
-  fates = retention.decide(index, offset, windows)
-  Sensor { name, index, offset, stored, fates, unlisted }
+  fates = retention.decide(index, timing, windows)
+  Sensor { name, index, timing, stored, fates, unlisted }
 }
 
 pub fn Sensor.is_planned_for(self, windows: [Span]) -> Bool {
-  @fates == retention.decide(@index, @offset, windows)
+  @fates == retention.decide(@index, @timing, windows)
 }
 
 // What a trim does about a chunk.

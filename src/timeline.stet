@@ -3,7 +3,7 @@
 // Calibrations are left out, since one that was made weeks earlier would squash the whole trial
 // into a column.
 import unicode
-import ./clock { Seconds, Span }
+import ./clock { Bounds, Reading, Seconds, Span }
 import ./moments { Mark }
 import ./sensor { Sensor }
 
@@ -18,15 +18,25 @@ table Shade  | symbol: Ascii | meaning: Str {
   missing    | '!'           | "needed, but missing"
 }
 
-data Piece { span: Span, shade: Shade }
+// A piece is drawn over `bounds`, and counts toward a stretch by `span`.
+data Piece { bounds: Bounds, span: Span, shade: Shade }
 
-// Returns the sensor's snapshots and deltas by their start, or nothing if its offset is unknown.
+// Returns the sensor's snapshots and deltas by their start, or nothing if its clock is unknown.
 fn pieces_of(sensor: Sensor) -> List<Piece> {
-  offset = sensor.offset else return []
+  offset: Reading = match sensor.timing {
+    :unknown => return []
+    :offset(known) => known
+    :readings(_) => 0  // Its stretches stay on its own clock.
+  }
+
   var pieces = List<Piece>()
   for at, chunk in sensor.index.chunks {
     if chunk.kind == :calibration { continue }
-    pieces.push(Piece { span: chunk.on_trial_clock(offset), shade: shade_of(sensor, at) })
+    pieces.push(Piece {
+      bounds: sensor.timing.span_of(chunk),
+      span: chunk.shifted(offset),
+      shade: shade_of(sensor, at),
+    })
   }
 
   pieces.sort_by_int(piece => piece.span.start.units)
@@ -39,7 +49,7 @@ fn shade_of(sensor: Sensor, at: Size) -> Shade {
     :marked => :marked
     :supporting => :supporting
     :unneeded => :unneeded
-    :unknown_clock => panic("a sensor with no offset isn't drawn")
+    :unknown_clock => panic("a sensor with an unknown clock isn't drawn")
   }
 }
 
@@ -56,6 +66,11 @@ fn Scale.columns(self, span: Span) -> (Int, Int) {
   (first, max(after_last - 1, first))
 }
 
+// An open end runs to the edge.
+fn Scale.closed(self, bounds: Bounds) -> Span {
+  Span { start: bounds.earliest else @extent.start, end: bounds.latest else @extent.end }
+}
+
 fn Scale.axis(self) -> Text {
   start = "{clock.show(@extent.start)} s"
   end = " {clock.show(@extent.end)} s"
@@ -65,7 +80,7 @@ fn Scale.axis(self) -> Text {
 fn Scale.sensor_row(self, pieces: [Piece]) -> Text {
   var shades = List.filled(@width, Shade.blank)
   for piece in pieces {
-    (first, last) = @columns(piece.span)
+    (first, last) = @columns(@closed(piece.bounds))
     for edit shade in shades[first..last + 1] {
       if Int(piece.shade) > Int(shade) { shade = piece.shade }
     }
@@ -110,7 +125,10 @@ pub fn draw(marks: [Mark], sensors: [Sensor], width: Width) -> Text {
   var extent = marks[0].window
   for mark in marks { extent = extent.hull(mark.window) }
   for pieces in recordings {
-    for piece in pieces { extent = extent.hull(piece.span) }
+    for piece in pieces {
+      if piece.bounds.earliest is some(time) { extent = extent.including(time) }
+      if piece.bounds.latest is some(time) { extent = extent.including(time) }
+    }
   }
 
   scale = Scale { extent, width }
@@ -119,7 +137,7 @@ pub fn draw(marks: [Mark], sensors: [Sensor], width: Width) -> Text {
     ["Moments", "|{scale.moments_row(marks)}|"],
   ]
   for at, sensor in sensors {
-    row = if sensor.offset is none {
+    row = if sensor.timing is :unknown {
       "all kept, since its clock offset is unknown"
     } else {
       "|{scale.sensor_row(recordings[at])}|"
@@ -132,7 +150,8 @@ pub fn draw(marks: [Mark], sensors: [Sensor], width: Width) -> Text {
 }
 
 // A stretch runs on until a time that only a dropped chunk recorded. It doesn't end at a pause in
-// the recording, since many sensors have one after every chunk.
+// the recording, since many sensors have one after every chunk. It's on the trial's clock, unless
+// the sensor has readings.
 pub fn kept_stretches(sensor: Sensor) -> List<Span> {
   // Chunks may overlap, so the dropped one that ends last isn't always the latest to start.
   var stretches = List<Span>(), dropped_until: Seconds? = none

@@ -1,28 +1,30 @@
-import ./clock { Reading }
 import ./index
 import ./moments
 import ./sensor { Stored }
+import ./offsets
+import ./syncs
+import ./timing { Timing }
 
 // Plans a sensor with these rows in its index. A chunk whose name is "lost" isn't on the disk.
-fn planned(rows: Str, offset: Reading, marks: [Mark]) -> Sensor {
+fn planned(rows: Str, timing: Timing, marks: [Mark]) -> Sensor {
   listed = index.parse("file,kind,start,end,base,calibration\n{rows}\n")
   stored = listed.chunks.map(chunk => {
     Stored { place: if chunk.file == "lost" { :nowhere } else { :sensor_folder }, bytes: 1 }
   })
 
-  Sensor("imu", listed, offset, stored, [], marks.map(mark => mark.window))
+  Sensor("imu", listed, timing, stored, [], marks.map(mark => mark.window))
 }
 
 // Returns the row of moments and the sensor's row.
-fn drawn(rows: Str, windows: Str, width: Width, offset: Reading = 0) -> List<Text> {
+fn drawn(rows: Str, windows: Str, width: Width, timing: Timing = :offset(0)) -> List<Text> {
   marks = moments.parse("name,start,end\n{windows}")
-  lines = draw(marks, [planned(rows, offset, marks)], width)
+  lines = draw(marks, [planned(rows, timing, marks)], width)
   lines.lines()[1..3].map(line => Text(line["Moments  ".size..]))
 }
 
 fn stretches(rows: Str, windows: Str) -> List<Text> {
   marks = moments.parse("name,start,end\n{windows}")
-  kept_stretches(planned(rows, 0, marks)).map(span => span.show())
+  kept_stretches(planned(rows, :offset(0), marks)).map(span => span.show())
 }
 
 test "a pause is blank, a lost chunk stands out, and an old calibration isn't drawn" {
@@ -41,8 +43,22 @@ test "the numbers of two moments don't run together" {
 
 test "a trial may be one instant, or as long as times allow" {
   expect drawn("a,snapshot,5,5,,", ",5,5", 3) == ["|1==|", "|###|"]
-  expect drawn("a,snapshot,1,4000000000,,", ",-4000000000,0", 3, 4_000_000_000)
+  expect drawn("a,snapshot,1,4000000000,,", ",-4000000000,0", 3, :offset(4_000_000_000))
     == ["|1  |", "|  .|"]
+}
+
+fn by_readings(rows: Str) -> Timing {
+  text = "sensor,sensor_time,trial_time,error\n{rows}"
+  drift = syncs.parse(text, offsets.parse("sensor,offset\n")).of("imu") else panic("it has a row")
+  :readings(drift)
+}
+
+test "an open end runs to the edge, and each other end counts toward the extent" {
+  timing = by_readings("imu,100,9,1\nimu,200,20,0")
+  expect drawn("a,snapshot,-999,0,,", ",0,1", 10, timing) == ["|1         |", "|##########|"]
+  expect drawn("a,snapshot,-999,0,,", ",19,20", 10, timing) == ["|         1|", "|.         |"]
+  expect drawn("a,snapshot,300,999,,", ",10,11", 10, timing) == ["|1         |", "|         .|"]
+  expect drawn("a,snapshot,-999,999,,", ",3,4", 4, timing) == ["|1===|", "|####|"]
 }
 
 test "a stretch runs through a pause, and ends at a chunk that isn't kept" {
@@ -90,7 +106,9 @@ fn stretches_of(chunks: [Recorded]) -> List<Span> {
     stored.push(Stored { place: :nowhere, bytes: 0 })
   }
 
-  kept_stretches(Sensor("imu", index.parse(rows), 0, stored, [], [Span { start: 99, end: 99 }]))
+  kept_stretches(
+    Sensor("imu", index.parse(rows), :offset(0), stored, [], [Span { start: 99, end: 99 }])
+  )
 }
 
 fn is_within(spans: [Span], half_seconds: Int) -> Bool {

@@ -1,6 +1,7 @@
 // What's known of a sensor's clock, and so when its times may have been on the trial's.
 import ./clock { Bounds, Reading }
 import ./drift { Drift }
+import ./index { Chunk }
 import ./offsets { Offsets }
 import ./syncs { Syncs }
 
@@ -13,6 +14,11 @@ pub fn Timing.place(self, time: Reading) -> Bounds {
     :offset(offset) => Bounds { earliest: time + offset, latest: time + offset }
     :readings(drift) => drift.place(time)
   }
+}
+
+// Returns when the chunk may have been recorded.
+pub fn Timing.span_of(self, chunk: Chunk) -> Bounds {
+  Bounds { earliest: @place(chunk.start).earliest, latest: @place(chunk.end).latest }
 }
 
 // What the two clock files say. No sensor has both an offset and readings.

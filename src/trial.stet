@@ -1,6 +1,6 @@
 // Reads a trial's folder, and works out what to keep. Nothing here changes a file.
 import io
-import ./clock { Reading, Span }
+import ./clock { Span }
 import ./index { Chunk, Index }
 import ./moments { Mark }
 import ./offsets
@@ -94,7 +94,7 @@ spec fn is_fully_indexed(sensor: Sensor) -> Bool {
 }
 
 pub fn load(root: io.Folder) -> Trial uses files.read {
-  // The moments, and each sensor's offset and chunks, come from the right files.
+  // The moments, and each sensor's clock and chunks, come from the right files.
   claim if succeeds {
     any moments.parse(text) returned marks {
       was_read(moments.file_name, text) and result.marks == marks
@@ -102,9 +102,8 @@ pub fn load(root: io.Folder) -> Trial uses files.read {
   }
 
   claim if succeeds {
-    any offsets.parse(text) returned clocks {
-      was_read(offsets.file_name, text)
-        and every sensor in result.sensors { sensor.offset == clocks.of(sensor.name) }
+    any read_clocks(_) returned clocks {
+      every sensor in result.sensors { sensor.timing == clocks.of(sensor.name) }
     }
   }
 
@@ -125,11 +124,12 @@ pub fn load(root: io.Folder) -> Trial uses files.read {
     io.Folder.read_text never failed
       and moments.parse never failed
       and offsets.parse never failed
+      and syncs.parse never failed
       and index.parse never failed
   }
 
   marks = read_sheet(root, moments.file_name, text => moments.parse(text))
-  clocks = read_sheet(root, offsets.file_name, text => offsets.parse(text))
+  clocks = read_clocks(root)
   windows = marks.map(mark => mark.window)
 
   var sensors = List<Sensor>(), oddities = List<Text>(), strays = Strays()
@@ -142,11 +142,8 @@ pub fn load(root: io.Folder) -> Trial uses files.read {
     sensors.push(load_sensor(root, name, clocks.of(name), windows, edit strays))
   }
 
-  for name in clocks.sensors() {
-    if not sensors.any(sensor => sensor.name == name) {
-      oddities.push("{offsets.file_name} lists {name}, but there's no such sensor")
-    }
-  }
+  oddities += absentees(offsets.file_name, clocks.offsets.sensors(), sensors)
+  oddities += absentees(syncs.file_name, clocks.syncs.sensors(), sensors)
 
   // The discard folder may still have the chunks of a sensor that's gone, or has lost its index.
   for name, stat in list_files(root, discard_folder) {
@@ -158,6 +155,12 @@ pub fn load(root: io.Folder) -> Trial uses files.read {
   Trial { marks, windows, sensors, oddities, strays }
 }
 
+fn absentees(file: Str, names: [Text], sensors: [Sensor]) -> List<Text> {
+  names
+    .filter(name => not sensors.any(sensor => sensor.name == name))
+    .map(name => "{file} lists {name}, but there's no such sensor")
+}
+
 // Reads what's known of one sensor's clock. The rest of the trial needn't be ready.
 pub fn load_timing(root: io.Folder, name: Str) -> Timing uses files.read {
   clocks = read_clocks(root)
@@ -166,6 +169,12 @@ pub fn load_timing(root: io.Folder, name: Str) -> Timing uses files.read {
 }
 
 fn read_clocks(root: io.Folder) -> Clocks {
+  claim if succeeds {
+    any offsets.parse(text) returned fixed {
+      was_read(offsets.file_name, text) and identical(result.offsets, fixed)
+    }
+  }
+
   fixed = read_sheet(root, offsets.file_name, text => offsets.parse(text))
   readings = if root.exists(syncs.file_name) {
     read_sheet(root, syncs.file_name, text => syncs.parse(text, fixed))
@@ -214,14 +223,14 @@ fn sensor_names(root: io.Folder, edit oddities: List<Text>) -> List<Text> {
 fn load_sensor(
   root: io.Folder,
   name: Str,
-  offset: Reading?,
+  take timing: Timing,
   windows: [Span],
   edit strays: Strays,
 ) -> Sensor {
   claim if succeeds { result.is_planned_for(windows) }
   claim if succeeds {
     result.name == name
-      and result.offset == offset
+      and result.timing == timing
       and has_own_index(result)
       and was_located(result)
   }
@@ -242,7 +251,7 @@ fn load_sensor(
     }
   })
 
-  Sensor(name, listed, offset, stored, find_unlisted(listed, present), windows)
+  Sensor(name, listed, timing, stored, find_unlisted(listed, present), windows)
 }
 
 fn find_unlisted(listed: Index, present: Contents) -> List<Text> {
