@@ -60,3 +60,8 @@ pub fn Drift.offsets(self) -> Span {
   for sync in @syncs { allowed = allowed.hull(sync.offsets()) }
   allowed
 }
+
+// Returns the time from the first reading to the last, on the trial's clock and errors aside.
+pub fn Drift.period(self) -> Span {
+  Span { start: @syncs[0].trial_time, end: @syncs[@syncs.size - 1].trial_time }
+}

@@ -828,6 +828,59 @@ test "a trim keeps each chunk whose span touches a window" with scenarios {
   })
 }
 
+const check_readings = "trimmer: no moment lies between cam's readings, so check them\n"
+
+test "moments that all lie outside the readings keep the open ends, and are reported"
+    with scenarios {
+  with_readings(() => {
+    write_file("t/moments.csv", "name,start,end\na,-20,-19\nb,119,120\n")
+    stdout = """
+      Moment  Window        Needs
+      1 a     -20 to -19 s  2 chunks (4 B)
+      2 b     119 to 120 s  2 chunks (4 B)
+
+                -20 s          120 s
+      Moments  |1                  2|
+      cam      |###..............###|
+      # in a moment  + needed to read those  . not needed  ! needed, but missing
+
+      Sensor  Kept stretches
+      cam     90 to 100 s on its own clock
+              200 to 210 s on its own clock
+
+      Sensor           Offset  Keep            Discard
+      cam     -101 to -96.5 s  3 chunks (6 B)  5 chunks (10 B)
+      Total                    3 chunks (6 B)  5 chunks (10 B)
+
+      """
+    warned = CommandResult { exit_code: 1, stdout, stderr: check_readings }
+    expect run_command("preview t -w 20") == warned
+    expect run_command("needs t 2") == CommandResult { ..warned, stdout: "cam/cal\ncam/6\n" }
+    expect run_command("trim t -w 20") == CommandResult {
+      ..warned,
+      stdout: stdout
+        + "\nDiscarded 5 chunks (10 B).\nDon't delete t/discard until you've checked the warnings.\n",
+    }
+
+    expect_when("t cam 150", "49 to 53.5 s")
+  })
+}
+
+test "any window that touches the readings' own times is enough, but not their errors"
+    with scenarios {
+  with_readings(() => {
+    (window, stderr) = each(
+      ("-5,0", ""),
+      ("103,110", ""),
+      ("-5,110", ""),
+      ("-5,-0.000000001", check_readings),
+      ("103.000000001,110", check_readings),
+    )
+    write_file("t/moments.csv", "name,start,end\na,-20,-19\nb,{window}\n")
+    expect run_command("needs t 1").stderr == stderr
+  })
+}
+
 test "needs and when follow a clock that jumps" with scenarios {
   scenarios.run(main, autostart: false, () => {
     write_file("t/clocks.csv", "sensor,offset\n")

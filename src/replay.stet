@@ -108,6 +108,11 @@ pub fn doubts(trial: Trial, only: Size? = none) -> List<Text> {
         and trial.windows.all(window => is_silent(sensor, window)) {
       found.push("{sensor.name} recorded nothing in any moment, so check its offset")
     }
+
+    if sensor.timing is :readings(drift)
+        and not trial.windows.any(window => window.overlaps(drift.period())) {
+      found.push("no moment lies between {sensor.name}'s readings, so check them")
+    }
   }
 
   if trial.sensors.all(sensor => sensor.timing is :unknown) { return found }
