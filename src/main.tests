@@ -4,7 +4,7 @@ import server/scenarios {
   CommandResult, check_concurrent, main_host, read_file, remove_file, run_command, set_disk_fault,
   start_command, write_file,
 }
-import ./model { Recorded, Round, Step, Stretch }
+import ./model { Knowledge, Recorded, Round, Step, Stretch }
 
 const lidar_index = """
   file,kind,start,end,base,calibration
@@ -974,10 +974,19 @@ test "whatever fails while chunks come back, the next trim finishes" with scenar
   })
 }
 
-// Trims with the round's moments and offsets, and compares every file with the model.
-fn check_round(sensors: [List<Recorded>], round: Round) {
+fn write_round(round: Round) {
   write_file("run/moments.csv", round.moments_csv())
   write_file("run/clocks.csv", round.clocks_csv())
+  if round.syncs_csv() is some(text) {
+    write_file("run/syncs.csv", text)
+  } else if read_file("run/syncs.csv") is not none {
+    remove_file("run/syncs.csv")
+  }
+}
+
+// Trims with the round's moments and clocks, and compares every file with the model.
+fn check_round(sensors: [List<Recorded>], round: Round) {
+  write_round(round)
   preview = run_command("preview run")
   trimmed = run_command("trim run")
   expect trimmed.stdout.starts_with(preview.stdout) and trimmed.stderr == preview.stderr
@@ -987,8 +996,8 @@ fn check_round(sensors: [List<Recorded>], round: Round) {
 
   var first_needs = ""
   for at, chunks in sensors {
-    kept = model.replay_files(chunks, round.offsets[at], round.windows())
-    for_first = model.replay_files(chunks, round.offsets[at], [round.first])
+    kept = model.replay_files(chunks, round.clocks[at], round.windows())
+    for_first = model.replay_files(chunks, round.clocks[at], [round.first])
     for chunk in chunks {
       path = "s{at}/{chunk.file}"
       (here, not_here) = if kept.has(chunk.file) {
@@ -1028,6 +1037,14 @@ test "after each of two trims, just what a replay opens is kept" (
   })
 }
 
+test "when answers as the model does, for each second" (round: Round) with scenarios {
+  scenarios.run(main, autostart: false, () => {
+    write_sensors([[], []])
+    write_round(round)
+    for time in -1..=28 { expect_when("run s0 {time}", round.clocks[0].answer(time)) }
+  })
+}
+
 test "whatever an index loses, the chunks that it no longer lists are counted" (
   steps: [List<Step>; 2],
   round: Round,
@@ -1043,7 +1060,7 @@ test "whatever an index loses, the chunks that it no longer lists are counted" (
     write_file("run/s0/index.csv", model.index_csv(chunks[..listed]))
     if rows_left is none { remove_file("run/s0/index.csv") }
 
-    kept = model.replay_files(chunks, round.offsets[0], round.windows())
+    kept = model.replay_files(chunks, round.clocks[0], round.windows())
     lost = chunks[listed..].count(chunk => not kept.has(chunk.file))
     result = run_command("trim run")
     if lost == 0 {
@@ -1073,15 +1090,14 @@ test "wherever an index is cut, a trim that exits with 0 has kept what the whole
   sensors = steps.map(each => model.record(each))
   scenarios.run(main, autostart: false, () => {
     write_sensors(sensors)
-    write_file("run/moments.csv", round.moments_csv())
-    write_file("run/clocks.csv", round.clocks_csv())
+    write_round(round)
     whole = model.index_csv(sensors[1]).replace("\n", if has_cr { "\r\n" } else { "\n" })
     left = whole[..whole.size - Int(bytes_lost) % (whole.size + 1)]
     write_file("run/s1/index.csv", left)
 
     result = run_command("trim run")
     if result.exit_code == 0 {
-      for file in model.replay_files(sensors[1], round.offsets[1], round.windows()) {
+      for file in model.replay_files(sensors[1], round.clocks[1], round.windows()) {
         expect read_file("run/s1/{file}") is not none
       }
     }
@@ -1101,8 +1117,13 @@ test "wherever an index is cut, a trim that exits with 0 has kept what the whole
 }
 
 // Returns the warnings about those of the first sensor's `empty` chunks that the windows need.
-fn empty_warnings(chunks: [Recorded], empty: Set<Text>, offset: Int?, windows: [Stretch]) -> Text {
-  needed = model.replay_files(chunks, offset, windows)
+fn empty_warnings(
+  chunks: [Recorded],
+  empty: Set<Text>,
+  clock: Knowledge,
+  windows: [Stretch],
+) -> Text {
+  needed = model.replay_files(chunks, clock, windows)
   chunks
     .filter(chunk => needed.has(chunk.file) and empty.has(chunk.file))
     .map(chunk => "trimmer: s0/{chunk.file} is needed, but it's empty\n")
@@ -1127,14 +1148,13 @@ test "whichever chunks are empty, in either folder, just the needed ones are rep
       write_file("{folder}/s0/{chunk.file}", "")
     }
 
-    write_file("run/moments.csv", round.moments_csv())
-    write_file("run/clocks.csv", round.clocks_csv())
+    write_round(round)
     for (command, windows) in [
       ("needs run 1", round.windows().first_items(1)),
       ("preview run", round.windows()[..]),
       ("trim run", round.windows()[..]),
     ] {
-      warnings = empty_warnings(chunks, empty, round.offsets[0], windows)
+      warnings = empty_warnings(chunks, empty, round.clocks[0], windows)
         + round.warnings(sensors, windows.size)
       result = run_command(command)
       expect result.stderr == warnings
@@ -1142,7 +1162,7 @@ test "whichever chunks are empty, in either folder, just the needed ones are rep
       expect warnings == "" or not result.stdout.contains("To free")
     }
 
-    kept = model.replay_files(chunks, round.offsets[0], round.windows())
+    kept = model.replay_files(chunks, round.clocks[0], round.windows())
     for chunk in chunks {
       folder = if kept.has(chunk.file) { "run" } else { "run/discard" }
       expect read_file("{folder}/s0/{chunk.file}") is not none

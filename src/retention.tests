@@ -1,3 +1,4 @@
+import ./drift { Drift, Margin, Sync }
 import ./index
 
 // Two chains that share a calibration, and then a third after the sensor was calibrated again.
@@ -61,4 +62,38 @@ test "the largest times and offsets add up" {
     index.parse("file,kind,start,end,base,calibration\ns,snapshot,-4000000000,4000000000,,\n")
   expect decide(sensor, :offset(each(-4_000_000_000, 4_000_000_000)), [Span { start: 0, end: 0 }])
     == [:marked]
+}
+
+type Small = Int where 0 <= it <= 3
+
+// One second of a sensor's clock: how long it really takes, and whether a reading is taken as it
+// begins. That reading is `slip` late, and its error is `slack` more than that.
+data Tick { takes: Small, is_read: Bool, slip: Small, slack: Small }
+
+// This knows the true times, and nothing of how spans are found. The clock may stall or race, but
+// it doesn't stray and return, since its rate only changes at a reading.
+test "whatever the clock's rate, a window keeps each chunk that really holds part of it" (
+  ticks: [Tick; 12],
+) {
+  var rows = "file,kind,start,end,base,calibration\n", syncs = List<Sync>()
+  var true_times: List<Int> = [0], takes = ticks[0].takes
+  for at, tick in ticks {
+    noted = Reading(true_times[at] + tick.slip)
+    if tick.is_read and syncs.all(sync => sync.trial_time < noted) {
+      error = Margin(tick.slip + tick.slack)
+      syncs.push(Sync { sensor_time: Reading(at), trial_time: noted, error, line: at })
+      takes = tick.takes
+    }
+
+    rows += "c{at},snapshot,{at},{at + 1},,\n"
+    true_times.push(true_times[at] + takes)
+  }
+
+  timing: Timing = if syncs.is_empty() { :unknown } else { :readings(Drift(syncs)) }
+  for at in 0..ticks.size {
+    for second in true_times[at]..=true_times[at + 1] {
+      window = Span { start: Seconds(second), end: Seconds(second) }
+      expect decide(index.parse(rows), timing, [window])[at].is_kept()
+    }
+  }
 }
