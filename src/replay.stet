@@ -7,7 +7,7 @@ import ./trial { Trial, discard_folder }
 
 // Returns what the sensor would keep if this were the only window.
 fn fates_for(sensor: Sensor, window: Span) -> List<Fate> {
-  retention.decide(sensor.index, sensor.timing, [window])
+  retention.decide(sensor.index, sensor.timing, sensor.spans, [window])
 }
 
 // Returns the positions of the chunks that a replay of the window reads, each after those it needs.
@@ -24,9 +24,11 @@ fn needed_chunks(sensor: Sensor, window: Span) -> List<Size> {
 // Whether the sensor is known to have recorded nothing in the window. A calibration doesn't count.
 fn is_silent(sensor: Sensor, window: Span) -> Bool {
   if sensor.timing is :unknown { return false }
-  not sensor.index.chunks.any(chunk => {
-    chunk.kind != :calibration and sensor.timing.span_of(chunk).touches(window)
-  })
+  for at, span in sensor.spans {
+    if span.touches(window) and sensor.index.chunks[at].kind != :calibration { return false }
+  }
+
+  true
 }
 
 // `gaps` has a phrase for each sensor that can't be replayed in full.

@@ -1,5 +1,5 @@
 // Decides which of a sensor's chunks to keep.
-import ./clock { Reading, Seconds, Span }
+import ./clock { Bounds, Reading, Seconds, Span }
 import ./index { Chunk, Index }
 import ./timing { Timing }
 
@@ -44,7 +44,8 @@ spec fn is_replayable(chunks: [Chunk], fates: [Fate], at: Int) -> Bool {
 }
 
 // Returns a fate for each chunk of the index. The windows are on the trial's clock.
-pub fn decide(index: Index, timing: Timing, windows: [Span]) -> List<Fate> {
+pub fn decide(index: Index, timing: Timing, spans: [Bounds], windows: [Span]) -> List<Fate> {
+  proved require timing.gives(index.chunks, spans)
   claim result.size == index.chunks.size
 
   // Every recorded instant within a marked window is kept.
@@ -81,15 +82,14 @@ pub fn decide(index: Index, timing: Timing, windows: [Span]) -> List<Fate> {
     }
   }
 
-  var fates = index.chunks.map(chunk => own_fate(chunk, timing, windows))
+  var fates = spans.map(span => own_fate(span, timing, windows))
   keep_chains(index, edit fates)
   fates
 }
 
 // Returns the fate that a chunk has if no other needs it.
-fn own_fate(chunk: Chunk, timing: Timing, windows: [Span]) -> Fate {
+fn own_fate(recorded: Bounds, timing: Timing, windows: [Span]) -> Fate {
   if timing is :unknown { return :unknown_clock }
-  recorded = timing.span_of(chunk)
   if windows.any(window => recorded.touches(window)) { :marked } else { :unneeded }
 }
 

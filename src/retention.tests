@@ -19,10 +19,14 @@ fn lidar() -> Index {
   }
 }
 
+fn fates_of(sensor: Index, timing: Timing, windows: [Span]) -> List<Fate> {
+  decide(sensor, timing, timing.spans_of(sensor.chunks), windows)
+}
+
 fn kept(timing: Timing, windows: [Span]) -> Text {
   sensor = lidar()
   var names = List<Text>()
-  for at, fate in decide(sensor, timing, windows) {
+  for at, fate in fates_of(sensor, timing, windows) {
     if fate.is_kept() { names.push(sensor.chunks[at].file) }
   }
 
@@ -30,7 +34,7 @@ fn kept(timing: Timing, windows: [Span]) -> Text {
 }
 
 test "a delta keeps its chain and its snapshot's calibration" {
-  expect decide(lidar(), :offset(0), [Span { start: 21, end: 22 }])
+  expect fates_of(lidar(), :offset(0), [Span { start: 21, end: 22 }])
     == [:supporting, :supporting, :supporting, :marked, :unneeded, :unneeded, :unneeded, :unneeded]
 }
 
@@ -60,7 +64,7 @@ test "a sensor with an unknown offset keeps everything" {
 test "the largest times and offsets add up" {
   sensor =
     index.parse("file,kind,start,end,base,calibration\ns,snapshot,-4000000000,4000000000,,\n")
-  expect decide(sensor, :offset(each(-4_000_000_000, 4_000_000_000)), [Span { start: 0, end: 0 }])
+  expect fates_of(sensor, :offset(each(-4_000_000_000, 4_000_000_000)), [Span { start: 0, end: 0 }])
     == [:marked]
 }
 
@@ -93,7 +97,7 @@ test "whatever the clock's rate, a window keeps each chunk that really holds par
   for at in 0..ticks.size {
     for second in true_times[at]..=true_times[at + 1] {
       window = Span { start: Seconds(second), end: Seconds(second) }
-      expect decide(index.parse(rows), timing, [window])[at].is_kept()
+      expect fates_of(index.parse(rows), timing, [window])[at].is_kept()
     }
   }
 }

@@ -1,5 +1,5 @@
 // One sensor of a trial: its chunks, where each one is now, and where it should be.
-import ./clock { Span }
+import ./clock { Bounds, Span }
 import ./index { Index }
 import ./retention { Fate }
 import ./timing { Timing }
@@ -13,15 +13,18 @@ pub type Place =
 // What's on the disk for a chunk.
 pub data Stored { place: Place, bytes: Int }
 
-// `stored` and `fates` have an item for each chunk of the index.
+// `spans`, `stored` and `fates` have an item for each chunk of the index.
 pub type Sensor {
   pub readonly name: Text,
   pub readonly index: Index,
   pub readonly timing: Timing,
+  pub readonly spans: List<Bounds>,  // These are found once, since every moment goes over them.
   pub readonly stored: List<Stored>,
   pub readonly fates: List<Fate>,
   pub readonly unlisted: List<Text>,  // The files in its folder that have no row in the index.
 } where stored.size == index.chunks.size and fates.size == index.chunks.size
+  claim @timing.gives(@index.chunks, @spans)
+
   // A kept chunk only needs kept ones.
   claim every at, chunk in @index.chunks {
     if @fates[at] != :unneeded { retention.has_links_kept(chunk, @fates) }
@@ -40,12 +43,13 @@ pub fn Sensor.new(
   claim result.name == name and result.timing == timing and result.stored == stored
   claim result.index.chunks == index.chunks and result.unlisted == unlisted
 
-  fates = retention.decide(index, timing, windows)
-  Sensor { name, index, timing, stored, fates, unlisted }
+  spans = timing.spans_of(index.chunks)
+  fates = retention.decide(index, timing, spans, windows)
+  Sensor { name, index, timing, spans, stored, fates, unlisted }
 }
 
 pub fn Sensor.is_planned_for(self, windows: [Span]) -> Bool {
-  @fates == retention.decide(@index, @timing, windows)
+  @fates == retention.decide(@index, @timing, @spans, windows)
 }
 
 // What a trim does about a chunk.

@@ -33,7 +33,7 @@ fn pieces_of(sensor: Sensor) -> List<Piece> {
   for at, chunk in sensor.index.chunks {
     if chunk.kind == :calibration { continue }
     pieces.push(Piece {
-      bounds: sensor.timing.span_of(chunk),
+      bounds: sensor.spans[at],
       span: chunk.shifted(offset),
       shade: shade_of(sensor, at),
     })

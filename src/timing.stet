@@ -17,8 +17,18 @@ pub fn Timing.place(self, time: Reading) -> Bounds {
 }
 
 // Returns when the chunk may have been recorded.
-pub fn Timing.span_of(self, chunk: Chunk) -> Bounds {
+fn Timing.span_of(self, chunk: Chunk) -> Bounds {
   Bounds { earliest: @place(chunk.start).earliest, latest: @place(chunk.end).latest }
+}
+
+pub spec fn Timing.gives(self, chunks: [Chunk], spans: [Bounds]) -> Bool {
+  spans.size == chunks.size and every at, chunk in chunks { spans[at] == @span_of(chunk) }
+}
+
+pub fn Timing.spans_of(self, chunks: [Chunk]) -> List<Bounds> {
+  claim @gives(chunks, result)
+
+  chunks.map(chunk => @span_of(chunk))
 }
 
 // What the two clock files say. No sensor has both an offset and readings.
