@@ -50,3 +50,19 @@ expect_chunks discard/camera $((seconds - 288 * 7))
 echo sensor,offset > run/clocks.csv
 "$PROGRAM" trim run > out
 for sensor in camera imu map thermal; do expect_chunks $sensor $((seconds + 1)); done
+
+# Each clock is now read every second, with the latest reading first, to within half a second.
+awk -v n=$seconds 'BEGIN {
+  print "sensor,sensor_time,trial_time,error"
+  for (t = n; t >= 0; t--) {
+    reading = sprintf("%d,%d,0.5", 1799330000 + t, t)
+    print "camera," reading "\nimu," reading "\nmap," reading
+  }
+}' > run/syncs.csv
+"$PROGRAM" trim run > out
+expect_chunks camera $((288 * 8 + 1))  # Seconds 20 to 27 of each hundred.
+expect_chunks imu $((288 * 5 + 1))     # Seconds 23 to 27.
+expect_chunks map $((28728 + 1))
+expect_chunks thermal $((seconds + 1))
+
+[ "$("$PROGRAM" when run imu 1799330024.25)" = '23.75 to 24.75 s' ]

@@ -51,13 +51,23 @@ ln -s ../elsewhere planted/discard
 expect_exit 2 "$PROGRAM" trim planted
 test -f planted/lidar/s2
 
+# A link doesn't pass for a trial that has no readings, even if it leads nowhere.
+ln -s gone.csv run/syncs.csv
+expect_exit 2 "$PROGRAM" trim run
+expect_text err 'run/syncs.csv'
+rm run/syncs.csv
+echo sensor,sensor_time,trial_time,error > run/syncs.csv
+
 # Only Linux can tell that a recorder still has a CSV file open.
 if [ "$(uname)" = Linux ]; then
-  for sheet in run/lidar/index.csv run/moments.csv run/clocks.csv; do
+  for sheet in run/lidar/index.csv run/moments.csv run/clocks.csv run/syncs.csv; do
     expect_exit 2 "$PROGRAM" trim run 3>> $sheet
     expect_text err "$sheet: it's still being written"
     test -f run/lidar/s2
   done
+
+  expect_exit 0 "$PROGRAM" when run lidar -2.5 3>> run/lidar/index.csv
+  expect_text out '-2.5 to -2.5 s'
 fi
 
 expect_exit 0 "$PROGRAM" trim run/
