@@ -15,12 +15,19 @@ fn Sync.offsets(self) -> Span {
 
 // One sensor's readings, in order.
 pub type Drift { pub readonly syncs: List<Sync> } where syncs.size > 0
+  claim every at, sync in @syncs {
+    every earlier in 0..at {
+      @syncs[earlier].sensor_time < sync.sensor_time
+        and @syncs[earlier].trial_time < sync.trial_time
+    }
+  }
 
 // The lines of two readings, of which neither is later in both times.
 pub data Clash { first: Int, second: Int }
 
 pub fn Drift.new(take syncs: List<Sync>) -> Drift {
   require syncs.size > 0
+  claim if succeeds { is_permutation(result.syncs, old syncs) }
 
   syncs.sort_by_int(sync => sync.sensor_time.units)
   for at in 1..syncs.size {
@@ -34,8 +41,54 @@ pub fn Drift.new(take syncs: List<Sync>) -> Drift {
   Drift { syncs }
 }
 
+// The rules below are in nanoseconds. `side` is -1 for a reading's earliest and 1 for its latest.
+spec fn Sync.limit(self, side: Int) -> Int { @trial_time.units + side * @error.units }
+
+spec fn Sync.carries(self, time: Reading, side: Int) -> Int {
+  time.units + @limit(side) - @sensor_time.units
+}
+
+// Whether the readings allow that the sensor's clock read `time` at this instant or before it.
+pub spec fn Drift.allows_by(self, time: Reading, instant: Seconds) -> Bool {
+  every at, sync in @syncs {
+    (if time == sync.sensor_time or (time > sync.sensor_time and at == @syncs.size - 1) {
+      instant.units >= sync.limit(-1)
+    })
+      and if @syncs.get(at + 1) is some(next) and sync.sensor_time < time < next.sensor_time {
+        instant.units >= sync.limit(-1)
+          and instant.units >= min(sync.carries(time, -1), next.carries(time, -1))
+      }
+  }
+}
+
+// Whether they allow that it read `time` at this instant or after it.
+pub spec fn Drift.allows_from(self, time: Reading, instant: Seconds) -> Bool {
+  every at, sync in @syncs {
+    (if time == sync.sensor_time or (time < sync.sensor_time and at == 0) {
+      instant.units <= sync.limit(1)
+    })
+      and if @syncs.get(at + 1) is some(next) and sync.sensor_time < time < next.sensor_time {
+        instant.units <= next.limit(1)
+          and instant.units <= max(sync.carries(time, 1), next.carries(time, 1))
+      }
+  }
+}
+
+pub spec fn Drift.allows(self, time: Reading, instant: Seconds) -> Bool {
+  @allows_by(time, instant) and @allows_from(time, instant)
+}
+
 // Returns when the sensor's clock may have read this time.
 pub fn Drift.place(self, time: Reading) -> Bounds {
+  claim never panics
+  claim every instant: Seconds {
+    ((result.earliest else instant) <= instant) == @allows_by(time, instant)
+  }
+
+  claim every instant: Seconds {
+    (instant <= (result.latest else instant)) == @allows_from(time, instant)
+  }
+
   passed = @syncs.partition_point(sync => sync.sensor_time <= time)
   if passed == 0 { return Bounds { earliest: none, latest: @syncs[0].latest() } }
 
@@ -52,6 +105,42 @@ pub fn Drift.place(self, time: Reading) -> Bounds {
     earliest: time + max(offsets.start, before.earliest() - time),
     latest: time + min(offsets.end, after.latest() - time),
   }
+}
+
+// However rough some readings are, no span runs backward. So a window that's marked with the answer
+// for a time touches each chunk that holds that time.
+pub proof fn places_in_order(drift: Drift, first: Reading, second: Reading) {
+  require first <= second
+  claim if drift.place(first).earliest is some(start) and drift.place(second).latest is some(end) {
+    start <= end
+  }
+}
+
+// A clock that runs forward, and only gains or only loses between two true readings, keeps within
+// what they allow. It really passed them at `began` and `ended`, and read `time` at `instant`.
+pub proof fn allows_steady_clock(
+  drift: Drift,
+  at: Size,
+  time: Reading,
+  began: Seconds,
+  instant: Seconds,
+  ended: Seconds,
+) {
+  require at + 1 < drift.syncs.size
+
+  spec first = drift.syncs[at]
+  spec second = drift.syncs[at + 1]
+
+  require (began.units - first.trial_time.units).abs() <= first.error.units
+  require (ended.units - second.trial_time.units).abs() <= second.error.units
+  require first.sensor_time < time < second.sensor_time and began <= instant <= ended
+
+  spec lost_before = (instant.units - began.units) - (time.units - first.sensor_time.units)
+  spec lost_after = (ended.units - instant.units) - (second.sensor_time.units - time.units)
+
+  require (lost_before >= 0 and lost_after >= 0) or (lost_before <= 0 and lost_after <= 0)
+
+  claim drift.allows(time, instant)
 }
 
 // Returns the lowest and the highest offset that any reading allows.

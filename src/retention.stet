@@ -1,5 +1,6 @@
 // Decides which of a sensor's chunks to keep.
 import ./clock { Bounds, Reading, Seconds, Span }
+import ./drift { Drift }
 import ./index { Chunk, Index }
 import ./timing { Timing }
 
@@ -16,9 +17,21 @@ spec fn records(chunk: Chunk, offset: Reading, instant: Seconds) -> Bool {
   chunk.start.units <= instant.units - offset.units <= chunk.end.units
 }
 
-spec fn touches(chunk: Chunk, offset: Reading, window: Span) -> Bool {
-  chunk.start.units <= window.end.units - offset.units
-    and window.start.units - offset.units <= chunk.end.units
+// Whether a clock that runs forward, and keeps within the readings, could put the instant in the
+// chunk.
+spec fn may_record(chunk: Chunk, drift: Drift, instant: Seconds) -> Bool {
+  (any began: Seconds { began <= instant and drift.allows(chunk.start, began) })
+    and any ended: Seconds { instant <= ended and drift.allows(chunk.end, ended) }
+}
+
+spec fn touches(chunk: Chunk, timing: Timing, window: Span) -> Bool {
+  match timing {
+    :unknown => true
+    :offset(offset) => chunk.start.units <= window.end.units - offset.units
+      and window.start.units - offset.units <= chunk.end.units
+    :readings(drift) =>
+      drift.allows_by(chunk.start, window.end) and drift.allows_from(chunk.end, window.start)
+  }
 }
 
 pub spec fn needs(chunk: Chunk, other: Int) -> Bool {
@@ -61,6 +74,18 @@ pub fn decide(index: Index, timing: Timing, spans: [Bounds], windows: [Span]) ->
     }
   }
 
+  claim if timing is :readings(drift) {
+    every at, chunk in index.chunks {
+      every window in windows {
+        every instant: Seconds {
+          if window.start <= instant <= window.end and may_record(chunk, drift, instant) {
+            result[at] != :unneeded
+          }
+        }
+      }
+    }
+  }
+
   // A kept chunk keeps its base and its calibration, and so on back to a snapshot.
   claim every at, fate in result {
     if fate != :unneeded { is_replayable(index.chunks, result, at) }
@@ -72,10 +97,10 @@ pub fn decide(index: Index, timing: Timing, spans: [Bounds], windows: [Span]) ->
   }
 
   // Nothing else is kept.
-  claim if timing is :offset(known) {
+  claim if timing is not :unknown {
     every at, fate in result {
       fate == :unneeded
-        or (any window in windows { touches(index.chunks[at], known, window) })
+        or (any window in windows { touches(index.chunks[at], timing, window) })
         or any later in at + 1..result.size {
           result[later] != :unneeded and needs(index.chunks[later], at)
         }

@@ -35,6 +35,12 @@ pub fn Timing.spans_of(self, chunks: [Chunk]) -> List<Bounds> {
 pub data Clocks { offsets: Offsets, syncs: Syncs }
 
 pub fn Clocks.of(self, sensor: Str) -> Timing {
+  claim match result {
+    :unknown => @offsets.of(sensor) is none and @syncs.of(sensor) is none
+    :offset(offset) => @offsets.of(sensor) == offset
+    :readings(drift) => @syncs.of(sensor) is some(own) and drift == own
+  }
+
   if @offsets.of(sensor) is some(offset) { return :offset(offset) }
   if @syncs.of(sensor) is some(drift) { :readings(drift) } else { :unknown }
 }

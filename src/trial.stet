@@ -175,6 +175,17 @@ fn read_clocks(root: io.Folder) -> Clocks {
     }
   }
 
+  // The readings are those in syncs.csv, unless there's no such file.
+  claim if succeeds {
+    (any syncs.parse(text, fixed) returned readings {
+      was_read(syncs.file_name, text)
+        and identical(result.offsets, fixed)
+        and identical(result.syncs, readings)
+    })
+      or (result.syncs.sensors().is_empty()
+        and any io.Folder.exists(_, path) returned found { path == syncs.file_name and not found })
+  }
+
   fixed = read_sheet(root, offsets.file_name, text => offsets.parse(text))
   readings = if root.exists(syncs.file_name) {
     read_sheet(root, syncs.file_name, text => syncs.parse(text, fixed))
