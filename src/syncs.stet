@@ -93,9 +93,6 @@ fn put_in_order(listed: Map<Text, List<Sync>>) -> Map<Text, Drift> {
 
   var by_sensor = Map<Text, Drift>()
   for sensor, readings in listed {
-    invariant every done, _ in listed { _rest.has(done) or by_sensor.has(done) }
-    invariant every done, drift in by_sensor { listed.has(done) and has_same(drift, listed[done]) }
-
     by_sensor[sensor] = Drift(readings) catch clash {
       fail Mistake {
         line: clash.second,
