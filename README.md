@@ -6,10 +6,11 @@ delete when you're satisfied.
 
 ## Try it
     stet build -o tmp/trimmer
-    sh demo.sh tmp/trial             # makes a small trial
-    tmp/trimmer preview tmp/trial    # shows what would be kept, and changes nothing
-    tmp/trimmer trim tmp/trial       # shows the same, and moves the rest to tmp/trial/discard
-    tmp/trimmer needs tmp/trial 1    # lists the files that replay moment 1
+    sh demo.sh tmp/trial                   # makes a small trial
+    tmp/trimmer preview tmp/trial          # shows what would be kept, and changes nothing
+    tmp/trimmer trim tmp/trial             # shows the same, and moves the rest to tmp/trial/discard
+    tmp/trimmer needs tmp/trial 1          # lists the files that replay moment 1
+    tmp/trimmer when tmp/trial lidar 1080  # says what to mark for 1080 s on lidar's clock
 
 The preview lists the moments, draws this timeline (`--width` sets its columns), and then gives each
 sensor's kept stretches and sizes.
@@ -21,20 +22,21 @@ sensor's kept stretches and sizes.
     thermal  all kept, since its clock offset is unknown
     # in a moment  + needed to read those  . not needed  ! needed, but missing
 
-If you mark another moment or correct an offset, trim again: it brings back what's needed from the
+If you mark another moment or correct an offset or a reading, trim again: it brings back what's needed from the
 discard folder. Do the same if a trim is interrupted. **No space is freed until you delete that
 folder.**
 
 | Exit code | Meaning |
 |-|-|
 | 0 | Done. |
-| 1 | Done, but look before you delete: a needed chunk is missing or empty, a moment or an offset misses the recording, or a sensor's folder or the discard folder has files that no index lists. |
+| 1 | Done, but look before you delete: a needed chunk is missing or empty, a moment or a clock misses the recording, no moment lies between a sensor's readings, or a sensor's folder or the discard folder has files that no index lists. |
 | 2 | Refused, and nothing moved. |
 | 3 | Stopped partway, as on a disk error. It's safe to run again. |
 
 ## A trial's folder
     moments.csv         name,start,end
     clocks.csv          sensor,offset
+    syncs.csv           sensor,sensor_time,trial_time,error; this file is optional
     lidar/index.csv     file,kind,start,end,base,calibration
     lidar/0.bin …       the chunks; each folder that has an index.csv is a sensor
     discard/lidar/…     made by a trim
@@ -47,10 +49,11 @@ don't type `"` as a ditto mark.
 - **moments.csv** has a window for each moment, on the trial's clock.
 - **clocks.csv** has what to add to each sensor's clock: **sensor time + offset = trial time**. If
   the cell is empty, or the sensor has no row, its offset is unknown.
+- **syncs.csv** has readings of both clocks, for a sensor that has no offset. See the next section.
 - **index.csv** has a row for each chunk, on the sensor's own clock. Its `kind` is `snapshot`,
   `delta` or `calibration`. A delta names the snapshot or delta that it builds on as its `base`. Any
   chunk may name a `calibration`. Both have to be on earlier rows. The file has to end with a line
-  break (LF or CRLF), or it's refused, since a full disk may have cut it short. The other two
+  break (LF or CRLF), or it's refused, since a full disk may have cut it short. The others
   needn't.
 
       file,kind,start,end,base,calibration
@@ -58,14 +61,53 @@ don't type `"` as a ditto mark.
       0.bin,snapshot,1000,1010,,cal.yaml
       1.bin,delta,1010,1020,0.bin,
 
+## Clocks that drift, or are roughly known
+Give such a sensor readings in syncs.csv, in any order, in place of an offset:
+
+    sensor,sensor_time,trial_time,error
+    cam,100,0,1
+    cam,200,103,0.5
+
+When cam's clock read 100, the trial's read 0, give or take 1 s, so that reading allows offsets from
+-101 to -99. All four cells are required, and an error is from 0 to 86,400. The trial is refused if
+a sensor has an offset too, or if of two of its readings, neither is later in both times.
+
+| A time on the sensor's clock | May have been | For cam |
+|-|-|-|
+| At a reading | Its trial time, give or take its error. | 100 is `-1 to 1 s` |
+| Between two neighboring readings | The time plus any offset from the lowest to the highest that those two allow, but not before the first one's earliest or after the second one's latest. | 150 is `49 to 53.5 s` |
+| Before the first | Any time up to that reading's latest. | 90 is `up to 1 s` |
+| After the last | Any time from that reading's earliest. | 210 is `from 102.5 s` |
+
+A chunk's span runs from the earliest for its start to the latest for its end, and a moment needs
+the chunk if its window touches that. So take a reading as the recording starts and as it ends. If
+no window touches the time from a sensor's first `trial_time` to its last, you're warned to check
+them.
+
+The timeline draws each chunk over its span, and an open end runs to the edge. The sensor's kept
+stretches are on its own clock, and its Offset is the lowest and highest that any reading allows.
+
+**For a roughly known offset,** give two readings that have that offset and its error, one at or
+before the recording's start and one at or after its end. If lidar recorded from 1000 to 1300 on its
+own clock, and its offset is -1000, give or take 5 s:
+
+    sensor,sensor_time,trial_time,error
+    lidar,1000,0,5
+    lidar,1300,300,5
+
+**To mark something that you saw in footage,** run `trimmer when TRIAL SENSOR TIME`, with TIME on
+that sensor's clock. It prints one line like those in the table, or `unknown` if the sensor has
+neither an offset nor readings. It needs no moments, changes nothing and gives no warnings. It
+refuses a mistake in clocks.csv or syncs.csv, a bad TIME, or a sensor that the trial doesn't have.
+
 ## Limits
 - Trim a trial only after its recording has ended, since a later chunk could need a discarded one.
 - A trial is one folder on one disk, and a trim needs room there to make its folders.
-- A sensor has one offset for the whole trial. If its clock drifts, mark wider windows, or leave its
-  offset unknown.
+- An offset holds for the whole trial. If a sensor's clock drifts, give readings instead.
+- A clock that runs backward, or strays and returns between readings, can lose chunks unnoticed.
 - A power cut during a trim loses no chunk, but can split a chain between the two folders. The next
   trim mends that, so run one before you delete anything.
-- A cut in moments.csv or clocks.csv can go unnoticed.
+- A cut in moments.csv, clocks.csv or syncs.csv can go unnoticed.
 - The index is trusted, and chunks are never opened. So a wrong row, or a chunk that's damaged but
   not empty, can go unnoticed.
 
@@ -75,19 +117,24 @@ The proofs follow a trim from the rows of the CSV files to the renames that it a
 **Reading,** for any trial that isn't refused:
 - Each row of an index is a chunk, with that row's times, base and calibration, and there are no
   other chunks. Each row of moments.csv is a window, and there are no others.
-- A sensor has the index in its own folder, and the offset in its own row of clocks.csv. With no
-  row, its offset is unknown.
+- A sensor has the index in its own folder, and either the offset in its own row of clocks.csv or
+  the readings in its own rows of syncs.csv, never both. Only with neither is its clock unknown.
+- Of any two readings of a sensor, one is later in both times.
 - Each sensor's index ends with a line break, and no cell of any CSV file holds one.
 - Each chunk is taken to have the place and the size that the listings of its two folders give.
 
-**The plan,** for any index, offset and windows:
-- Every chunk that holds an instant of a marked window is kept.
+**The plan,** for any index, offset, readings and windows:
+- Readings place a time just as the table above says, and never make a span run backward. A clock
+  that runs forward, and only gains or only loses between two true readings, keeps within that.
+- Every chunk that holds an instant of a marked window is kept. With readings, that's while the
+  sensor's clock runs forward and keeps within what they allow.
 - A kept chunk keeps its whole chain back to a snapshot, and each calibration that the chain names.
-- A sensor with an unknown offset keeps every chunk. Any other keeps only the chunks above.
+- A sensor with neither an offset nor readings keeps every chunk. Any other keeps only the chunks
+  whose spans touch a window, and those that they need.
 
 **The moves,** even if a trim stops partway:
 - The only changes that the program can make are new folders, and renames that replace nothing.
-  `preview` and `needs` can make neither.
+  `preview`, `needs` and `when` can make neither.
 - Nothing moves until the trial has been read without a refusal.
 - Only a listed chunk that the plan doesn't keep leaves its sensor's folder, for that sensor's part
   of the discard folder. Only a kept one comes back, and under its own name.
@@ -110,11 +157,13 @@ trim. They don't cover what a disk remembers after a power cut.
   line of moments.csv after the headings is blank or is a moment of its own.
 - Finding the sensors' folders.
 - Finding the files in the discard folder that no index accounts for.
-- The warnings about an offset or a moment that misses the recording, the paths that `needs` lists,
-  and all else that's printed, including that the preview shows the plan correctly.
+- The warnings about a clock or a moment that misses the recording, and about readings with no
+  moment between them. That includes their exit code, and that a trim then doesn't say to delete.
+- The paths that `needs` lists, the line that `when` prints, and all else that's printed, including
+  that the preview shows the plan correctly.
 - That a power cut loses no chunk, that the next trim finishes an interrupted one, and that two
   commands take turns.
 
-Whole trims and their warnings are compared with a simple model. Trims are also stopped at each
-change to the disk, and are run with simulated kills, power cuts, disk errors and a second command
-at the same time.
+Whole trims, their warnings and `when`'s answers are compared with a simple model. Trims are also
+stopped at each change to the disk, and are run with simulated kills, power cuts, disk errors and a
+second command at the same time.
