@@ -1,7 +1,10 @@
 # Notes
 
 ## Open questions
-None.
+- Should `trim --sensor` say `To free` while the discard folder holds a chunk that another sensor
+  needs? The ticket leaves that chunk there, and makes no exception for the advice, but rule 9 forbids
+  it, and following it would lose the chunk. So for now the trim warns, says not to delete, and exits
+  with 1.
 
 ## Rules that must always hold
 1. Every recorded instant within a marked window remains replayable, for every sensor. For one with
@@ -10,16 +13,19 @@ None.
 3. A sensor with neither an offset nor readings loses nothing.
 4. No file is ever deleted or overwritten, even if a trim is cut short.
 5. A preview changes nothing, and a trim moves just what the preview showed.
-6. A chunk that no moment needs goes to the discard folder.
+6. A chunk that no moment needs goes to the discard folder when its sensor is trimmed.
 7. If an index, an offset, a reading or a moment can't be understood, nothing moves.
 8. A trim that's killed, or stopped by a disk error, doesn't part a chunk that's left in its sensor's
-   folder from its chain. A power cut may, but it loses no chunk, and the next trim mends the split.
+   folder from its chain. A power cut may, but it loses no chunk, and that sensor's next trim mends
+   the split.
 9. A trim only advises deleting the discard folder if each file there is a chunk that no moment
    needs, or a second name for a chunk, and each sensor's index lists every file in its folder.
 10. Nothing moves if an index ends partway through a line.
 11. In a trial that's accepted, each line of moments.csv after the headings is blank or is a moment
     of its own.
 12. A trim never exits with 0, or advises deleting, while a needed chunk is empty.
+13. With `--sensor`, no chunk of another sensor moves.
+14. Trimming each sensor in turn, in any order, leaves every chunk where one whole trim would.
 
 ## Other rules
 - Windows and chunks include both of their ends, so a chunk that only touches a window is kept.
@@ -66,3 +72,8 @@ None.
 - The timeline and the stretches leave out calibrations. A stretch ends at a time that only an
   unneeded or missing chunk recorded, and not at a pause in the recording.
 - A command waits for a trim of the same trial to finish.
+- With `--sensor`, a preview warns of another sensor's needed chunks in the discard folder just as
+  the trim does, with exit code 1. The line below the totals only counts the named sensor's.
+- `To free` leaves out a discarded name whose file is still in its sensor's folder, since deleting
+  that frees nothing.
+- If a trial would be refused anyway, that's the reason given, even if `--sensor` names no sensor.
