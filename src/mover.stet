@@ -74,25 +74,35 @@ spec fn was_synced(root: io.Folder, path: Str) -> Bool {
 }
 
 pub fn apply(root: io.Folder, trial: Trial) {
-  // Each move is between one sensor's two folders. Only an unneeded chunk leaves, and only a kept
-  // one comes back.
+  // Each move is between the two folders of a sensor that's being trimmed. Only an unneeded chunk
+  // leaves, and only a kept one comes back.
   claim before io.Folder.rename_new(source, from, to, _, into) {
     any sensor in trial.sensors {
-      (is_way_out(root, sensor, source, into) and sensor.may_discard(from))
-        or (is_way_back(root, sensor, source, into) and sensor.keeps(from) and to == from)
+      trial.is_trimming(sensor)
+        and ((is_way_out(root, sensor, source, into) and sensor.may_discard(from))
+          or (is_way_back(root, sensor, source, into) and sensor.keeps(from) and to == from))
     }
   }
 
-  // Each kept chunk in the discard folder has come back, and each unneeded one has gone there.
+  // Of those sensors, each kept chunk in the discard folder has come back, and each unneeded one
+  // has gone there.
   claim if succeeds {
     every sensor in trial.sensors {
-      has_restored_kept(root, sensor, sensor.fates.size) and has_discarded_unneeded(root, sensor, 0)
+      if trial.chosen is none or trial.chosen == sensor.name {
+        has_restored_kept(root, sensor, sensor.fates.size)
+          and has_discarded_unneeded(root, sensor, 0)
+      }
     }
   }
 
   // What's needed comes first, in case the rest is interrupted.
-  for sensor in trial.sensors { bring_back(root, sensor) }
-  for sensor in trial.sensors { discard(root, sensor) }
+  for sensor in trial.sensors {
+    if trial.is_trimming(sensor) { bring_back(root, sensor) }
+  }
+
+  for sensor in trial.sensors {
+    if trial.is_trimming(sensor) { discard(root, sensor) } else { settle(root, sensor) }
+  }
 }
 
 fn bring_back(root: io.Folder, sensor: Sensor) {
@@ -190,6 +200,16 @@ fn discard(root: io.Folder, sensor: Sensor) {
 
   bin.sync()
   home.sync()
+}
+
+// Syncs the folders of a sensor that's left alone. An earlier trim may have stopped before it did,
+// and then a power cut could undo a chunk's return from a folder that we'd said to delete.
+fn settle(root: io.Folder, sensor: Sensor) {
+  bin_path = "{discard_folder}/{sensor.name}"
+  if not root.exists(bin_path) { return }
+
+  root.subfolder(sensor.name).sync()
+  root.subfolder(bin_path).sync()
 }
 
 // Finds a free name for a chunk that the discard folder already has, so that nothing is deleted.

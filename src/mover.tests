@@ -38,9 +38,9 @@ fn mark(second: Int) {
   io.save("run/moments.csv", "name,start,end\n,{second},{second}\n")
 }
 
-fn trim() {
+fn trim(chosen: Str? = none) {
   root = io.Folder.open_to_edit("run")
-  apply(root, trial.load(root))
+  apply(root, trial.load(root, chosen))
 }
 
 // Returns those of the chain's chunks that are in the folder.
@@ -102,4 +102,31 @@ test "a power cut loses no chunk, and the next trim finishes" {
   }
 
   expect_next_trim_finishes()
+}
+
+test "a trim of one sensor moves no chunk of another, even if it's cut short" {
+  trim_and_mark_again()
+  (chosen, other) = each(("front", "rear"), ("rear", "front"))
+  Fs.supports_new_renames = each(true, false)
+  stop_after = each(0..=max_changes)
+  Fs.failing_changes = [stop_after]
+  trim(chosen) catch _ { expect stop_after < max_changes }
+  Fs.failing_changes = []
+
+  trim(chosen)
+  expect found_in(chosen, first_chain + second_chain) == second_chain
+  expect found_in(other, first_chain + second_chain) == first_chain
+  expect found_in("discard/{other}", first_chain + second_chain) == second_chain
+}
+
+test "after a trim of one sensor, a power cut doesn't undo another's unfinished trim" {
+  trim_and_mark_again()
+  Fs.failing_changes = [each(0..=max_changes)]
+  trim("front") catch _ {}
+  Fs.failing_changes = []
+
+  trim("rear")
+  returned = found_in("front", second_chain)
+  Disk.restart(each(0..10))
+  expect found_in("front", second_chain) == returned
 }

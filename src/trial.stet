@@ -18,9 +18,12 @@ pub type Trial {
   pub readonly sensors: List<Sensor>,
   pub readonly oddities: List<Text>,  // What was left alone, and may be a slip.
   pub readonly strays: Strays,
+  pub readonly chosen: Text?,  // The name of the one sensor to trim, or none to trim them all.
 }
   claim @windows == @marks.map(mark => mark.window)
   claim every sensor in @sensors { sensor.is_planned_for(@windows) }
+
+pub fn Trial.is_trimming(self, sensor: Sensor) -> Bool { @chosen is none or @chosen == sensor.name }
 
 // Whether every kept chunk was found and isn't empty, and no stray or unlisted file was found.
 pub spec fn Trial.is_accounted_for(self) -> Bool {
@@ -36,6 +39,10 @@ pub data Unusable { message: Text }
 
 fn unusable(root: io.Folder, path: Str, reason: Str) -> Unusable {
   Unusable { message: "{root.name_of(path)}: {reason}" }
+}
+
+fn no_such_sensor(root: io.Folder, name: Str) -> Unusable {
+  unusable(root, "", "there's no sensor named {name}")
 }
 
 fn read_sheet<T: Owned>(root: io.Folder, path: Str, parse: fn(Str) -> T fails Mistake) -> T {
@@ -93,7 +100,8 @@ spec fn is_fully_indexed(sensor: Sensor) -> Bool {
   }
 }
 
-pub fn load(root: io.Folder) -> Trial uses files.read {
+// Reads and plans every sensor, even if one is chosen.
+pub fn load(root: io.Folder, chosen: Str? = none) -> Trial uses files.read {
   // The moments, and each sensor's clock and chunks, come from the right files.
   claim if succeeds {
     any moments.parse(text) returned marks {
@@ -152,7 +160,11 @@ pub fn load(root: io.Folder) -> Trial uses files.read {
     }
   }
 
-  Trial { marks, windows, sensors, oddities, strays }
+  if chosen is some(name) and not sensors.any(sensor => sensor.name == name) {
+    fail no_such_sensor(root, name)
+  }
+
+  Trial { marks, windows, sensors, oddities, strays, chosen }
 }
 
 fn absentees(file: Str, names: [Text], sensors: [Sensor]) -> List<Text> {
@@ -164,7 +176,7 @@ fn absentees(file: Str, names: [Text], sensors: [Sensor]) -> List<Text> {
 // Reads what's known of one sensor's clock. The rest of the trial needn't be ready.
 pub fn load_timing(root: io.Folder, name: Str) -> Timing uses files.read {
   clocks = read_clocks(root)
-  if not has_sensor(root, name) { fail unusable(root, "", "there's no sensor named {name}") }
+  if not has_sensor(root, name) { fail no_such_sensor(root, name) }
   clocks.of(name)
 }
 
