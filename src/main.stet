@@ -31,10 +31,11 @@ type Command =
 
 data View {
   width: Width = 60,  // draw the timeline in N columns
+  sensor: Text?,      // show and trim only the sensor whose folder is NAME
 }
 
 Command is cli.Cli
-View is cli.Cli { width as "-w --width" }
+View is cli.Cli { width as "-w --width", sensor as "--sensor NAME" }
 
 type Failure = refused(Text) | unfinished(Text)
 
@@ -54,7 +55,7 @@ fn or_refuse<T: Owned>(reading: fn() -> T fails Unusable | io.Error) -> T {
   }
 }
 
-fn load(root: io.Folder) -> Trial { or_refuse(() => trial.load(root)) }
+fn load(root: io.Folder, chosen: Str?) -> Trial { or_refuse(() => trial.load(root, chosen)) }
 
 fn point_out_oddities(loaded: Trial) {
   for oddity in loaded.oddities { say(oddity) }
@@ -78,12 +79,12 @@ fn inspect<T: Owned>(path: Path, reading: fn(io.Folder) -> T fails Unusable | io
   or_refuse(() => reading(root))
 }
 
-fn preview(path: Path, width: Width) -> u8 {
+fn preview(path: Path, view: View) -> u8 {
   // A preview changes nothing.
   claim never uses files except [files.read, io.Folder.lock]
 
-  loaded = inspect(path, root => trial.load(root))
-  show(loaded, width)
+  loaded = inspect(path, root => trial.load(root, view.sensor))
+  show(loaded, view.width)
   raise(replay.doubts(loaded))
 }
 
@@ -113,10 +114,10 @@ fn say_when(path: Path, sensor: Str, text: Str) -> u8 {
   0
 }
 
-fn trim(path: Path, width: Width) -> u8 {
+fn trim(path: Path, view: View) -> u8 {
   // Nothing moves until the whole trial has been understood, and then it's the plan that was shown.
   claim before mover.apply(_, plan) { load returned plan and show(plan, _) returned _ }
-  claim before mover.apply(root, plan) { trial.load(root) returned plan }
+  claim before mover.apply(root, plan) { trial.load(root, _) returned plan }
 
   // It only says to delete the discard folder once all that's needed is out of it.
   claim before report.advise_deleting(_, _) {
@@ -132,8 +133,8 @@ fn trim(path: Path, width: Width) -> u8 {
 
   root = io.Folder.open_to_edit(path) catch e { fail Failure.refused(e.unquoted()) }
   _lock = root.lock() catch e { fail Failure.refused(e.unquoted()) }
-  loaded = load(root)
-  show(loaded, width)
+  loaded = load(root, view.sensor)
+  show(loaded, view.width)
   mover.apply(root, loaded) catch e {
     fail Failure.unfinished("{e.unquoted()}; the trim is unfinished, and it's safe to run it again")
   }
@@ -149,8 +150,8 @@ fn run(command: Command) -> u8 {
   claim if succeeds and command is :trim(_, _) { trim returned result }
 
   match command {
-    :preview(folder, view) => preview(folder.path(), view.width)
-    :trim(folder, view) => trim(folder.path(), view.width)
+    :preview(folder, view) => preview(folder.path(), view)
+    :trim(folder, view) => trim(folder.path(), view)
     :needs(folder, number) => list_needs(folder.path(), number)
     :when(folder, sensor, time) => say_when(folder.path(), sensor, time)
   }

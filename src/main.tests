@@ -943,6 +943,242 @@ test "readings of a sensor that isn't there are pointed out, and change nothing"
   })
 }
 
+const long_cam_index = """
+  file,kind,start,end,base,calibration
+  0.bin,snapshot,0,10,,
+  1.bin,delta,10,20,0.bin,
+  2.bin,snapshot,20,30,,
+  3.bin,delta,30,40,2.bin,
+  4.bin,snapshot,40,50,,
+  5.bin,delta,50,60,4.bin,
+  6.bin,snapshot,60,70,,
+  7.bin,delta,70,80,6.bin,
+
+  """
+
+const short_lidar_index = """
+  file,kind,start,end,base,calibration
+  0.bin,snapshot,1000,1010,,
+  1.bin,delta,1010,1020,0.bin,
+  2.bin,snapshot,1020,1030,,
+  3.bin,delta,1030,1040,2.bin,
+  4.bin,snapshot,1040,1050,,
+  5.bin,delta,1050,1060,4.bin,
+
+  """
+
+// A trial where cam has an offset, lidar has readings and thermal has neither.
+fn with_three_sensors(scene: fn()) {
+  scenarios.run(main, autostart: false, () => {
+    write_file("t/moments.csv", "name,start,end\nvictim,32,35\n")
+    write_file("t/clocks.csv", "sensor,offset\ncam,0\n")
+    write_file(
+      "t/syncs.csv",
+      sync_headings + "lidar,1000,0,0\nlidar,1030,31,0.5\nlidar,1060,60,0\n",
+    )
+    write_file("t/cam/index.csv", long_cam_index)
+    write_file("t/lidar/index.csv", short_lidar_index)
+    write_file(
+      "t/thermal/index.csv",
+      "file,kind,start,end,base,calibration\n0.bin,snapshot,500,530,,\n1.bin,snapshot,530,560,,\n",
+    )
+    for (sensor, count) in [("cam", 8), ("lidar", 6), ("thermal", 2)] {
+      for number in 0..count { write_file("t/{sensor}/{number}.bin", "x\n") }
+    }
+
+    scene()
+  })
+}
+
+// Returns the numbers of the chunks in the folder, such as "23" for 2.bin and 3.bin.
+fn numbers_in(folder: Str) -> Text {
+  var numbers = ""
+  for number in 0..8 {
+    if read_file("t/{folder}/{number}.bin") == "x\n" { numbers.add_int(number) }
+  }
+
+  numbers
+}
+
+fn expect_at_home(cam: Str, lidar: Str) {
+  expect numbers_in("cam") == cam and numbers_in("lidar") == lidar and numbers_in("thermal") == "01"
+}
+
+const lidar_preview = """
+  Moment    Window      Needs
+  1 victim  32 to 35 s  2 chunks (4 B)
+
+            0 s                       60 s
+  Moments  |                1=            |
+  lidar    |..........+++++######.........|
+  # in a moment  + needed to read those  . not needed  ! needed, but missing
+
+  Sensor  Kept stretches
+  lidar   1020 to 1040 s on its own clock
+
+  Sensor             Offset  Keep            Discard
+  lidar   -1000 to -998.5 s  2 chunks (4 B)  4 chunks (8 B)
+  Total                      2 chunks (4 B)  4 chunks (8 B)
+
+  """
+
+test "sensors are previewed and trimmed one at a time, whatever is known of their clocks"
+    with scenarios {
+  with_three_sensors(() => {
+    expect run_command("preview t --sensor lidar -w 30") == CommandResult { stdout: lidar_preview }
+    expect_at_home(cam: "01234567", lidar: "012345")
+
+    expect run_command("trim t --sensor lidar -w 30") == CommandResult {
+      stdout: lidar_preview + "\nDiscarded 4 chunks (8 B).\nTo free 8 B, delete t/discard.\n",
+    }
+
+    expect_at_home(cam: "01234567", lidar: "23")
+
+    expect run_command("trim t --sensor cam -w 30") == CommandResult {
+      stdout: """
+        Moment    Window      Needs
+        1 victim  32 to 35 s  2 chunks (4 B)
+
+                  0 s                       80 s
+        Moments  |            1=                |
+        cam      |.......++++####...............|
+        # in a moment  + needed to read those  . not needed  ! needed, but missing
+
+        Sensor  Kept stretches
+        cam     20 to 40 s
+
+        Sensor  Offset  Keep            Discard
+        cam        0 s  2 chunks (4 B)  6 chunks (12 B)
+        Total           2 chunks (4 B)  6 chunks (12 B)
+
+        Discarded 6 chunks (12 B).
+        To free 20 B, delete t/discard.
+
+        """,
+    }
+
+    expect run_command("trim t --sensor thermal -w 30") == CommandResult {
+      stdout: """
+        Moment    Window      Needs
+        1 victim  32 to 35 s  2 chunks (4 B)
+
+                  32 s                      35 s
+        Moments  |1=============================|
+        thermal  all kept, since its clock offset is unknown
+        # in a moment  + needed to read those  . not needed  ! needed, but missing
+
+        Sensor   Kept stretches
+        thermal  all
+
+        Sensor    Offset  Keep            Discard
+        thermal  unknown  2 chunks (4 B)  0 chunks (0 B)
+        Total             2 chunks (4 B)  0 chunks (0 B)
+
+        Discarded 0 chunks (0 B).
+        To free 20 B, delete t/discard.
+
+        """,
+    }
+
+    expect_at_home(cam: "23", lidar: "23")
+    expect numbers_in("discard/cam") == "014567" and numbers_in("discard/lidar") == "0145"
+  })
+}
+
+// Puts cam's last three chunks in the discard folder, and marks a moment that needs two of them.
+fn mark_what_cam_discarded() {
+  write_file("t/moments.csv", "name,start,end\nvictim,32,35\nstuck,72,75\n")
+  for number in 5..8 {
+    remove_file("t/cam/{number}.bin")
+    write_file("t/discard/cam/{number}.bin", "x\n")
+  }
+}
+
+test "a trim of one sensor brings back its needed chunks" with scenarios {
+  with_three_sensors(() => {
+    mark_what_cam_discarded()
+    expect run_command("trim t --sensor cam -w 30") == CommandResult {
+      stdout: """
+        Moment    Window      Needs
+        1 victim  32 to 35 s  2 chunks (4 B)
+        2 stuck   72 to 75 s  2 chunks (4 B)
+
+                  0 s                       80 s
+        Moments  |            1=             2= |
+        cam      |.......++++####.......++++####|
+        # in a moment  + needed to read those  . not needed  ! needed, but missing
+
+        Sensor  Kept stretches
+        cam     20 to 40 s
+                60 to 80 s
+
+        Sensor  Offset  Keep            Discard
+        cam        0 s  4 chunks (8 B)  3 chunks (6 B)
+        Total           4 chunks (8 B)  3 chunks (6 B)
+        Don't delete the discard folder before the trim: it holds 2 chunks (4 B) to keep.
+
+        Discarded 3 chunks (6 B).
+        Brought back 2 chunks (4 B).
+        To free 8 B, delete t/discard.
+
+        """,
+    }
+
+    expect_at_home(cam: "2367", lidar: "012345")
+  })
+}
+
+test "a trim of one sensor still warns about the others" with scenarios {
+  with_three_sensors(() => {
+    remove_file("t/cam/2.bin")
+    expect run_command("trim t --sensor lidar -w 30") == CommandResult {
+      exit_code: 1,
+      stdout: lidar_preview
+        + "\nDiscarded 4 chunks (8 B).\nDon't delete t/discard until you've checked the warnings.\n",
+      stderr: "trimmer: cam/2.bin is needed, but it's missing\n",
+    }
+
+    expect_at_home(cam: "0134567", lidar: "23")
+  })
+}
+
+fn expect_sensor_refusal(name: Str, message: Str) {
+  for command in ["preview", "trim"] {
+    expect run_command("{command} t --sensor={name}")
+      == CommandResult { exit_code: 2, stderr: "trimmer: {message}\n" }
+    expect_at_home(cam: "01234567", lidar: "012345")
+  }
+}
+
+test "a sensor that the trial doesn't have can't be chosen" with scenarios {
+  with_three_sensors(() => {
+    write_file("t/clocks.csv", "sensor,offset\ncam,0\ntermal,0\n")
+    write_file("t/photos/a.jpg", "")
+    write_file("t/discard/radar/0.bin", "")
+    main_host().run_function(() => file_details.make_symlink("lidar", "t/latest"))
+    name = each("sonar", "", "Lidar", "lidar/", "termal", "photos", "discard", "radar", "latest")
+    expect_sensor_refusal(name, "t: there's no sensor named {name}")
+  })
+}
+
+test "a mistake in another sensor's index is still refused" with scenarios {
+  with_three_sensors(() => {
+    write_file("t/cam/index.csv", long_cam_index.replace("40,2.bin", "40,9.bin"))
+    expect_sensor_refusal(
+      each("lidar", "sonar"),
+      "t/cam/index.csv:5: its base isn't a snapshot or a delta on an earlier line",
+    )
+  })
+}
+
+test "needs and when don't take a sensor as an option" with scenarios {
+  with_three_sensors(() => {
+    result = run_command("{each("needs t 1", "when t cam 5")} --sensor cam")
+    expect result.exit_code == 2 and result.stdout == ""
+    expect result.stderr.contains("unknown option --sensor")
+  })
+}
+
 // Runs a trim with faults, and checks that no chunk is lost and that `stays` never left. A trim
 // that says it has finished is followed by a power cut, and any other by a second trim.
 fn trim_with_faults(stays: Str) {

@@ -2,6 +2,7 @@
 import printf
 import unicode
 import ./clock
+import ./moments { Mark }
 import ./replay
 import ./sensor { Sensor, Tally, tally }
 import ./timeline { Width }
@@ -44,10 +45,10 @@ fn totals(sensors: [Sensor]) -> Text {
   text
 }
 
-fn moment_list(trial: Trial) -> Text {
+fn moment_list(marks: [Mark], sensors: [Sensor]) -> Text {
   var rows: List<List<Text>> = [["Moment", "Window", "Needs"]]
-  for at, mark in trial.marks {
-    found = replay.assess(trial.sensors, mark.window)
+  for at, mark in marks {
+    found = replay.assess(sensors, mark.window)
     var row: List<Text> = ["{at + 1} {mark.name}", mark.window.show(), amount(found.needs)]
     if not found.gaps.is_empty() { row.push(found.gaps.join(", ")) }
     rows.push(row)
@@ -74,19 +75,20 @@ fn stretch_list(sensors: [Sensor]) -> Text {
 }
 
 pub fn preview(trial: Trial, width: Width) -> Text {
+  sensors = trial.sensors_to_trim()
   [
-    moment_list(trial),
-    timeline.draw(trial.marks, trial.sensors, width),
-    stretch_list(trial.sensors),
-    totals(trial.sensors),
+    moment_list(trial.marks, sensors),
+    timeline.draw(trial.marks, sensors, width),
+    stretch_list(sensors),
+    totals(sensors),
   ].join("\n")
 }
 
 // Says what a trim has done. Moving a file frees no space, so it also says how to do that.
 pub fn outcome(trial: Trial, discard_path: Str, has_doubts: Bool) -> Text {
-  moved = tally(trial.sensors, :discard)
+  moved = tally(trial.sensors_to_trim(), :discard)
   earlier = tally(trial.sensors, :leave_discarded)
-  returned = tally(trial.sensors, :bring_back)
+  returned = tally(trial.sensors_to_trim(), :bring_back)
   var text = "Discarded {amount(moved)}.\n"
   if returned.chunks > 0 { text += "Brought back {amount(returned)}.\n" }
   if moved.chunks + earlier.chunks == 0 and trial.strays.by_folder.is_empty() { return text }

@@ -25,6 +25,12 @@ pub type Trial {
 
 pub fn Trial.is_trimming(self, sensor: Sensor) -> Bool { @chosen is none or @chosen == sensor.name }
 
+pub fn Trial.sensors_to_trim(self) -> [Sensor] {
+  if @chosen is none { return @sensors }
+  at = @sensors.find_where(sensor => @is_trimming(sensor)) else panic("`load` found the sensor")
+  @sensors[at..at + 1]
+}
+
 // Whether every kept chunk was found and isn't empty, and no stray or unlisted file was found.
 pub spec fn Trial.is_accounted_for(self) -> Bool {
   @strays.by_folder.is_empty() and every sensor in @sensors {
