@@ -1142,6 +1142,57 @@ test "a trim of one sensor still warns about the others" with scenarios {
   })
 }
 
+test "the discard folder isn't safe to delete while it holds what another sensor needs"
+    with scenarios {
+  with_three_sensors(() => {
+    mark_what_cam_discarded()
+    stderr = "trimmer: discard/cam holds 2 chunks to keep, so trim cam before you delete it\n"
+    preview = run_command("preview t --sensor lidar")
+    expect preview.exit_code == 1 and preview.stderr == stderr
+    expect run_command("trim t --sensor lidar") == CommandResult {
+      exit_code: 1,
+      stdout: preview.stdout
+        + "\nDiscarded 4 chunks (8 B).\nDon't delete t/discard until you've checked the warnings.\n",
+      stderr,
+    }
+
+    expect_at_home(cam: "01234", lidar: "23")
+
+    result = run_command("trim t --sensor cam")
+    expect result.exit_code == 0 and result.stdout.ends_with("To free 16 B, delete t/discard.\n")
+  })
+}
+
+test "a trim says not to delete, even if all that's discarded is what another sensor needs"
+    with scenarios {
+  with_trial(() => {
+    expect run_command("trim run").exit_code == 0
+    write_file("run/clocks.csv", "sensor,offset\n")
+    result = run_command("trim run --sensor thermal")
+    expect result.exit_code == 1
+      and result.stdout.ends_with(
+        "\nDiscarded 0 chunks (0 B).\nDon't delete run/discard until you've checked the warnings.\n"
+      )
+    expect result.stderr
+      == "trimmer: discard/lidar holds 3 chunks to keep, so trim lidar before you delete it\n"
+  })
+}
+
+test "another sensor's chunk that has both names is safe to delete, but frees nothing"
+    with scenarios {
+  with_trial(() => {
+    expect run_command("trim run").exit_code == 0
+    hard_link("run/lidar/s1", "run/discard/lidar/s1")
+    hard_link("run/discard/lidar/d3", "run/lidar/d3")
+    result = run_command("trim run --sensor thermal")
+    expect result.exit_code == 0
+    expect result.stdout.ends_with(
+      "\nDiscarded 0 chunks (0 B).\nTo free 4 B, delete run/discard.\n"
+    )
+    expect main_host().run_function(() => io.read_text("run/lidar/d3")) == "d3"
+  })
+}
+
 fn expect_sensor_refusal(name: Str, message: Str) {
   for command in ["preview", "trim"] {
     expect run_command("{command} t --sensor={name}")

@@ -2,7 +2,7 @@
 import printf
 import ./clock { Span }
 import ./retention { Fate }
-import ./sensor { Sensor, Tally }
+import ./sensor { Sensor, Tally, tally }
 import ./trial { Trial, discard_folder }
 
 // Returns what the sensor would keep if this were the only window.
@@ -79,6 +79,13 @@ fn unlisted_files(sensor: Sensor) -> Text {
   "{sensor.name} has {count} not in its index ({names}), so check that the index is complete"
 }
 
+// Only a trim of this sensor brings them back, so deleting the folder after any other loses them.
+fn stranded_chunks(sensor: Sensor) -> Text {
+  count = tally([sensor], :bring_back).chunks.with_noun("chunk", "chunks")
+  folder = "{discard_folder}/{sensor.name}"
+  "{folder} holds {count} to keep, so trim {sensor.name} before you delete it"
+}
+
 // Returns the reasons to look again before the discard folder is deleted. A wrong offset or a
 // mistyped moment can't be told from a right one, but it often misses the recording altogether.
 //
@@ -95,6 +102,9 @@ pub fn doubts(trial: Trial, only: Size? = none) -> List<Text> {
 
   for sensor in trial.sensors {
     if not sensor.unlisted.is_empty() { found.push(unlisted_files(sensor)) }
+    if not trial.is_trimming(sensor) and sensor.has_any(:bring_back) {
+      found.push(stranded_chunks(sensor))
+    }
 
     fates = if only is some(at) { fates_for(sensor, trial.windows[at]) } else { sensor.fates }
     for at, chunk in sensor.index.chunks {

@@ -91,7 +91,11 @@ pub fn outcome(trial: Trial, discard_path: Str, has_doubts: Bool) -> Text {
   returned = tally(trial.sensors_to_trim(), :bring_back)
   var text = "Discarded {amount(moved)}.\n"
   if returned.chunks > 0 { text += "Brought back {amount(returned)}.\n" }
-  if moved.chunks + earlier.chunks == 0 and trial.strays.by_folder.is_empty() { return text }
+
+  stranded = tally(trial.sensors, :bring_back).chunks - returned.chunks
+  if moved.chunks + earlier.chunks + stranded == 0 and trial.strays.by_folder.is_empty() {
+    return text
+  }
 
   folder = printf.replace_control_chars(discard_path)
   if has_doubts {

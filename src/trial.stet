@@ -31,11 +31,15 @@ pub fn Trial.sensors_to_trim(self) -> [Sensor] {
   @sensors[at..at + 1]
 }
 
-// Whether every kept chunk was found and isn't empty, and no stray or unlisted file was found.
+// Whether every kept chunk was found, isn't empty and won't be left in the discard folder, and no
+// stray or unlisted file was found.
 pub spec fn Trial.is_accounted_for(self) -> Bool {
   @strays.by_folder.is_empty() and every sensor in @sensors {
     sensor.unlisted.is_empty() and every at, fate in sensor.fates {
-      fate == :unneeded or (sensor.stored[at].place != :nowhere and sensor.stored[at].bytes != 0)
+      fate == :unneeded
+        or (sensor.stored[at].place != :nowhere
+          and sensor.stored[at].bytes != 0
+          and (sensor.stored[at].place != :discard_folder or @is_trimming(sensor)))
     }
   }
 }
