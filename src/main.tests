@@ -1201,6 +1201,29 @@ fn expect_sensor_refusal(name: Str, message: Str) {
   }
 }
 
+test "trims of two sensors at once act as if one ran after the other" with scenarios {
+  with_three_sensors(() => {
+    mark_what_cam_discarded()
+    check_concurrent("trim t --sensor lidar", each("trim t --sensor cam", "trim t"))
+  })
+}
+
+test "whatever fails in a trim of one sensor, the others stay, and the next trim finishes"
+    with scenarios {
+  with_three_sensors(() => {
+    mark_what_cam_discarded()
+    exit_code = simulate(() => run_command("trim t --sensor cam").exit_code)
+    if exit_code == 0 {
+      main_host().power_loss()
+    } else {
+      expect run_command("trim t --sensor cam").exit_code == 0
+    }
+
+    expect_at_home(cam: "2367", lidar: "012345")
+    expect numbers_in("discard/cam").starts_with("0145")
+  })
+}
+
 test "a sensor that the trial doesn't have can't be chosen" with scenarios {
   with_three_sensors(() => {
     write_file("t/clocks.csv", "sensor,offset\ncam,0\ntermal,0\n")
@@ -1321,6 +1344,97 @@ test "after each of two trims, just what a replay opens is kept" (
   scenarios.run(main, autostart: false, () => {
     write_sensors(sensors)
     for round in rounds { check_round(sensors, round) }
+  })
+}
+
+// Returns those of a sensor's chunks that are in the discard folder. Each has to be in one place.
+fn discarded_files(sensor: Int, chunks: [Recorded]) -> Set<Text> {
+  var files = Set<Text>()
+  for chunk in chunks {
+    path = "s{sensor}/{chunk.file}"
+    expect [read_file("run/{path}"), read_file("run/discard/{path}")].filter_map(text => text)
+      == [path]
+    if read_file("run/{path}") is none { files.add(chunk.file) }
+  }
+
+  files
+}
+
+// Trims one of the two sensors, and compares every file, warning and count with the model.
+fn check_one_sensor(sensors: [List<Recorded>], round: Round, chosen: Int) {
+  other = 1 - chosen
+  before = [0, 1].map(at => discarded_files(at, sensors[at]))
+  kept = [0, 1].map(at => model.replay_files(sensors[at], round.clocks[at], round.windows()))
+  unneeded = Set.of(sensors[chosen].map(chunk => chunk.file)).difference(kept[chosen])
+
+  preview = run_command("preview run --sensor s{chosen}")
+  trimmed = run_command("trim run --sensor s{chosen}")
+  expect discarded_files(chosen, sensors[chosen]) == unneeded
+  expect discarded_files(other, sensors[other]) == before[other]
+
+  warnings = round.warnings(sensors, round.windows().size)
+    + model.stranded_warning(other, before[other].intersection(kept[other]))
+  expect trimmed.stderr.lines().sorted() == warnings.lines().sorted()
+  expect trimmed.exit_code == if warnings == "" { 0 } else { 1 }
+  expect preview.stderr == trimmed.stderr and preview.exit_code == trimmed.exit_code
+
+  var outcome = "\nDiscarded {amount_of(unneeded.difference(before[chosen]))}.\n"
+  returned = before[chosen].difference(unneeded)
+  if not returned.is_empty() { outcome += "Brought back {amount_of(returned)}.\n" }
+  if not (unneeded.is_empty() and before[other].is_empty()) {
+    outcome += if warnings == "" {
+      "To free {bytes_of(unneeded) + bytes_of(before[other])} B, delete run/discard.\n"
+    } else {
+      "Don't delete run/discard until you've checked the warnings.\n"
+    }
+  }
+
+  expect trimmed.stdout == preview.stdout + outcome
+}
+
+// A chunk holds its own path, which starts with s0/ or s1/.
+fn bytes_of(files: Set<Text>) -> Int { files.keys().sum(file => 3 + file.size) }
+
+fn amount_of(files: Set<Text>) -> Text {
+  "{files.size.with_noun("chunk", "chunks")} ({bytes_of(files)} B)"
+}
+
+test "trimming each sensor in turn, in either order, leaves a whole trim nothing to move" (
+  steps: [List<Step>; 2],
+  earlier: Round?,
+  round: Round,
+  is_reversed: Bool,
+) with scenarios {
+  sensors = steps.map(each => model.record(each))
+  scenarios.run(main, autostart: false, () => {
+    write_sensors(sensors)
+    if earlier is some(first) { check_round(sensors, first) }
+    write_round(round)
+    for chosen in if is_reversed { [1, 0] } else { [0, 1] } {
+      check_one_sensor(sensors, round, chosen)
+    }
+
+    after = [0, 1].map(at => discarded_files(at, sensors[at]))
+    check_round(sensors, round)
+    expect [0, 1].map(at => discarded_files(at, sensors[at])) == after
+  })
+}
+
+test "a preview of one sensor is that of a trial with no other" (
+  steps: [List<Step>; 2],
+  earlier: Round,
+  round: Round,
+  is_second: Bool,
+) with scenarios {
+  sensors = steps.map(each => model.record(each))
+  (chosen, other) = if is_second { ("s1", "s0") } else { ("s0", "s1") }
+  scenarios.run(main, autostart: false, () => {
+    write_sensors(sensors)
+    check_round(sensors, earlier)
+    write_round(round)
+    shown = run_command("preview run --sensor {chosen}").stdout
+    remove_file("run/{other}/index.csv")
+    expect shown.starts_with("Moment") and shown == run_command("preview run").stdout
   })
 }
 

@@ -152,6 +152,13 @@ pub fn replay_files(chunks: [Recorded], clock: Knowledge, windows: [Stretch]) ->
   opened
 }
 
+// Returns the warning about a sensor that isn't trimmed, and has these needed files discarded.
+pub fn stranded_warning(sensor: Int, files: Set<Text>) -> Text {
+  if files.is_empty() { return "" }
+  count = files.size.with_noun("chunk", "chunks")
+  "trimmer: discard/s{sensor} holds {count} to keep, so trim s{sensor} before you delete it\n"
+}
+
 // Whether a snapshot or a delta of a known clock may hold some second of the window.
 fn has_recording(chunks: [Recorded], clock: Knowledge, window: Stretch) -> Bool {
   if clock is :unknown { return false }
