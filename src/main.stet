@@ -119,6 +119,9 @@ fn trim(path: Path, view: View) -> u8 {
   claim before mover.apply(_, plan) { load returned plan and show(plan, _) returned _ }
   claim before mover.apply(root, plan) { trial.load(root, _) returned plan }
 
+  // It trims the sensor that was named, or all of them if none was.
+  claim before mover.apply(_, plan) { plan.chosen == view.sensor }
+
   // It only says to delete the discard folder once all that's needed is out of it.
   claim before report.advise_deleting(_, _) {
     any mover.apply(_, plan) returned _ { plan.is_accounted_for() }
@@ -145,8 +148,8 @@ fn trim(path: Path, view: View) -> u8 {
 }
 
 fn run(command: Command) -> u8 {
-  // Only the trim command trims, and its exit code is the trim's.
-  claim before trim(_, _) { command is :trim(_, _) }
+  // Only the trim command trims, with its own options, and its exit code is the trim's.
+  claim before trim(_, view) { command is :trim(_, given) and view == given }
   claim if succeeds and command is :trim(_, _) { trim returned result }
 
   match command {

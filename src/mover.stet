@@ -15,6 +15,10 @@ spec fn is_at(root: io.Folder, folder: io.Folder, path: Str) -> Bool {
   }
 }
 
+spec fn is_folder_of(root: io.Folder, folder: io.Folder, sensor: Str) -> Bool {
+  is_at(root, folder, sensor) or is_at(root, folder, "{discard_folder}/{sensor}")
+}
+
 spec fn is_way_back(
   root: io.Folder,
   sensor: Sensor,
@@ -93,6 +97,18 @@ pub fn apply(root: io.Folder, trial: Trial) {
           and has_discarded_unneeded(root, sensor, 0)
       }
     }
+  }
+
+  // If a sensor is chosen, no other folder loses or gains a file.
+  claim before io.Folder.rename_new(source, _, _, _, into) {
+    if trial.chosen is some(name) {
+      is_folder_of(root, source, name) and into is some(target) and is_folder_of(root, target, name)
+    }
+  }
+
+  // Whichever sensors were trimmed, a discard folder that's safe to delete has no kept chunk left.
+  claim if succeeds and trial.is_accounted_for() {
+    every sensor in trial.sensors { has_restored_kept(root, sensor, sensor.fates.size) }
   }
 
   // What's needed comes first, in case the rest is interrupted.

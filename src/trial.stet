@@ -22,6 +22,9 @@ pub type Trial {
 }
   claim @windows == @marks.map(mark => mark.window)
   claim every sensor in @sensors { sensor.is_planned_for(@windows) }
+  claim if @chosen is some(name) {
+    any sensor in @sensors { sensor.name == name }
+  }
 
 pub fn Trial.is_trimming(self, sensor: Sensor) -> Bool { @chosen is none or @chosen == sensor.name }
 
@@ -112,6 +115,8 @@ spec fn is_fully_indexed(sensor: Sensor) -> Bool {
 
 // Reads and plans every sensor, even if one is chosen.
 pub fn load(root: io.Folder, chosen: Str? = none) -> Trial uses files.read {
+  claim if succeeds { result.chosen == chosen }
+
   // The moments, and each sensor's clock and chunks, come from the right files.
   claim if succeeds {
     any moments.parse(text) returned marks {
