@@ -35,6 +35,11 @@ expect_chunks() {
   [ "$found" -eq "$2" ] || { echo "$1: expected $2 chunks, but found $found"; exit 1; }
 }
 
+# One sensor goes first, and the whole trim then does the others.
+"$PROGRAM" trim run --sensor imu > out
+expect_chunks imu $((288 * 3 + 1))
+for sensor in camera map thermal; do expect_chunks $sensor $((seconds + 1)); done
+
 "$PROGRAM" trim run > out
 
 # Each count but the last includes the calibration.
