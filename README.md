@@ -22,16 +22,30 @@ sensor's kept stretches and sizes.
     thermal  all kept, since its clock offset is unknown
     # in a moment  + needed to read those  . not needed  ! needed, but missing
 
-If you mark another moment or correct an offset or a reading, trim again: it brings back what's needed from the
-discard folder. Do the same if a trim is interrupted. **No space is freed until you delete that
-folder.**
+If you mark another moment or correct an offset or a reading, trim again: it brings back what's
+needed from the discard folder. Do the same if a trim is interrupted. **No space is freed until you
+delete that folder.**
 
 | Exit code | Meaning |
 |-|-|
 | 0 | Done. |
-| 1 | Done, but look before you delete: a needed chunk is missing or empty, a moment or a clock misses the recording, no moment lies between a sensor's readings, or a sensor's folder or the discard folder has files that no index lists. |
+| 1 | Done, but look before you delete: a needed chunk is missing or empty, a moment or a clock misses the recording, no moment lies between a sensor's readings, a sensor's folder or the discard folder has files that no index lists, or `--sensor` leaves another sensor's needed chunk in the discard folder. |
 | 2 | Refused, and nothing moved. |
 | 3 | Stopped partway, as on a disk error. It's safe to run again. |
+
+## One sensor at a time
+If you're sure of lidar's clock and are still checking camera's, name lidar as its folder is spelled:
+
+    tmp/trimmer preview tmp/trial --sensor lidar
+    tmp/trimmer trim tmp/trial --sensor lidar     # camera's chunks stay where they are
+    tmp/trimmer trim tmp/trial --sensor camera    # later
+
+The preview shows that sensor as if there were no other, and only its chunks move. `Discarded` and
+`Brought back` count this run's moves, and `To free` gives the size of the whole discard folder.
+
+The whole trial is still checked, so another sensor's mistake or warning counts as usual. If another
+sensor needs chunks that an earlier trim discarded, they stay in the discard folder, and you're
+warned not to delete it until you've trimmed that sensor too.
 
 ## A trial's folder
     moments.csv         name,start,end
@@ -106,7 +120,7 @@ refuses a mistake in clocks.csv or syncs.csv, a bad TIME, or a sensor that the t
 - An offset holds for the whole trial. If a sensor's clock drifts, give readings instead.
 - A clock that runs backward, or strays and returns between readings, can lose chunks unnoticed.
 - A power cut during a trim loses no chunk, but can split a chain between the two folders. The next
-  trim mends that, so run one before you delete anything.
+  trim of that sensor mends that, so run one before you delete anything.
 - A cut in moments.csv, clocks.csv or syncs.csv can go unnoticed.
 - The index is trusted, and chunks are never opened. So a wrong row, or a chunk that's damaged but
   not empty, can go unnoticed.
@@ -138,14 +152,16 @@ The proofs follow a trim from the rows of the CSV files to the renames that it a
 - Nothing moves until the trial has been read without a refusal.
 - Only a listed chunk that the plan doesn't keep leaves its sensor's folder, for that sensor's part
   of the discard folder. Only a kept one comes back, and under its own name.
+- With `--sensor`, the trial has a sensor of that name, and each move is between its two folders.
 - A chunk doesn't leave before one that needs it, or come back before one that it needs.
 
 **The outcome:**
 - A trim that finishes has brought back each kept chunk that was in the discard folder, and has
-  discarded each unneeded one.
+  discarded each unneeded one. With `--sensor`, that's for the named sensor, whose plan is the same
+  as without it.
 - A trim only exits with 0, or says to delete the discard folder, if it has finished, no kept chunk
-  is missing or empty, each sensor's index lists every file in its folder, and it found no file in
-  the discard folder that it can't account for.
+  of any sensor is missing, empty or left only in the discard folder, each sensor's index lists
+  every file in its folder, and it found no file in the discard folder that it can't account for.
 
 **Where the proofs stop.** They'd all hold of a program that refused every trial. They start at the
 rows that Stet's CSV library decodes, and assume that nothing else changes the folders during a
@@ -161,9 +177,10 @@ trim. They don't cover what a disk remembers after a power cut.
   moment between them. That includes their exit code, and that a trim then doesn't say to delete.
 - The paths that `needs` lists, the line that `when` prints, and all else that's printed, including
   that the preview shows the plan correctly.
+- That trimming each sensor in turn leaves every chunk where one whole trim would.
 - That a power cut loses no chunk, that the next trim finishes an interrupted one, and that two
   commands take turns.
 
-Whole trims, their warnings and `when`'s answers are compared with a simple model. Trims are also
-stopped at each change to the disk, and are run with simulated kills, power cuts, disk errors and a
-second command at the same time.
+Trims of all the sensors or of one, their warnings and `when`'s answers are compared with a simple
+model. Trims are also stopped at each change to the disk, and are run with simulated kills, power
+cuts, disk errors and a second command at the same time.
