@@ -1383,7 +1383,7 @@ fn check_one_sensor(sensors: [List<Recorded>], round: Round, chosen: Int) {
   if not returned.is_empty() { outcome += "Brought back {amount_of(returned)}.\n" }
   if not (unneeded.is_empty() and before[other].is_empty()) {
     outcome += if warnings == "" {
-      "To free {bytes_of(unneeded) + bytes_of(before[other])} B, delete run/discard.\n"
+      "To free {size_of(unneeded.keys() + before[other].keys())}, delete run/discard.\n"
     } else {
       "Don't delete run/discard until you've checked the warnings.\n"
     }
@@ -1393,10 +1393,12 @@ fn check_one_sensor(sensors: [List<Recorded>], round: Round, chosen: Int) {
 }
 
 // A chunk holds its own path, which starts with s0/ or s1/.
-fn bytes_of(files: Set<Text>) -> Int { files.keys().sum(file => 3 + file.size) }
+fn size_of(files: [Text]) -> Text {
+  printf.format_size(files.sum(file => 3 + file.size), :decimal)
+}
 
 fn amount_of(files: Set<Text>) -> Text {
-  "{files.size.with_noun("chunk", "chunks")} ({bytes_of(files)} B)"
+  "{files.size.with_noun("chunk", "chunks")} ({size_of(files.keys())})"
 }
 
 test "trimming each sensor in turn, in either order, leaves a whole trim nothing to move" (
