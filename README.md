@@ -127,6 +127,7 @@ refuses a mistake in clocks.csv or syncs.csv, a bad TIME, or a sensor that the t
 
 ## What's proved, and what's only tested
 The proofs follow a trim from the rows of the CSV files to the renames that it asks the system for.
+They cover the sensors that the program finds. That it finds them all is only tested.
 
 **Reading,** for any trial that isn't refused:
 - Each row of an index is a chunk, with that row's times, base and calibration, and there are no
@@ -135,13 +136,15 @@ The proofs follow a trim from the rows of the CSV files to the renames that it a
   the readings in its own rows of syncs.csv, never both. Only with neither is its clock unknown.
 - Of any two readings of a sensor, one is later in both times.
 - Each sensor's index ends with a line break, and no cell of any CSV file holds one.
-- Each chunk is taken to have the place and the size that the listings of its two folders give.
+- A chunk's size, and whether it's in its sensor's folder or the discard folder, are as the system
+  lists them.
 
 **The plan,** for any index, offset, readings and windows:
-- Readings place a time just as the table above says, and never make a span run backward. A clock
-  that runs forward, and only gains or only loses between two true readings, keeps within that.
-- Every chunk that holds an instant of a marked window is kept. With readings, that's while the
-  sensor's clock runs forward and keeps within what they allow.
+- Readings place a time just as the table above says, and never make a span run backward.
+- Between two neighboring readings, the true time is within the table's range, if both readings are
+  right and the clock runs forward and only gains or only loses.
+- Every chunk that holds an instant of a marked window is kept, if its row and its sensor's offset
+  are right. With readings, the clock has to run forward and keep within what they allow.
 - A kept chunk keeps its whole chain back to a snapshot, and each calibration that the chain names.
 - A sensor with neither an offset nor readings keeps every chunk. Any other keeps only the chunks
   whose spans touch a window, and those that they need.
@@ -159,9 +162,11 @@ The proofs follow a trim from the rows of the CSV files to the renames that it a
 - A trim that finishes has brought back each kept chunk that was in the discard folder, and has
   discarded each unneeded one. With `--sensor`, that's for the named sensor, whose plan is the same
   as without it.
-- A trim only exits with 0, or says to delete the discard folder, if it has finished, no kept chunk
-  of any sensor is missing, empty or left only in the discard folder, each sensor's index lists
-  every file in its folder, and it found no file in the discard folder that it can't account for.
+- A trim only exits with 0, or says to delete the discard folder, if it has finished and all of
+  these hold. They're about every sensor, even with `--sensor`.
+  - No kept chunk is missing, empty or left only in the discard folder.
+  - Each sensor's index lists every other file in its folder.
+  - It found no file in the discard folder that no index accounts for. The search is only tested.
 
 **Where the proofs stop.** They'd all hold of a program that refused every trial. They start at the
 rows that Stet's CSV library decodes, and assume that nothing else changes the folders during a
@@ -171,8 +176,7 @@ trim. They don't cover what a disk remembers after a power cut.
 - That a valid trial is accepted, and that each kind of mistake is refused.
 - Turning a file's text into rows, and cells into names and times. That includes checking that each
   line of moments.csv after the headings is blank or is a moment of its own.
-- Finding the sensors' folders.
-- Finding the files in the discard folder that no index accounts for.
+- The exit codes of `preview`, `needs` and `when`, and which of 1, 2 and 3 a trim gives.
 - The warnings about a clock or a moment that misses the recording, and about readings with no
   moment between them. That includes their exit code, and that a trim then doesn't say to delete.
 - The paths that `needs` lists, the line that `when` prints, and all else that's printed, including
