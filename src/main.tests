@@ -681,6 +681,30 @@ test "an empty chunk that isn't needed is discarded without a word" with scenari
   })
 }
 
+// Has an ordinary user run the commands. The system can only tell who's writing their `own` files.
+fn run_as_owner_of(own: [Text]) {
+  operator = 1000
+  main_host().run_function(() => {
+    for path in own { file_details.chown(system.any_path(path), operator, none) }
+  })
+
+  main_host().edit_disk(disk => { disk.user = operator })
+}
+
+fn cannot_tell(file: Str) -> Text {
+  "trimmer: can't tell whether {file} is still being written, "
+    + "so check that the recording has ended\n"
+}
+
+test "an index that may still be open gets a warning, and the usual advice" with scenarios {
+  with_cam(() => {
+    run_as_owner_of(["t/moments.csv", "t/clocks.csv"])
+    result = run_command("trim t")
+    expect result.stderr == cannot_tell("cam/index.csv")
+    expect result.exit_code == 0 and result.stdout.ends_with("To free 4 B, delete t/discard.\n")
+  })
+}
+
 fn expect_when(operands: Str, answer: Str) {
   expect run_command("when {operands}") == CommandResult { stdout: "{answer}\n" }
 }
