@@ -114,10 +114,27 @@ fn say_when(path: Path, sensor: Str, text: Str) -> u8 {
   0
 }
 
+// Whether each file that was read was known not to be open for writing.
+spec fn were_all_closed() -> Bool {
+  every io.Folder.read_text(_, path, _) returned _ {
+    any io.Folder.is_open_for_writing(_, file) returned answer { file == path and answer == false }
+  }
+}
+
+// Whether a warning has named a file that the system couldn't tell about.
+spec fn has_warned_of_unchecked() -> Bool {
+  any io.Folder.is_open_for_writing(_, file) returned answer {
+    answer is none and any say(message) returned _ { message == trial.unchecked_warning(file) }
+  }
+}
+
 fn trim(path: Path, view: View) -> u8 {
   // Nothing moves until the whole trial has been understood, and then it's the plan that was shown.
   claim before mover.apply(_, plan) { load returned plan and show(plan, _) returned _ }
   claim before mover.apply(root, plan) { trial.load(root, _) returned plan }
+
+  // Nothing moves without a warning, unless each CSV file was known not to be open for writing.
+  claim before mover.apply(_, _) { were_all_closed() or has_warned_of_unchecked() }
 
   // It trims the sensor that was named, or all of them if none was.
   claim before mover.apply(_, plan) { plan.chosen == view.sensor }

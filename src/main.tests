@@ -1277,6 +1277,37 @@ test "needs and when don't take a sensor as an option" with scenarios {
   })
 }
 
+const sheets: List<Text> = [
+  "moments.csv", "clocks.csv", "syncs.csv", "cam/index.csv", "lidar/index.csv", "thermal/index.csv",
+]
+
+test "whichever CSV files can't be checked, one warning names one, and nothing else changes" (
+  choices: List<u8>,
+) with scenarios {
+  unchecked = choices.map(choice => sheets[Int(choice) % sheets.size])
+  warnings: List<Text> = if unchecked.is_empty() {
+    [""]
+  } else {
+    unchecked.map(file => cannot_tell(file))
+  }
+
+  with_three_sensors(() => {
+    // After this trim, each command gives the same answer every time.
+    expect run_command("trim t").exit_code == 0
+    commands = ["preview t", "needs t 1", "trim t --sensor lidar", "trim t"]
+    usual = commands.map(command => run_command(command).stdout)
+
+    run_as_owner_of(sheets.filter(file => not unchecked.has(file)).map(file => "t/{file}"))
+    for at, command in commands {
+      result = run_command(command)
+      expect warnings.has(result.stderr)
+      expect result.exit_code == 0 and result.stdout == usual[at]
+    }
+
+    expect_when("t cam 5", "5 to 5 s")
+  })
+}
+
 // Runs a trim with faults, and checks that no chunk is lost and that `stays` never left. A trim
 // that says it has finished is followed by a power cut, and any other by a second trim.
 fn trim_with_faults(stays: Str) {

@@ -58,6 +58,10 @@ fn no_such_sensor(root: io.Folder, name: Str) -> Unusable {
   unusable(root, "", "there's no sensor named {name}")
 }
 
+pub fn unchecked_warning(path: Str) -> Text {
+  "can't tell whether {path} is still being written, so check that the recording has ended"
+}
+
 fn read_sheet<T: Owned>(root: io.Folder, path: Str, parse: fn(Str) -> T fails Mistake) -> T {
   // The rows that are still to come may need any chunk. Where the system can't tell, we go ahead.
   if root.is_open_for_writing(path) == true {
