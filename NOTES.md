@@ -26,14 +26,16 @@
 12. A trim never exits with 0, or advises deleting, while a needed chunk is empty.
 13. With `--sensor`, no chunk of another sensor moves.
 14. Trimming each sensor in turn, in any order, leaves every chunk where one whole trim would.
+15. No trim moves a chunk without a warning, unless each CSV file was known not to be open for
+    writing.
 
 ## Other rules
 - Windows and chunks include both of their ends, so a chunk that only touches a window is kept.
 - A calibration whose own span touches a window is kept, even if no kept chunk names it.
 - A chunk can only need chunks of its own sensor, and only those that its row names. Nothing is
   inferred from the order of the rows.
-- A trial is refused if one of its CSV files is open for writing, but only Linux can tell, and not
-  if the recorder closes its index between rows.
+- A trial is refused if one of its CSV files is known to be open for writing. The warning that the
+  system can't tell comes before any move, and a command that's refused doesn't give it.
 - A folder that can't be read, such as lost+found, gets the trial refused. A sensor on a disk of its
   own stops a trim with exit code 3.
 - A trial with no moments or no sensors is refused. So is one mistake in any of its CSV files.

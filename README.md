@@ -116,6 +116,11 @@ refuses a mistake in clocks.csv or syncs.csv, a bad TIME, or a sensor that the t
 
 ## Limits
 - Trim a trial only after its recording has ended, since a later chunk could need a discarded one.
+  A CSV file that's known to be open for writing gets the trial refused, but a recorder that closes
+  its index between rows goes unnoticed.
+- Only Linux can tell that a file is being written, and only on a local disk, and if the file is
+  yours or you're root. Otherwise `preview`, `trim` and `needs` warn once that they can't tell. That
+  changes neither the exit code nor the advice to delete, so check that the recording has ended.
 - A trial is one folder on one disk, and a trim needs room there to make its folders.
 - An offset holds for the whole trial. If a sensor's clock drifts, give readings instead.
 - A clock that runs backward, or strays and returns between readings, can lose chunks unnoticed.
@@ -153,6 +158,8 @@ They cover the sensors that the program finds. That it finds them all is only te
 - The only changes that the program can make are new folders, and renames that replace nothing.
   `preview`, `needs` and `when` can make neither.
 - Nothing moves until the trial has been read without a refusal.
+- Nothing moves before a warning, unless each CSV file was known not to be open for writing when it
+  was about to be read.
 - Only a listed chunk that the plan doesn't keep leaves its sensor's folder, for that sensor's part
   of the discard folder. Only a kept one comes back, and under its own name.
 - With `--sensor`, the trial has a sensor of that name, and each move is between its two folders.

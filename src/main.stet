@@ -58,6 +58,10 @@ fn or_refuse<T: Owned>(reading: fn() -> T fails Unusable | io.Error) -> T {
 fn load(root: io.Folder, chosen: Str?) -> Trial { or_refuse(() => trial.load(root, chosen)) }
 
 fn point_out_oddities(loaded: Trial) {
+  claim every oddity in loaded.oddities {
+    any say(message) returned _ { message == oddity }
+  }
+
   for oddity in loaded.oddities { say(oddity) }
 }
 
@@ -114,13 +118,6 @@ fn say_when(path: Path, sensor: Str, text: Str) -> u8 {
   0
 }
 
-// Whether each file that was read was known not to be open for writing.
-spec fn were_all_closed() -> Bool {
-  every io.Folder.read_text(_, path, _) returned _ {
-    any io.Folder.is_open_for_writing(_, file) returned answer { file == path and answer == false }
-  }
-}
-
 // Whether a warning has named a file that the system couldn't tell about.
 spec fn has_warned_of_unchecked() -> Bool {
   any io.Folder.is_open_for_writing(_, file) returned answer {
@@ -133,8 +130,13 @@ fn trim(path: Path, view: View) -> u8 {
   claim before mover.apply(_, plan) { load returned plan and show(plan, _) returned _ }
   claim before mover.apply(root, plan) { trial.load(root, _) returned plan }
 
-  // Nothing moves without a warning, unless each CSV file was known not to be open for writing.
-  claim before mover.apply(_, _) { were_all_closed() or has_warned_of_unchecked() }
+  // Each CSV file is checked, and nothing moves without a warning unless all were known not to be
+  // open for writing.
+  claim before io.Folder.read_text(_, file, _) {
+    io.Folder.is_open_for_writing(path: file) returned _
+  }
+
+  claim before mover.apply(_, _) { trial.were_all_closed() or has_warned_of_unchecked() }
 
   // It trims the sensor that was named, or all of them if none was.
   claim before mover.apply(_, plan) { plan.chosen == view.sensor }

@@ -16,7 +16,7 @@ pub type Trial {
   pub readonly marks: List<Mark>,
   pub readonly windows: List<Span>,
   pub readonly sensors: List<Sensor>,
-  pub readonly oddities: List<Text>,  // What was left alone, and may be a slip.
+  pub readonly oddities: List<Text>,  // The warnings that don't change the exit code.
   pub readonly strays: Strays,
   pub readonly chosen: Text?,  // The name of the one sensor to trim, or none to trim them all.
 }
@@ -62,9 +62,17 @@ pub fn unchecked_warning(path: Str) -> Text {
   "can't tell whether {path} is still being written, so check that the recording has ended"
 }
 
-fn read_sheet<T: Owned>(root: io.Folder, path: Str, parse: fn(Str) -> T fails Mistake) -> T {
-  // The rows that are still to come may need any chunk. Where the system can't tell, we go ahead.
-  if root.is_open_for_writing(path) == true {
+// Sets `unchecked` to the path if the system can't tell whether the file is open for writing.
+fn read_sheet<T: Owned>(
+  root: io.Folder,
+  path: Str,
+  edit unchecked: Text?,
+  parse: fn(Str) -> T fails Mistake,
+) -> T {
+  // The rows that are still to come may need any chunk.
+  is_open = root.is_open_for_writing(path)
+  if is_open is none { unchecked = path }
+  if is_open == true {
     fail unusable(root, path, "it's still being written, so wait until the recording has ended")
   }
 
@@ -76,6 +84,11 @@ fn read_sheet<T: Owned>(root: io.Folder, path: Str, parse: fn(Str) -> T fails Mi
 
 spec fn was_read(path: Str, text: Str) -> Bool {
   any io.Folder.read_text(_, from, _) returned contents { from == path and contents == text }
+}
+
+// Whether each file that was checked was known not to be open for writing.
+pub spec fn were_all_closed() -> Bool {
+  every io.Folder.is_open_for_writing(_, _) returned answer { answer == false }
 }
 
 // Whether the sensor has the chunks that the index in its own folder lists, and that index doesn't
@@ -143,6 +156,13 @@ pub fn load(root: io.Folder, chosen: Str? = none) -> Trial uses files.read {
     every sensor in result.sensors { is_fully_indexed(sensor) }
   }
 
+  // If a CSV file may still be being written, a warning names one such file.
+  claim if succeeds {
+    were_all_closed() or any io.Folder.is_open_for_writing(_, file) returned answer {
+      answer is none and result.oddities.has(unchecked_warning(file))
+    }
+  }
+
   // No line of a CSV file is hidden in a cell of another.
   claim if succeeds { sheet.had_one_line_per_row() }
 
@@ -155,8 +175,9 @@ pub fn load(root: io.Folder, chosen: Str? = none) -> Trial uses files.read {
       and index.parse never failed
   }
 
-  marks = read_sheet(root, moments.file_name, text => moments.parse(text))
-  clocks = read_clocks(root)
+  var unchecked: Text? = none
+  marks = read_sheet(root, moments.file_name, edit unchecked, text => moments.parse(text))
+  clocks = read_clocks(root, edit unchecked)
   windows = marks.map(mark => mark.window)
 
   var sensors = List<Sensor>(), oddities = List<Text>(), strays = Strays()
@@ -166,9 +187,16 @@ pub fn load(root: io.Folder, chosen: Str? = none) -> Trial uses files.read {
       if sensor.unlisted.is_empty() { is_fully_indexed(sensor) }
     }
 
-    sensors.push(load_sensor(root, name, clocks.of(name), windows, edit strays))
+    invariant if unchecked is some(path) {
+      any io.Folder.is_open_for_writing(_, file) returned answer { file == path and answer is none }
+    } else {
+      were_all_closed()
+    }
+
+    sensors.push(load_sensor(root, name, clocks.of(name), windows, edit strays, edit unchecked))
   }
 
+  if unchecked is some(path) { oddities.push(unchecked_warning(path)) }
   oddities += absentees(offsets.file_name, clocks.offsets.sensors(), sensors)
   oddities += absentees(syncs.file_name, clocks.syncs.sensors(), sensors)
 
@@ -194,12 +222,13 @@ fn absentees(file: Str, names: [Text], sensors: [Sensor]) -> List<Text> {
 
 // Reads what's known of one sensor's clock. The rest of the trial needn't be ready.
 pub fn load_timing(root: io.Folder, name: Str) -> Timing uses files.read {
-  clocks = read_clocks(root)
+  var unchecked: Text? = none
+  clocks = read_clocks(root, edit unchecked)
   if not has_sensor(root, name) { fail no_such_sensor(root, name) }
   clocks.of(name)
 }
 
-fn read_clocks(root: io.Folder) -> Clocks {
+fn read_clocks(root: io.Folder, edit unchecked: Text?) -> Clocks {
   claim if succeeds {
     any offsets.parse(text) returned fixed {
       was_read(offsets.file_name, text) and identical(result.offsets, fixed)
@@ -217,9 +246,9 @@ fn read_clocks(root: io.Folder) -> Clocks {
         and any io.Folder.exists(_, path) returned found { path == syncs.file_name and not found })
   }
 
-  fixed = read_sheet(root, offsets.file_name, text => offsets.parse(text))
+  fixed = read_sheet(root, offsets.file_name, edit unchecked, text => offsets.parse(text))
   readings = if root.exists(syncs.file_name) {
-    read_sheet(root, syncs.file_name, text => syncs.parse(text, fixed))
+    read_sheet(root, syncs.file_name, edit unchecked, text => syncs.parse(text, fixed))
   } else {
     Syncs()
   }
@@ -268,6 +297,7 @@ fn load_sensor(
   take timing: Timing,
   windows: [Span],
   edit strays: Strays,
+  edit unchecked: Text?,
 ) -> Sensor {
   claim if succeeds { result.is_planned_for(windows) }
   claim if succeeds {
@@ -279,7 +309,7 @@ fn load_sensor(
 
   claim if succeeds and result.unlisted.is_empty() { is_fully_indexed(result) }
 
-  listed = read_sheet(root, "{name}/{index.file_name}", text => index.parse(text))
+  listed = read_sheet(root, "{name}/{index.file_name}", edit unchecked, text => index.parse(text))
   present = list_files(root, name)
   discarded = list_files(root, "{discard_folder}/{name}")
 
