@@ -967,6 +967,74 @@ test "readings of a sensor that isn't there are pointed out, and change nothing"
   })
 }
 
+// A trial whose one sensor has these readings, and the snapshots a, b and c from 0 to 30.
+fn with_snapshots(readings: Str, moments: Str, scene: fn()) {
+  scenarios.run(main, autostart: false, () => {
+    write_file("t/moments.csv", "name,start,end\n" + moments)
+    write_file("t/clocks.csv", "sensor,offset\n")
+    write_file("t/syncs.csv", sync_headings + readings)
+    write_file(
+      "t/cam/index.csv",
+      """
+        file,kind,start,end,base,calibration
+        a,snapshot,0,10,,
+        b,snapshot,10,20,,
+        c,snapshot,20,30,,
+
+        """,
+    )
+    for file in ["a", "b", "c"] { write_file("t/cam/{file}", "x\n") }
+    scene()
+  })
+}
+
+fn check_times(moment: Int) -> Text {
+  "trimmer: no sensor is known to have recorded moment {moment}, so check its times\n"
+}
+
+test "an open end doesn't hide a mistyped moment, but its chunk is still kept" with scenarios {
+  with_snapshots("cam,0,0,0\ncam,29,29,0\n", "m,1,2\nn,1200,1300\n", () => {
+    expect run_command("trim t -w 20") == CommandResult {
+      exit_code: 1,
+      stdout: """
+        Moment  Window          Needs
+        1 m     1 to 2 s        1 chunk (2 B)
+        2 n     1200 to 1300 s  1 chunk (2 B)
+
+                  0 s           1300 s
+        Moments  |1                 2=|
+        cam      |####################|
+        # in a moment  + needed to read those  . not needed  ! needed, but missing
+
+        Sensor  Kept stretches
+        cam     0 to 10 s on its own clock
+                20 to 30 s on its own clock
+
+        Sensor    Offset  Keep            Discard
+        cam     0 to 0 s  2 chunks (4 B)  1 chunk (2 B)
+        Total             2 chunks (4 B)  1 chunk (2 B)
+
+        Discarded 1 chunk (2 B).
+        Don't delete t/discard until you've checked the warnings.
+
+        """,
+      stderr: check_times(2),
+    }
+  })
+}
+
+test "a moment counts as recorded as far as the outer readings' offsets reach" with scenarios {
+  moments = "m,115,116\nlate,132.5,140\nearly,90,99.499999999\n,132.500000001,140\n,90,99.5\n"
+  with_snapshots("cam,1,101,0.5\ncam,29,131,0.5\n", moments, () => {
+    expect run_command("needs t 2") == CommandResult { stdout: "cam/c\n" }
+    expect run_command("needs t 3")
+      == CommandResult { exit_code: 1, stdout: "cam/a\n", stderr: check_times(3) }
+    expect run_command("needs t 4")
+      == CommandResult { exit_code: 1, stdout: "cam/c\n", stderr: check_times(4) }
+    expect run_command("needs t 5") == CommandResult { stdout: "cam/a\n" }
+  })
+}
+
 const long_cam_index = """
   file,kind,start,end,base,calibration
   0.bin,snapshot,0,10,,
