@@ -172,6 +172,31 @@ fn has_recording(chunks: [Recorded], clock: Knowledge, window: Stretch) -> Bool 
   false
 }
 
+// Like `when`, but a time outside the readings goes by the offsets that the nearest one allows.
+fn Knowledge.likely(self, time: Int) -> (Int, Int) {
+  taken = @taken()
+  if taken.min_by(r => (r.sensor - time).abs()) is some(nearest)
+      and (taken.all(r => time < r.sensor) or taken.all(r => time > r.sensor)) {
+    middle = nearest.trial + time - nearest.sensor
+    return (middle - nearest.error, middle + nearest.error)
+  }
+
+  @when(time)
+}
+
+fn is_likely_recorded(chunks: [Recorded], clock: Knowledge, window: Stretch) -> Bool {
+  if clock is :unknown { return false }
+  for chunk in chunks.filter(chunk => chunk.kind != "calibration") {
+    (first, _) = clock.likely(chunk.time.start)
+    (_, last) = clock.likely(chunk.time.start + chunk.time.length)
+    for second in window.start..=window.start + window.length {
+      if first <= second <= last { return true }
+    }
+  }
+
+  false
+}
+
 fn is_between(taken: [Taken], window: Stretch) -> Bool {
   for second in window.start..=window.start + window.length {
     if taken.any(r => r.trial <= second) and taken.any(r => r.trial >= second) { return true }
@@ -187,9 +212,8 @@ pub fn Round.warnings(self, sensors: [List<Recorded>], moments: Int) -> Text {
   for at, chunks in sensors {
     var is_in_a_moment = false
     for number, window in @windows() {
-      if not has_recording(chunks, @clocks[at], window) { continue }
-      is_in_a_moment = true
-      recorded_moments.add(number)
+      if has_recording(chunks, @clocks[at], window) { is_in_a_moment = true }
+      if is_likely_recorded(chunks, @clocks[at], window) { recorded_moments.add(number) }
     }
 
     if @clocks[at] is not :unknown and chunks.size > 0 and not is_in_a_moment {
