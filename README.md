@@ -98,6 +98,10 @@ the chunk if its window touches that. So take a reading as the recording starts 
 no window touches the time from a sensor's first `trial_time` to its last, you're warned to check
 them.
 
+An open end doesn't count as recording a moment. For the warning that no sensor recorded one, and
+for nothing else, a time before the first reading or after the last is placed by the offsets that
+this one reading allows. So cam's 210 counts as 112.5 to 113.5 s.
+
 The timeline draws each chunk over its span, and an open end runs to the edge. The sensor's kept
 stretches are on its own clock, and its Offset is the lowest and highest that any reading allows.
 

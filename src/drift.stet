@@ -143,6 +143,27 @@ pub proof fn allows_steady_clock(
   claim drift.allows(time, instant)
 }
 
+// Returns the offsets that the clock may have had at this time. Outside the readings, it guesses
+// that they were those of the nearest one.
+fn Drift.likely_offsets(self, time: Reading) -> Span {
+  first = @syncs[0]
+  last = @syncs[@syncs.size - 1]
+  if time < first.sensor_time { return first.offsets() }
+  if time > last.sensor_time { return last.offsets() }
+
+  Bounds { earliest: some(earliest), latest: some(latest) } =
+    @place(time) else panic("only a time outside the readings has an open end")
+  Span { start: earliest - time, end: latest - time }
+}
+
+// Whether the window touches the sensor's times from `start` to `end`, with no end left open. That
+// takes a guess, so it mustn't decide what's kept.
+pub fn Drift.likely_touches(self, start: Reading, end: Reading, window: Span) -> Bool {
+  // This compares offsets, since a time plus a guessed offset could overflow.
+  @likely_offsets(start).start <= window.end - start
+    and window.start - end <= @likely_offsets(end).end
+}
+
 // Returns the lowest and the highest offset that any reading allows.
 pub fn Drift.offsets(self) -> Span {
   var allowed = @syncs[0].offsets()

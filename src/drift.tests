@@ -53,3 +53,14 @@ test "the largest times and errors don't overflow" {
   early = drift_of([(-4_000_000_000, -4_000_000_000, 86_400), (4_000_000_000, -3_999_999_999, 0)])
   expect early.place(-3_999_999_999).show() == "-4000086400 to -3999999999 s"
 }
+
+test "a guess that's beyond the largest time doesn't overflow" {
+  all_time = Span { start: -4_000_000_000, end: 4_000_000_000 }
+  late = drift_of([(-4_000_000_000, 4_000_000_000, 86_400)])
+  expect late.likely_touches(-4_000_000_000, 4_000_000_000, all_time)
+  expect not late.likely_touches(4_000_000_000, 4_000_000_000, all_time)
+
+  early = drift_of([(4_000_000_000, -4_000_000_000, 86_400)])
+  expect early.likely_touches(-4_000_000_000, 4_000_000_000, all_time)
+  expect not early.likely_touches(-4_000_000_000, -4_000_000_000, all_time)
+}

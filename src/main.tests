@@ -854,6 +854,10 @@ test "a trim keeps each chunk whose span touches a window" with scenarios {
 
 const check_readings = "trimmer: no moment lies between cam's readings, so check them\n"
 
+fn check_times(moment: Int) -> Text {
+  "trimmer: no sensor is known to have recorded moment {moment}, so check its times\n"
+}
+
 test "moments that all lie outside the readings keep the open ends, and are reported"
     with scenarios {
   with_readings(() => {
@@ -877,9 +881,19 @@ test "moments that all lie outside the readings keep the open ends, and are repo
       Total                    3 chunks (6 B)  5 chunks (10 B)
 
       """
-    warned = CommandResult { exit_code: 1, stdout, stderr: check_readings }
+    warned = CommandResult {
+      exit_code: 1,
+      stdout,
+      stderr: check_readings + check_times(1) + check_times(2),
+    }
+
     expect run_command("preview t -w 20") == warned
-    expect run_command("needs t 2") == CommandResult { ..warned, stdout: "cam/cal\ncam/6\n" }
+    expect run_command("needs t 2") == CommandResult {
+      exit_code: 1,
+      stdout: "cam/cal\ncam/6\n",
+      stderr: check_readings + check_times(2),
+    }
+
     expect run_command("trim t -w 20") == CommandResult {
       ..warned,
       stdout: stdout
@@ -901,7 +915,7 @@ test "any window that touches the readings' own times is enough, but not their e
       ("103.000000001,110", check_readings),
     )
     write_file("t/moments.csv", "name,start,end\na,-20,-19\nb,{window}\n")
-    expect run_command("needs t 1").stderr == stderr
+    expect run_command("needs t 1").stderr == stderr + check_times(1)
   })
 }
 
@@ -986,10 +1000,6 @@ fn with_snapshots(readings: Str, moments: Str, scene: fn()) {
     for file in ["a", "b", "c"] { write_file("t/cam/{file}", "x\n") }
     scene()
   })
-}
-
-fn check_times(moment: Int) -> Text {
-  "trimmer: no sensor is known to have recorded moment {moment}, so check its times\n"
 }
 
 test "an open end doesn't hide a mistyped moment, but its chunk is still kept" with scenarios {

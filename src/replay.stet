@@ -31,6 +31,22 @@ fn is_silent(sensor: Sensor, window: Span) -> Bool {
   true
 }
 
+// Whether the sensor shows that the window was recorded. An open end isn't enough, since it touches
+// any window on its side, however mistyped.
+fn vouches_for(sensor: Sensor, window: Span) -> Bool {
+  if sensor.timing is :unknown { return false }
+  :readings(drift) = sensor.timing else return not is_silent(sensor, window)
+  for at, span in sensor.spans {
+    if not span.touches(window) { continue }
+    chunk = sensor.index.chunks[at]
+    if chunk.kind != :calibration and drift.likely_touches(chunk.start, chunk.end, window) {
+      return true
+    }
+  }
+
+  false
+}
+
 // `gaps` has a phrase for each sensor that can't be replayed in full.
 pub data Replay { needs: Tally, gaps: List<Text> }
 
@@ -130,7 +146,7 @@ pub fn doubts(trial: Trial, only: Size? = none) -> List<Text> {
   if trial.sensors.all(sensor => sensor.timing is :unknown) { return found }
   for at, window in trial.windows {
     if only is some(chosen) and chosen != at { continue }
-    if trial.sensors.all(sensor => sensor.timing is :unknown or is_silent(sensor, window)) {
+    if not trial.sensors.any(sensor => vouches_for(sensor, window)) {
       found.push("no sensor is known to have recorded moment {at + 1}, so check its times")
     }
   }
