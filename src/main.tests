@@ -1045,6 +1045,35 @@ test "a moment counts as recorded as far as the outer readings' offsets reach" w
   })
 }
 
+test "a mistyped sensor in syncs.csv holds back the advice to delete" with scenarios {
+  with_snapshots("cam,0,0,0\nCam,10,14,0\ncam,30,30,0\n", "m,12,13\n", () => {
+    expect run_command("trim t -w 20") == CommandResult {
+      exit_code: 1,
+      stdout: """
+        Moment  Window      Needs
+        1 m     12 to 13 s  1 chunk (2 B)
+
+                  0 s             30 s
+        Moments  |        1           |
+        cam      |......########......|
+        # in a moment  + needed to read those  . not needed  ! needed, but missing
+
+        Sensor  Kept stretches
+        cam     10 to 20 s on its own clock
+
+        Sensor    Offset  Keep           Discard
+        cam     0 to 0 s  1 chunk (2 B)  2 chunks (4 B)
+        Total             1 chunk (2 B)  2 chunks (4 B)
+
+        Discarded 2 chunks (4 B).
+        Don't delete t/discard until you've checked the warnings.
+
+        """,
+      stderr: "trimmer: syncs.csv lists Cam, but there's no such sensor\n",
+    }
+  })
+}
+
 const long_cam_index = """
   file,kind,start,end,base,calibration
   0.bin,snapshot,0,10,,
