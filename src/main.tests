@@ -1366,6 +1366,36 @@ test "a sensor that the trial doesn't have can't be chosen" with scenarios {
   })
 }
 
+test "a reading for anything but a sensor gets exit code 1 from every command that plans"
+    with scenarios {
+  with_three_sensors(() => {
+    write_file("t/photos/a.jpg", "")
+    main_host().run_function(() => file_details.make_symlink("lidar", "t/latest"))
+    name = each("sonar", "Lidar", "lidar/", "photos", "discard", "latest", "clocks.csv")
+    write_file("t/syncs.csv", sync_headings + "lidar,1000,0,0\n{name},1030,31,0\nlidar,1060,60,0\n")
+    for command in [
+      "needs t 1",
+      "preview t",
+      "preview t --sensor cam",
+      "trim t --sensor cam",
+      "trim t --sensor lidar",
+      "trim t",
+    ] {
+      result = run_command(command)
+      expect result.exit_code == 1
+      expect result.stderr.lines() == [
+        "trimmer: latest is a link, so it's left alone",
+        "trimmer: photos has no index.csv, so it's left alone",
+        "trimmer: syncs.csv lists {name}, but there's no such sensor",
+      ]
+      expect command.starts_with("trim")
+        == result.stdout.ends_with("Don't delete t/discard until you've checked the warnings.\n")
+    }
+
+    expect_when("t lidar 1000", "0 to 0 s")
+  })
+}
+
 test "a mistake in another sensor's index is still refused" with scenarios {
   with_three_sensors(() => {
     write_file("t/cam/index.csv", long_cam_index.replace("40,2.bin", "40,9.bin"))

@@ -156,6 +156,15 @@ pub fn load(root: io.Folder, chosen: Str? = none) -> Trial uses files.read {
     every sensor in result.sensors { is_fully_indexed(sensor) }
   }
 
+  // Nor is one with a reading for no sensor, since a real one's chunks may be misplaced without it.
+  claim if succeeds and result.is_accounted_for() {
+    every syncs.parse(_, _) returned readings {
+      every name: Text {
+        readings.of(name) is none or any sensor in result.sensors { sensor.name == name }
+      }
+    }
+  }
+
   // If a CSV file may still be being written, a warning names one such file.
   claim if succeeds {
     were_all_closed() or any io.Folder.is_open_for_writing(_, file) returned answer {
