@@ -28,6 +28,8 @@
 14. Trimming each sensor in turn, in any order, leaves every chunk where one whole trim would.
 15. No trim moves a chunk without a warning, unless each CSV file was known not to be open for
     writing.
+16. A trim never exits with 0, or advises deleting, while a row of syncs.csv names no sensor of the
+    trial.
 
 ## Other rules
 - Windows and chunks include both of their ends, so a chunk that only touches a window is kept.
@@ -47,7 +49,7 @@
 - Only LF or CRLF ends a line, so a quoted cell may hold a CR by itself. A row of several lines that
   also has a misplaced quote or the wrong number of cells is refused for that instead.
 - A folder with no index and a link to a folder are left alone, with a warning that doesn't change
-  the exit code.
+  the exit code. Nor does the warning that clocks.csv lists a sensor that isn't there.
 - A file that no index lists, in a sensor's folder or the discard folder, is left alone too, and
   nothing is kept for its sake. But every command exits with 1. No name is passed over, even a
   hidden one, apart from a discarded `spare-N` that's one file with a listed chunk.
@@ -76,6 +78,7 @@
 - A command waits for a trim of the same trial to finish.
 - With `--sensor`, a preview warns of another sensor's needed chunks in the discard folder just as
   the trim does, with exit code 1. The line below the totals only counts the named sensor's.
+- A trim that leaves nothing in the discard folder gives no advice about it, whatever it warns of.
 - `To free` leaves out a discarded name whose file is still in its sensor's folder, since deleting
   that frees nothing.
 - If a trial would be refused anyway, that's the reason given, even if `--sensor` names no sensor.

@@ -29,7 +29,7 @@ delete that folder.**
 | Exit code | Meaning |
 |-|-|
 | 0 | Done. |
-| 1 | Done, but look before you delete: a needed chunk is missing or empty, a moment or a clock misses the recording, no moment lies between a sensor's readings, a sensor's folder or the discard folder has files that no index lists, or `--sensor` leaves another sensor's needed chunk in the discard folder. |
+| 1 | Done, but look before you delete: a needed chunk is missing or empty, a moment or a clock misses the recording, no moment lies between a sensor's readings, syncs.csv names a sensor that isn't there, a sensor's folder or the discard folder has files that no index lists, or `--sensor` leaves another sensor's needed chunk in the discard folder. |
 | 2 | Refused, and nothing moved. |
 | 3 | Stopped partway, as on a disk error. It's safe to run again. |
 
@@ -177,6 +177,7 @@ They cover the sensors that the program finds. That it finds them all is only te
   these hold. They're about every sensor, even with `--sensor`.
   - No kept chunk is missing, empty or left only in the discard folder.
   - Each sensor's index lists every other file in its folder.
+  - Each row of syncs.csv names a sensor of the trial.
   - It found no file in the discard folder that no index accounts for. The search is only tested.
 
 **Where the proofs stop.** They'd all hold of a program that refused every trial. They start at the

@@ -971,10 +971,12 @@ test "readings that run backward are refused" with scenarios {
   })
 }
 
-test "readings of a sensor that isn't there are pointed out, and change nothing" with scenarios {
+test "readings of a sensor that isn't there are reported, and don't change the plan"
+    with scenarios {
   with_trial(() => {
     write_file("run/syncs.csv", sync_headings + "termal,0,100,0\ntermal,9,109,0\n")
     expect run_command("preview run -w 30") == CommandResult {
+      exit_code: 1,
       stdout: first_preview,
       stderr: "trimmer: syncs.csv lists termal, but there's no such sensor\n",
     }
@@ -1070,6 +1072,16 @@ test "a mistyped sensor in syncs.csv holds back the advice to delete" with scena
 
         """,
       stderr: "trimmer: syncs.csv lists Cam, but there's no such sensor\n",
+    }
+  })
+}
+
+test "a mistyped sensor in clocks.csv leaves the exit code alone" with scenarios {
+  with_snapshots("", "m,12,13\n", () => {
+    write_file("t/clocks.csv", "sensor,offset\ncam,0\nsonar,5\n")
+    expect run_command("needs t 1") == CommandResult {
+      stdout: "cam/b\n",
+      stderr: "trimmer: clocks.csv lists sonar, but there's no such sensor\n",
     }
   })
 }

@@ -3,7 +3,8 @@ import printf
 import ./clock { Span }
 import ./retention { Fate }
 import ./sensor { Sensor, Tally, tally }
-import ./trial { Trial, discard_folder }
+import ./syncs
+import ./trial { Trial, absentee_warning, discard_folder }
 
 // Returns what the sensor would keep if this were the only window.
 fn fates_for(sensor: Sensor, window: Span) -> List<Fate> {
@@ -109,7 +110,7 @@ fn stranded_chunks(sensor: Sensor) -> Text {
 pub fn doubts(trial: Trial, only: Size? = none) -> List<Text> {
   claim if only is none and result.is_empty() { trial.is_accounted_for() }
 
-  var found = List<Text>()
+  var found = trial.misnamed.map(name => absentee_warning(syncs.file_name, name))
   for folder, amount in trial.strays.by_folder {
     files = amount.files.with_noun("file", "files")
     size = printf.format_size(amount.bytes, :decimal)

@@ -18,6 +18,7 @@ pub type Trial {
   pub readonly sensors: List<Sensor>,
   pub readonly oddities: List<Text>,  // The warnings that don't change the exit code.
   pub readonly strays: Strays,
+  pub readonly misnamed: List<Text>,  // The names in syncs.csv that aren't a sensor's.
   pub readonly chosen: Text?,  // The name of the one sensor to trim, or none to trim them all.
 }
   claim @windows == @marks.map(mark => mark.window)
@@ -34,10 +35,10 @@ pub fn Trial.sensors_to_trim(self) -> [Sensor] {
   @sensors[at..at + 1]
 }
 
-// Whether every kept chunk was found, isn't empty and won't be left in the discard folder, and no
-// stray or unlisted file was found.
+// Whether every kept chunk was found, isn't empty and won't be left in the discard folder, no stray
+// or unlisted file was found, and each reading is a sensor's.
 pub spec fn Trial.is_accounted_for(self) -> Bool {
-  @strays.by_folder.is_empty() and every sensor in @sensors {
+  @strays.by_folder.is_empty() and @misnamed.is_empty() and every sensor in @sensors {
     sensor.unlisted.is_empty() and every at, fate in sensor.fates {
       fate == :unneeded
         or (sensor.stored[at].place != :nowhere
@@ -206,8 +207,12 @@ pub fn load(root: io.Folder, chosen: Str? = none) -> Trial uses files.read {
   }
 
   if unchecked is some(path) { oddities.push(unchecked_warning(path)) }
-  oddities += absentees(offsets.file_name, clocks.offsets.sensors(), sensors)
-  oddities += absentees(syncs.file_name, clocks.syncs.sensors(), sensors)
+
+  // A mistyped name in clocks.csv only keeps more, but one in syncs.csv can keep less.
+  misnamed = absentees(clocks.syncs.sensors(), sensors)
+  for name in absentees(clocks.offsets.sensors(), sensors) {
+    oddities.push(absentee_warning(offsets.file_name, name))
+  }
 
   // The discard folder may still have the chunks of a sensor that's gone, or has lost its index.
   for name, stat in list_files(root, discard_folder) {
@@ -220,13 +225,15 @@ pub fn load(root: io.Folder, chosen: Str? = none) -> Trial uses files.read {
     fail no_such_sensor(root, name)
   }
 
-  Trial { marks, windows, sensors, oddities, strays, chosen }
+  Trial { marks, windows, sensors, oddities, strays, misnamed, chosen }
 }
 
-fn absentees(file: Str, names: [Text], sensors: [Sensor]) -> List<Text> {
-  names
-    .filter(name => not sensors.any(sensor => sensor.name == name))
-    .map(name => "{file} lists {name}, but there's no such sensor")
+fn absentees(names: [Text], sensors: [Sensor]) -> List<Text> {
+  names.filter(name => not sensors.any(sensor => sensor.name == name))
+}
+
+pub fn absentee_warning(file: Str, name: Str) -> Text {
+  "{file} lists {name}, but there's no such sensor"
 }
 
 // Reads what's known of one sensor's clock. The rest of the trial needn't be ready.
