@@ -1418,6 +1418,22 @@ test "a mistake in another sensor's index is still refused" with scenarios {
   })
 }
 
+test "an option that's given twice is refused, even with the same value" with scenarios {
+  with_three_sensors(() => {
+    (options, name) = each(
+      ("--sensor cam --sensor lidar", "--sensor"),
+      ("--sensor=cam -w 20 --sensor cam", "--sensor"),
+      ("--width 20 --width 30", "--width"),
+      ("-w 60 --width=60", "--width"),
+      ("-w 20 -w20", "-w"),
+    )
+    result = run_command("{each("trim", "preview")} t {options}")
+    expect result.exit_code == 2 and result.stdout == ""
+    expect result.stderr.contains("{name} was given twice")
+    expect_at_home(cam: "01234567", lidar: "012345")
+  })
+}
+
 test "needs and when don't take a sensor as an option" with scenarios {
   with_three_sensors(() => {
     result = run_command("{each("needs t 1", "when t cam 5")} --sensor cam")
