@@ -42,6 +42,7 @@ If you're sure of lidar's clock and are still checking camera's, name lidar as i
 
 The preview shows that sensor as if there were no other, and only its chunks move. `Discarded` and
 `Brought back` count this run's moves, and `To free` gives the size of the whole discard folder.
+Each sensor takes a run of its own: `--sensor`, like `--width`, is refused if it's given twice.
 
 The whole trial is still checked, so another sensor's mistake or warning counts as usual. If another
 sensor needs chunks that an earlier trim discarded, they stay in the discard folder, and you're

@@ -183,7 +183,7 @@ fn main() -> u8 {
   // A command that fails never exits with 0.
   claim if result == 0 { run never called or run returned 0 }
 
-  command = cli.read<Command>("trimmer") catch e { return cli.report(e) }
+  command = cli.read<Command>("trimmer", reject_repeats: true) catch e { return cli.report(e) }
   run(command) catch failure {
     (exit_code, message) = match failure {
       :refused(reason) => (u8(2), reason)

@@ -1425,7 +1425,7 @@ test "an option that's given twice is refused, even with the same value" with sc
       ("--sensor=cam -w 20 --sensor cam", "--sensor"),
       ("--width 20 --width 30", "--width"),
       ("-w 60 --width=60", "--width"),
-      ("-w 20 -w20", "-w"),
+      ("-w 20 -w20", "--width"),
     )
     result = run_command("{each("trim", "preview")} t {options}")
     expect result.exit_code == 2 and result.stdout == ""
