@@ -82,6 +82,14 @@ test "a stretch doesn't run through a discarded chunk that began before a kept o
   expect stretches(rows, ",70,75") == ["30 to 30 s", "60 to 90 s"]
 }
 
+test "after a pause, a dropped chunk only ends a stretch if it starts before the kept one" {
+  (start, expected) = each(("12", "0 to 20 s"), ("11.999999999", "0 to 10 s, 12 to 20 s"))
+  b = "b,snapshot,{start},15,,"
+  c = "c,snapshot,12,20,,"
+  rows = each("{b}\n{c}", "{c}\n{b}")
+  expect stretches("a,snapshot,0,10,,\n{rows}", ",1,2\n,18,19").join(", ") == expected
+}
+
 type Second = Int where 0 <= it <= 6
 type Outcome = kept | unneeded | lost
 data Recorded { from: Second, to: Second, outcome: Outcome }
