@@ -135,13 +135,14 @@ fn check_stretches(chunks: [Recorded]) {
     }
   }
 
-  // Each begins and ends with a kept chunk, and only a dropped one parts it from the next.
+  // Each begins and ends with a kept chunk, and a dropped one recorded some time before the next.
+  // That leaves just one right answer, whatever the order of the rows.
   for at, stretch in found {
     expect kept.any(span => span.start == stretch.start)
     expect kept.any(span => span.end == stretch.end)
     if found.get(at + 1) is some(next) {
       expect stretch.end < next.start
-      expect dropped.any(span => span.overlaps(Span { start: stretch.end, end: next.start }))
+      expect dropped.any(span => stretch.end < span.end and span.start < next.start)
     }
   }
 }
