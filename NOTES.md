@@ -30,6 +30,8 @@
     writing.
 16. A trim never exits with 0, or advises deleting, while a row of syncs.csv names no sensor of the
     trial.
+17. A stretch only breaks at a time that only an unneeded or missing chunk recorded, whatever the
+    order of the rows.
 
 ## Other rules
 - Windows and chunks include both of their ends, so a chunk that only touches a window is kept.

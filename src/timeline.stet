@@ -21,6 +21,8 @@ table Shade  | symbol: Ascii | meaning: Str {
 // A piece is drawn over `bounds`, and counts toward a stretch by `span`.
 data Piece { bounds: Bounds, span: Span, shade: Shade }
 
+fn Piece.is_dropped(self) -> Bool { @shade is not :marked | :supporting }
+
 // Returns the sensor's snapshots and deltas by their start, or nothing if its clock is unknown.
 fn pieces_of(sensor: Sensor) -> List<Piece> {
   offset: Reading = match sensor.timing {
@@ -39,7 +41,8 @@ fn pieces_of(sensor: Sensor) -> List<Piece> {
     })
   }
 
-  pieces.sort_by_int(piece => piece.span.start.units)
+  // Kept chunks win a tie, or a dropped one would seem to have recorded the pause before them.
+  pieces.sort_by(piece => (piece.span.start.units, piece.is_dropped()))
   pieces
 }
 
@@ -156,7 +159,7 @@ pub fn kept_stretches(sensor: Sensor) -> List<Span> {
   // Chunks may overlap, so the dropped one that ends last isn't always the latest to start.
   var stretches = List<Span>(), dropped_until: Seconds? = none
   for piece in pieces_of(sensor) {
-    if piece.shade is not :marked | :supporting {
+    if piece.is_dropped() {
       dropped_until = max(dropped_until else piece.span.end, piece.span.end)
       continue
     }
