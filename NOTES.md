@@ -1,10 +1,7 @@
 # Notes
 
 ## Open questions
-- Should `trim --sensor` say `To free` while the discard folder holds a chunk that another sensor
-  needs? The ticket leaves that chunk there, and makes no exception for the advice, but rule 9 forbids
-  it, and following it would lose the chunk. So for now the trim warns, says not to delete, and exits
-  with 1.
+None.
 
 ## Rules that must always hold
 1. Every recorded instant within a marked window remains replayable, for every sensor. For one with
@@ -32,6 +29,8 @@
     trial.
 17. A stretch only breaks at a time that only an unneeded or missing chunk recorded, whatever the
     order of the rows.
+18. While the discard folder holds a chunk that another sensor needs, `trim --sensor` leaves it
+    there, warns, says not to delete, and exits with 1.
 
 ## Other rules
 - Windows and chunks include both of their ends, so a chunk that only touches a window is kept.
@@ -81,6 +80,6 @@
 - With `--sensor`, a preview warns of another sensor's needed chunks in the discard folder just as
   the trim does, with exit code 1. The line below the totals only counts the named sensor's.
 - A trim that leaves nothing in the discard folder gives no advice about it, whatever it warns of.
-- `To free` leaves out a discarded name whose file is still in its sensor's folder, since deleting
-  that frees nothing.
+- `To free` adds up the discarded chunks' sizes. It leaves out spares, and a chunk that's still in
+  its sensor's folder under the same name, but allows for no other hard link and no sparse file.
 - If a trial would be refused anyway, that's the reason given, even if `--sensor` names no sensor.

@@ -134,6 +134,11 @@ refuses a mistake in clocks.csv or syncs.csv, a bad TIME, or a sensor that the t
 - A cut in moments.csv, clocks.csv or syncs.csv can go unnoticed.
 - The index is trusted, and chunks are never opened. So a wrong row, or a chunk that's damaged but
   not empty, can go unnoticed.
+- A calibration that no row names may be discarded, even if it's the sensor's only one.
+- A moment that's saved during a trim needs another trim, so run one before you delete anything.
+- The discard folder doesn't take on a sensor folder's permissions, so others may be able to read a
+  private sensor's chunks there.
+- `To free` may overstate the space for sparse or hard-linked chunks.
 
 ## What's proved, and what's only tested
 The proofs follow a trim from the rows of the CSV files to the renames that it asks the system for.
@@ -192,8 +197,10 @@ trim. They don't cover what a disk remembers after a power cut.
 - The exit codes of `preview`, `needs` and `when`, and which of 1, 2 and 3 a trim gives.
 - The warnings about a clock or a moment that misses the recording, and about readings with no
   moment between them. That includes their exit code, and that a trim then doesn't say to delete.
+- That `preview` and `needs` also warn of a file that may still be being written, and that no
+  command does so twice.
 - The paths that `needs` lists, the line that `when` prints, and all else that's printed, including
-  that the preview shows the plan correctly.
+  that the preview shows the plan correctly, and where a kept stretch breaks.
 - That trimming each sensor in turn leaves every chunk where one whole trim would.
 - That a power cut loses no chunk, that the next trim finishes an interrupted one, and that two
   commands take turns.
