@@ -26,18 +26,18 @@ fn with_trial(scene: fn()) {
     main,
     autostart: false,
     files: [
-      ("run/moments.csv", "name,start,end\nvíctima,12,15\n"),
-      ("run/clocks.csv", "sensor,offset\nlidar,-100\nthermal,\n"),
-      ("run/lidar/index.csv", lidar_index),
-      ("run/lidar/cal", "cal"),
-      ("run/lidar/s1", "s1"),
-      ("run/lidar/d1", "d1"),
-      ("run/lidar/d2", "d2"),
-      ("run/lidar/s2", "s2"),
-      ("run/lidar/d3", "d3"),
-      ("run/thermal/index.csv", thermal_index),
-      ("run/thermal/t1", "t1"),
-      ("run/thermal/t2", "t2"),
+      ("t/moments.csv", "name,start,end\nvíctima,12,15\n"),
+      ("t/clocks.csv", "sensor,offset\nlidar,-100\nthermal,\n"),
+      ("t/lidar/index.csv", lidar_index),
+      ("t/lidar/cal", "cal"),
+      ("t/lidar/s1", "s1"),
+      ("t/lidar/d1", "d1"),
+      ("t/lidar/d2", "d2"),
+      ("t/lidar/s2", "s2"),
+      ("t/lidar/d3", "d3"),
+      ("t/thermal/index.csv", thermal_index),
+      ("t/thermal/t1", "t1"),
+      ("t/thermal/t2", "t2"),
     ],
     scene,
   )
@@ -47,16 +47,16 @@ const lidar_files: List<Text> = ["cal", "s1", "d1", "d2", "s2", "d3"]
 
 // Returns those of lidar's chunks that are in the folder and intact.
 fn chunks_in(folder: Str) -> Text {
-  lidar_files.filter(file => read_file("run/{folder}/{file}") == file).join(" ")
+  lidar_files.filter(file => read_file("t/{folder}/{file}") == file).join(" ")
 }
 
 fn has_all_of_thermal() -> Bool {
-  read_file("run/thermal/t1") == "t1" and read_file("run/thermal/t2") == "t2"
+  read_file("t/thermal/t1") == "t1" and read_file("t/thermal/t2") == "t2"
 }
 
 fn expect_refusal(message: Str) {
   before = chunks_in("lidar")
-  for command in ["preview run", "trim run"] {
+  for command in ["preview t", "trim t"] {
     expect run_command(command) == CommandResult { exit_code: 2, stderr: "trimmer: {message}\n" }
     expect chunks_in("lidar") == before
   }
@@ -85,16 +85,16 @@ const first_preview = """
 
 test "a preview shows what each sensor keeps" with scenarios {
   with_trial(() => {
-    expect run_command("preview run -w 30") == CommandResult { stdout: first_preview }
+    expect run_command("preview t -w 30") == CommandResult { stdout: first_preview }
     expect chunks_in("lidar") == lidar_files.join(" ")
   })
 }
 
 test "a folder or a clock that isn't a sensor's is pointed out" with scenarios {
   with_trial(() => {
-    write_file("run/photos/a.jpg", "")
-    write_file("run/clocks.csv", "sensor,offset\nlidar,-100\ntermal,0\n")
-    result = run_command("preview run")
+    write_file("t/photos/a.jpg", "")
+    write_file("t/clocks.csv", "sensor,offset\nlidar,-100\ntermal,0\n")
+    result = run_command("preview t")
     expect result.exit_code == 0
     expect result.stderr.lines() == [
       "trimmer: photos has no index.csv, so it's left alone",
@@ -105,77 +105,77 @@ test "a folder or a clock that isn't a sensor's is pointed out" with scenarios {
 
 test "files that a sensor's index doesn't list are reported, and left alone" with scenarios {
   with_trial(() => {
-    write_file("run/lidar/notes.txt", "mine")
-    write_file("run/lidar/old/d2", "older")
-    expect run_command("trim run -w 30") == CommandResult {
+    write_file("t/lidar/notes.txt", "mine")
+    write_file("t/lidar/old/d2", "older")
+    expect run_command("trim t -w 30") == CommandResult {
       exit_code: 1,
       stdout: first_preview
-        + "\nDiscarded 3 chunks (6 B).\nDon't delete run/discard until you've checked the warnings.\n",
+        + "\nDiscarded 3 chunks (6 B).\nDon't delete t/discard until you've checked the warnings.\n",
       stderr: "trimmer: lidar has 2 files not in its index (notes.txt, ...), "
         + "so check that the index is complete\n",
     }
 
-    expect read_file("run/lidar/notes.txt") == "mine" and read_file("run/lidar/old/d2") == "older"
+    expect read_file("t/lidar/notes.txt") == "mine" and read_file("t/lidar/old/d2") == "older"
   })
 }
 
 test "a mistake in a file is refused, with its line" with scenarios {
   with_trial(() => {
-    write_file("run/thermal/index.csv", thermal_index + "t3,delta,20,30,,\n")
-    expect_refusal("run/thermal/index.csv:4: a delta needs a base")
-    write_file("run/clocks.csv", "sensor,ofset\n")
-    expect_refusal("run/clocks.csv:1: there's no column named offset")
-    write_file("run/moments.csv", "name,start,end\n")
-    expect_refusal("run/moments.csv:1: no moment is marked, so everything would be discarded")
-    remove_file("run/moments.csv")
-    expect_refusal("run/moments.csv: no such file or folder")
+    write_file("t/thermal/index.csv", thermal_index + "t3,delta,20,30,,\n")
+    expect_refusal("t/thermal/index.csv:4: a delta needs a base")
+    write_file("t/clocks.csv", "sensor,ofset\n")
+    expect_refusal("t/clocks.csv:1: there's no column named offset")
+    write_file("t/moments.csv", "name,start,end\n")
+    expect_refusal("t/moments.csv:1: no moment is marked, so everything would be discarded")
+    remove_file("t/moments.csv")
+    expect_refusal("t/moments.csv: no such file or folder")
   })
 }
 
 test "a trial with no sensors is refused" with scenarios {
   with_trial(() => {
-    remove_file("run/lidar/index.csv")
-    remove_file("run/thermal/index.csv")
-    expect_refusal("run: no folder here has an index.csv")
+    remove_file("t/lidar/index.csv")
+    remove_file("t/thermal/index.csv")
+    expect_refusal("t: no folder here has an index.csv")
   })
 }
 
 test "a sensor can't share the discard folder's name" with scenarios {
   with_trial(() => {
     name = each("discard", "Discard")
-    write_file("run/{name}/index.csv", thermal_index)
-    expect_refusal("run/{name}: a sensor can't have this name")
+    write_file("t/{name}/index.csv", thermal_index)
+    expect_refusal("t/{name}: a sensor can't have this name")
   })
 }
 
 test "two files with a chunk's name, one in each folder, are refused" with scenarios {
   with_trial(() => {
-    write_file("run/discard/lidar/d2", "from another trial")
+    write_file("t/discard/lidar/d2", "from another trial")
     expect_refusal(
-      "run/lidar/d2: the discard folder has this name too, so remove the copy that you don't want"
+      "t/lidar/d2: the discard folder has this name too, so remove the copy that you don't want"
     )
   })
 }
 
 test "a trim shows the preview, and moves the rest to the discard folder" with scenarios {
   with_trial(() => {
-    result = run_command("trim run -w 30")
+    result = run_command("trim t -w 30")
     expect result.exit_code == 0
     expect result.stdout
-      == first_preview + "\nDiscarded 3 chunks (6 B).\nTo free 6 B, delete run/discard.\n"
+      == first_preview + "\nDiscarded 3 chunks (6 B).\nTo free 6 B, delete t/discard.\n"
     expect chunks_in("lidar") == "cal s1 d1" and chunks_in("discard/lidar") == "d2 s2 d3"
     expect has_all_of_thermal()
-    expect read_file("run/lidar/index.csv") == lidar_index
+    expect read_file("t/lidar/index.csv") == lidar_index
   })
 }
 
 test "a second trim moves nothing, even once the discard folder is empty" with scenarios {
   with_trial(() => {
-    expect run_command("trim run").exit_code == 0
-    expect run_command("trim run").stdout
-      .ends_with("\nDiscarded 0 chunks (0 B).\nTo free 6 B, delete run/discard.\n")
-    for file in ["d2", "s2", "d3"] { remove_file("run/discard/lidar/{file}") }
-    result = run_command("trim run")
+    expect run_command("trim t").exit_code == 0
+    expect run_command("trim t").stdout
+      .ends_with("\nDiscarded 0 chunks (0 B).\nTo free 6 B, delete t/discard.\n")
+    for file in ["d2", "s2", "d3"] { remove_file("t/discard/lidar/{file}") }
+    result = run_command("trim t")
     expect result.exit_code == 0 and result.stdout.ends_with("\nDiscarded 0 chunks (0 B).\n")
     expect chunks_in("lidar") == "cal s1 d1"
   })
@@ -183,7 +183,7 @@ test "a second trim moves nothing, even once the discard folder is empty" with s
 
 test "a trim that can't show its preview moves nothing" with scenarios {
   with_trial(() => {
-    process = start_command("trim run")
+    process = start_command("trim t")
     process.close_output()
     expect process.wait_for_exit(1m) == 3
     expect chunks_in("lidar") == lidar_files.join(" ")
@@ -193,7 +193,7 @@ test "a trim that can't show its preview moves nothing" with scenarios {
 test "a trim that the disk stops says that it's unfinished" with scenarios {
   with_trial(() => {
     set_disk_fault(:error)
-    result = run_command("trim run -w 30")
+    result = run_command("trim t -w 30")
     expect result.exit_code == 3 and result.stdout == first_preview
     expect result.stderr.ends_with("; the trim is unfinished, and it's safe to run it again\n")
     set_disk_fault(:ok)
@@ -201,27 +201,25 @@ test "a trim that the disk stops says that it's unfinished" with scenarios {
 }
 
 test "a trim and another command at once act as if one ran after the other" with scenarios {
-  with_trial(
-    () => check_concurrent("trim run", each("trim run", "preview run", "when run lidar 1"))
-  )
+  with_trial(() => check_concurrent("trim t", each("trim t", "preview t", "when t lidar 1")))
 }
 
 // Trims the trial, and then moves its moment from lidar's d1 to d3.
 fn trim_and_mark_again() {
-  expect run_command("trim run").exit_code == 0
-  write_file("run/moments.csv", "name,start,end\nvíctima,45,46\n")
+  expect run_command("trim t").exit_code == 0
+  write_file("t/moments.csv", "name,start,end\nvíctima,45,46\n")
 }
 
 test "a moment that's marked after a trim gets its chunks back" with scenarios {
   with_trial(() => {
     trim_and_mark_again()
-    expect run_command("preview run").stdout.ends_with("""
+    expect run_command("preview t").stdout.ends_with("""
       Total             5 chunks (11 B)  2 chunks (4 B)
       Don't delete the discard folder before the trim: it holds 2 chunks (4 B) to keep.
 
       """)
-    expect run_command("trim run").stdout.ends_with(
-      "Discarded 2 chunks (4 B).\nBrought back 2 chunks (4 B).\nTo free 6 B, delete run/discard.\n"
+    expect run_command("trim t").stdout.ends_with(
+      "Discarded 2 chunks (4 B).\nBrought back 2 chunks (4 B).\nTo free 6 B, delete t/discard.\n"
     )
     expect chunks_in("lidar") == "cal s2 d3" and chunks_in("discard/lidar") == "s1 d1 d2"
   })
@@ -229,9 +227,9 @@ test "a moment that's marked after a trim gets its chunks back" with scenarios {
 
 test "a sensor whose offset becomes unknown gets everything back" with scenarios {
   with_trial(() => {
-    expect run_command("trim run").exit_code == 0
-    write_file("run/clocks.csv", "sensor,offset\n")
-    expect run_command("trim run").exit_code == 0
+    expect run_command("trim t").exit_code == 0
+    write_file("t/clocks.csv", "sensor,offset\n")
+    expect run_command("trim t").exit_code == 0
     expect chunks_in("lidar") == lidar_files.join(" ") and chunks_in("discard/lidar") == ""
   })
 }
@@ -239,8 +237,8 @@ test "a sensor whose offset becomes unknown gets everything back" with scenarios
 test "a needed chunk that's gone is reported, and the rest is trimmed" with scenarios {
   with_trial(() => {
     trim_and_mark_again()
-    remove_file("run/discard/lidar/s2")
-    for command in ["preview run", "trim run"] {
+    remove_file("t/discard/lidar/s2")
+    for command in ["preview t", "trim t"] {
       result = run_command(command)
       expect result.exit_code == 1
       expect result.stderr == "trimmer: lidar/s2 is needed, but it's missing\n"
@@ -254,9 +252,9 @@ test "a needed chunk that's gone is reported, and the rest is trimmed" with scen
 
 test "an offset or a moment that misses the recording is reported" with scenarios {
   with_trial(() => {
-    write_file("run/clocks.csv", "sensor,offset\nlidar,100\nthermal,0\n")
-    write_file("run/moments.csv", "name,start,end\nvíctima,12,15\ntypo,1200,1500\n")
-    result = run_command("preview run")
+    write_file("t/clocks.csv", "sensor,offset\nlidar,100\nthermal,0\n")
+    write_file("t/moments.csv", "name,start,end\nvíctima,12,15\ntypo,1200,1500\n")
+    result = run_command("preview t")
     expect result.exit_code == 1
     expect result.stderr.lines() == [
       "trimmer: lidar recorded nothing in any moment, so check its offset",
@@ -269,8 +267,8 @@ test "an offset or a moment that misses the recording is reported" with scenario
 
 test "a calibration in a moment is kept, but doesn't count as a recording" with scenarios {
   with_trial(() => {
-    write_file("run/moments.csv", "name,start,end\nsetup,-11,-9\n")
-    result = run_command("trim run")
+    write_file("t/moments.csv", "name,start,end\nsetup,-11,-9\n")
+    result = run_command("trim t")
     expect result.exit_code == 1
     expect result.stderr.lines() == [
       "trimmer: lidar recorded nothing in any moment, so check its offset",
@@ -285,46 +283,46 @@ test "a calibration in a moment is kept, but doesn't count as a recording" with 
 
 test "a trim that has doubts doesn't say to delete the discard folder" with scenarios {
   with_trial(() => {
-    write_file("run/clocks.csv", "sensor,offset\nlidar,100\n")
-    result = run_command("trim run")
+    write_file("t/clocks.csv", "sensor,offset\nlidar,100\n")
+    result = run_command("trim t")
     expect result.exit_code == 1
     expect result.stdout.ends_with(
-      "Discarded 6 chunks (13 B).\nDon't delete run/discard until you've checked the warnings.\n"
+      "Discarded 6 chunks (13 B).\nDon't delete t/discard until you've checked the warnings.\n"
     )
   })
 }
 
 // Expects this warning from a preview and a trim, and no advice to delete the discard folder.
 fn expect_strays(warning: Str) {
-  for command in ["preview run", "trim run"] {
+  for command in ["preview t", "trim t"] {
     result = run_command(command)
     expect result.exit_code == 1
     expect result.stderr.lines().last() == "trimmer: {warning} that no index accounts for"
     expect not result.stdout.contains("To free")
   }
 
-  expect run_command("trim run").stdout
-    .ends_with("\nDon't delete run/discard until you've checked the warnings.\n")
+  expect run_command("trim t").stdout
+    .ends_with("\nDon't delete t/discard until you've checked the warnings.\n")
 }
 
 test "a discarded chunk whose index is gone isn't safe to delete" with scenarios {
   with_trial(() => {
-    expect run_command("trim run").exit_code == 0
+    expect run_command("trim t").exit_code == 0
 
-    remove_file("run/lidar/index.csv")
-    write_file("run/clocks.csv", "sensor,offset\nlidar,\nthermal,\n")
+    remove_file("t/lidar/index.csv")
+    write_file("t/clocks.csv", "sensor,offset\nlidar,\nthermal,\n")
     expect_strays("discard/lidar holds 3 files (6 B)")
 
-    write_file("run/lidar/index.csv", lidar_index)
-    expect run_command("trim run").exit_code == 0
+    write_file("t/lidar/index.csv", lidar_index)
+    expect run_command("trim t").exit_code == 0
     expect chunks_in("lidar") == lidar_files.join(" ")
   })
 }
 
 test "a discarded chunk whose row is gone isn't safe to delete" with scenarios {
   with_trial(() => {
-    expect run_command("trim run").exit_code == 0
-    write_file("run/lidar/index.csv", lidar_index.lines()[..6].join("\n") + "\n")
+    expect run_command("trim t").exit_code == 0
+    write_file("t/lidar/index.csv", lidar_index.lines()[..6].join("\n") + "\n")
     expect_strays("discard/lidar holds 1 file (2 B)")
     expect chunks_in("discard/lidar") == "d2 s2 d3"
   })
@@ -333,21 +331,19 @@ test "a discarded chunk whose row is gone isn't safe to delete" with scenarios {
 test "the base of a chunk that its index never got isn't safe to delete" with scenarios {
   with_trial(() => {
     // The second moment is in lidar's d3, which builds on s2. Thermal recorded it too.
-    write_file("run/lidar/index.csv", lidar_index.lines()[..6].join("\n") + "\n")
-    write_file("run/moments.csv", "name,start,end\nvíctima,12,15\nstuck,45,46\n")
-    write_file("run/clocks.csv", "sensor,offset\nlidar,-100\nthermal,40\n")
-    expect run_command("preview run").exit_code == 1
+    write_file("t/lidar/index.csv", lidar_index.lines()[..6].join("\n") + "\n")
+    write_file("t/moments.csv", "name,start,end\nvíctima,12,15\nstuck,45,46\n")
+    write_file("t/clocks.csv", "sensor,offset\nlidar,-100\nthermal,40\n")
+    expect run_command("preview t").exit_code == 1
 
-    result = run_command("trim run")
+    result = run_command("trim t")
     expect result.exit_code == 1
-    expect result.stdout.ends_with(
-      "\nDon't delete run/discard until you've checked the warnings.\n"
-    )
+    expect result.stdout.ends_with("\nDon't delete t/discard until you've checked the warnings.\n")
     expect result.stderr
       == "trimmer: lidar has 1 file not in its index (d3), so check that the index is complete\n"
 
-    write_file("run/lidar/index.csv", lidar_index)
-    expect run_command("trim run").exit_code == 0
+    write_file("t/lidar/index.csv", lidar_index)
+    expect run_command("trim t").exit_code == 0
     expect chunks_in("lidar") == "cal s1 d1 s2 d3"
   })
 }
@@ -361,84 +357,84 @@ test "a file that's put in the discard folder isn't safe to delete" with scenari
       ("discard/lidar/old", "d2"),
       ("discard/photos", "day 1/a.jpg"),
     )
-    write_file("run/{folder}/{file}", "mine")
+    write_file("t/{folder}/{file}", "mine")
     expect_strays("{folder} holds 1 file (4 B)")
-    expect read_file("run/{folder}/{file}") == "mine"
+    expect read_file("t/{folder}/{file}") == "mine"
   })
 }
 
 test "a link in the discard folder isn't followed, and isn't safe to delete" with scenarios {
   with_trial(() => {
-    expect run_command("trim run").exit_code == 0
-    main_host().run_function(() => file_details.make_symlink("../lidar", "run/discard/all"))
+    expect run_command("trim t").exit_code == 0
+    main_host().run_function(() => file_details.make_symlink("../lidar", "t/discard/all"))
     expect_strays("discard holds 1 file (8 B)")
   })
 }
 
 test "a spare doesn't take the name of a chunk" with scenarios {
   with_trial(() => {
-    write_file("run/lidar/index.csv", lidar_index + "spare-1,snapshot,200,210,,\n")
-    expect run_command("trim run").exit_code == 0
-    hard_link("run/discard/lidar/d3", "run/lidar/d3")
-    expect run_command("trim run").exit_code == 0
+    write_file("t/lidar/index.csv", lidar_index + "spare-1,snapshot,200,210,,\n")
+    expect run_command("trim t").exit_code == 0
+    hard_link("t/discard/lidar/d3", "t/lidar/d3")
+    expect run_command("trim t").exit_code == 0
 
     // That chunk was never there, so d3 mustn't pass for it.
-    write_file("run/moments.csv", "name,start,end\nlate,105,105\n")
-    expect run_command("trim run").stderr == "trimmer: lidar/spare-1 is needed, but it's missing\n"
+    write_file("t/moments.csv", "name,start,end\nlate,105,105\n")
+    expect run_command("trim t").stderr == "trimmer: lidar/spare-1 is needed, but it's missing\n"
   })
 }
 
 test "a chunk's spare and an empty folder are safe to delete" with scenarios {
   with_trial(() => {
-    expect run_command("trim run").exit_code == 0
-    hard_link("run/discard/lidar/d3", "run/lidar/d3")
-    expect run_command("trim run").exit_code == 0
+    expect run_command("trim t").exit_code == 0
+    hard_link("t/discard/lidar/d3", "t/lidar/d3")
+    expect run_command("trim t").exit_code == 0
 
     // `read_file` only finds a file under one of its names.
-    expect main_host().run_function(() => io.read_text("run/discard/lidar/spare-1")) == "d3"
+    expect main_host().run_function(() => io.read_text("t/discard/lidar/spare-1")) == "d3"
 
-    write_file("run/discard/camera/old/0.bin", "")
-    remove_file("run/discard/camera/old/0.bin")
+    write_file("t/discard/camera/old/0.bin", "")
+    remove_file("t/discard/camera/old/0.bin")
     if each(false, true) {
-      write_file("run/moments.csv", "name,start,end\nvíctima,45,46\n")
+      write_file("t/moments.csv", "name,start,end\nvíctima,45,46\n")
     }
 
     for _ in 0..2 {
-      result = run_command("trim run")
-      expect result.exit_code == 0 and result.stdout.ends_with(", delete run/discard.\n")
+      result = run_command("trim t")
+      expect result.exit_code == 0 and result.stdout.ends_with(", delete t/discard.\n")
     }
 
     // This could be another chunk, which had the same bytes and was linked to save space.
-    hard_link("run/lidar/cal", "run/discard/lidar/d9")
+    hard_link("t/lidar/cal", "t/discard/lidar/d9")
     expect_strays("discard/lidar holds 1 file (3 B)")
   })
 }
 
 test "needs lists one moment's files, wherever they are" with scenarios {
   with_trial(() => {
-    expect run_command("trim run").exit_code == 0
-    write_file("run/moments.csv", "name,start,end\nvíctima,12,15\nstuck,45,46\n")
+    expect run_command("trim t").exit_code == 0
+    write_file("t/moments.csv", "name,start,end\nvíctima,12,15\nstuck,45,46\n")
     thermal = "thermal/t1\nthermal/t2\n"
-    expect run_command("needs run 1")
+    expect run_command("needs t 1")
       == CommandResult { stdout: "lidar/cal\nlidar/s1\nlidar/d1\n" + thermal }
 
-    remove_file("run/discard/lidar/d3")
-    expect run_command("needs run 2") == CommandResult {
+    remove_file("t/discard/lidar/d3")
+    expect run_command("needs t 2") == CommandResult {
       exit_code: 1,
       stdout: "lidar/cal\ndiscard/lidar/s2\n" + thermal,
       stderr: "trimmer: lidar/d3 is needed, but it's missing\n",
     }
 
     // The first moment doesn't need that chunk.
-    expect run_command("needs run 1")
+    expect run_command("needs t 1")
       == CommandResult { stdout: "lidar/cal\nlidar/s1\nlidar/d1\n" + thermal }
   })
 }
 
 test "needs warns of a sensor that it had to leave out" with scenarios {
   with_trial(() => {
-    remove_file("run/lidar/index.csv")
-    expect run_command("needs run 1") == CommandResult {
+    remove_file("t/lidar/index.csv")
+    expect run_command("needs t 1") == CommandResult {
       stdout: "thermal/t1\nthermal/t2\n",
       stderr: """
         trimmer: lidar has no index.csv, so it's left alone
@@ -451,8 +447,8 @@ test "needs warns of a sensor that it had to leave out" with scenarios {
 
 test "needs warns of an offset that misses the recording" with scenarios {
   with_trial(() => {
-    write_file("run/clocks.csv", "sensor,offset\nlidar,100\nthermal,0\n")
-    expect run_command("needs run 1") == CommandResult {
+    write_file("t/clocks.csv", "sensor,offset\nlidar,100\nthermal,0\n")
+    expect run_command("needs t 1") == CommandResult {
       exit_code: 1,
       stdout: "thermal/t1\nthermal/t2\n",
       stderr: "trimmer: lidar recorded nothing in any moment, so check its offset\n",
@@ -467,47 +463,45 @@ fn hard_link(from: Path, at: Path) {
 
 test "a needed chunk that has both names is used from its sensor's folder" with scenarios {
   with_trial(() => {
-    expect run_command("trim run").exit_code == 0
-    hard_link("run/lidar/s1", "run/discard/lidar/s1")
-    expect run_command("needs run 1")
+    expect run_command("trim t").exit_code == 0
+    hard_link("t/lidar/s1", "t/discard/lidar/s1")
+    expect run_command("needs t 1")
       == CommandResult { stdout: "lidar/cal\nlidar/s1\nlidar/d1\nthermal/t1\nthermal/t2\n" }
-    expect run_command("trim run").stdout
-      .ends_with("\nDiscarded 0 chunks (0 B).\nTo free 6 B, delete run/discard.\n")
+    expect run_command("trim t").stdout
+      .ends_with("\nDiscarded 0 chunks (0 B).\nTo free 6 B, delete t/discard.\n")
     expect chunks_in("lidar") == "cal s1 d1"
   })
 }
 
 test "a link is never taken for a chunk or a sensor" with scenarios {
   with_trial(() => {
-    main_host().run_function(() => file_details.make_symlink("lidar", "run/latest"))
-    result = run_command("trim run -w 30")
+    main_host().run_function(() => file_details.make_symlink("lidar", "t/latest"))
+    result = run_command("trim t -w 30")
     expect result.exit_code == 0 and result.stdout.starts_with(first_preview)
     expect result.stderr == "trimmer: latest is a link, so it's left alone\n"
 
     (link, chunk) = each(("lidar/d1", "lidar/d1"), ("discard/lidar/d3", "lidar/d3"))
-    remove_file("run/{link}")
-    main_host().run_function(() => {
-      file_details.make_symlink("s1", system.any_path("run/{link}"))
-    })
+    remove_file("t/{link}")
+    main_host().run_function(() => { file_details.make_symlink("s1", system.any_path("t/{link}")) })
 
-    expect_refusal("run/{chunk}: a chunk has to be a plain file, and not a link or a folder")
+    expect_refusal("t/{chunk}: a chunk has to be a plain file, and not a link or a folder")
   })
 }
 
 test "a control character in a name doesn't reach the terminal" with scenarios {
   with_trial(() => {
-    write_file("run/moments.csv", "name,start,end\na\u{1b}[2J,12,15\n")
-    write_file("run/b\u{1b}/index.csv", thermal_index + "c\u{1b},snapshot,20,30,,\n")
-    write_file("run/b\u{1b}/c\u{1b}", "")
-    write_file("run/discard/d\u{1b}/e", "")
-    result = run_command(each("trim run", "needs run 1"))
+    write_file("t/moments.csv", "name,start,end\na\u{1b}[2J,12,15\n")
+    write_file("t/b\u{1b}/index.csv", thermal_index + "c\u{1b},snapshot,20,30,,\n")
+    write_file("t/b\u{1b}/c\u{1b}", "")
+    write_file("t/discard/d\u{1b}/e", "")
+    result = run_command(each("trim t", "needs t 1"))
     expect result.exit_code == 1 and not (result.stdout + result.stderr).contains("\u{1b}")
   })
 }
 
 test "a control character in the trial's path doesn't reach the terminal" with scenarios {
   with_trial(() => {
-    main_host().run_function(() => io.rename("run", "r\u{1b}"))
+    main_host().run_function(() => io.rename("t", "r\u{1b}"))
     expect run_command("trim r\u{1b}").stdout.ends_with(", delete r\u{fffd}/discard.\n")
   })
 }
@@ -515,7 +509,7 @@ test "a control character in the trial's path doesn't reach the terminal" with s
 test "needs refuses a number that no moment has" with scenarios {
   with_trial(() => {
     number = each(Int.min_value(), 0, 2)
-    expect run_command("needs run {number}") == CommandResult {
+    expect run_command("needs t {number}") == CommandResult {
       exit_code: 2,
       stderr: "trimmer: there's no moment {number}: they go from 1 to 1\n",
     }
@@ -716,49 +710,45 @@ fn expect_when_refusal(operands: Str, message: Str) {
 
 test "when adds a sensor's offset, if it has one" with scenarios {
   with_trial(() => {
-    expect_when("run lidar 112.5", "12.5 to 12.5 s")
-    expect_when("run lidar -.5", "-100.5 to -100.5 s")
-    expect_when("run thermal 3", "unknown")
+    expect_when("t lidar 112.5", "12.5 to 12.5 s")
+    expect_when("t lidar -.5", "-100.5 to -100.5 s")
+    expect_when("t thermal 3", "unknown")
   })
 }
 
 test "when ignores the moments, the chunks and the indexes' rows, and warns of nothing"
     with scenarios {
   with_trial(() => {
-    if each(false, true) {
-      remove_file("run/moments.csv")
-    } else {
-      write_file("run/moments.csv", "?")
-    }
+    if each(false, true) { remove_file("t/moments.csv") } else { write_file("t/moments.csv", "?") }
 
-    write_file("run/clocks.csv", "sensor,offset\nlidar,-100\ntermal,0\n")
-    write_file("run/lidar/index.csv", lidar_index + "d4,del")
-    write_file("run/discard/lidar/d2", "from another trial")
-    write_file("run/photos/a.jpg", "")
-    expect_when("run lidar 100", "0 to 0 s")
+    write_file("t/clocks.csv", "sensor,offset\nlidar,-100\ntermal,0\n")
+    write_file("t/lidar/index.csv", lidar_index + "d4,del")
+    write_file("t/discard/lidar/d2", "from another trial")
+    write_file("t/photos/a.jpg", "")
+    expect_when("t lidar 100", "0 to 0 s")
     expect chunks_in("lidar") == lidar_files.join(" ")
   })
 }
 
 test "when refuses a sensor that the trial doesn't have" with scenarios {
   with_trial(() => {
-    write_file("run/clocks.csv", "sensor,offset\ntermal,0\n")
-    write_file("run/photos/a.jpg", "")
-    write_file("run/discard/index.csv", thermal_index)
-    main_host().run_function(() => file_details.make_symlink("lidar", "run/latest"))
+    write_file("t/clocks.csv", "sensor,offset\ntermal,0\n")
+    write_file("t/photos/a.jpg", "")
+    write_file("t/discard/index.csv", thermal_index)
+    main_host().run_function(() => file_details.make_symlink("lidar", "t/latest"))
     name = each("termal", "Lidar", "photos", "discard", "latest", "lidar/", "..", "clocks.csv")
-    expect_when_refusal("run {name} 1", "run: there's no sensor named {name}")
+    expect_when_refusal("t {name} 1", "t: there's no sensor named {name}")
   })
 }
 
 test "when refuses a bad time, or a mistake in clocks.csv" with scenarios {
   with_trial(() => {
     expect_when_refusal(
-      "run lidar {each("1:30", "1e3", "0.0000000001", "-4000000000.5")}",
+      "t lidar {each("1:30", "1e3", "0.0000000001", "-4000000000.5")}",
       "TIME has to be in seconds, with up to nine decimals, and within 4,000,000,000 of zero",
     )
-    write_file("run/clocks.csv", "sensor,offset\nlidar,0\nthermal,\nthermal,\n")
-    expect_when_refusal("run lidar 1", "run/clocks.csv:4: this sensor is already listed")
+    write_file("t/clocks.csv", "sensor,offset\nlidar,0\nthermal,\nthermal,\n")
+    expect_when_refusal("t lidar 1", "t/clocks.csv:4: this sensor is already listed")
   })
 }
 
@@ -974,8 +964,8 @@ test "readings that run backward are refused" with scenarios {
 test "readings of a sensor that isn't there are reported, and don't change the plan"
     with scenarios {
   with_trial(() => {
-    write_file("run/syncs.csv", sync_headings + "termal,0,100,0\ntermal,9,109,0\n")
-    expect run_command("preview run -w 30") == CommandResult {
+    write_file("t/syncs.csv", sync_headings + "termal,0,100,0\ntermal,9,109,0\n")
+    expect run_command("preview t -w 30") == CommandResult {
       exit_code: 1,
       stdout: first_preview,
       stderr: "trimmer: syncs.csv lists termal, but there's no such sensor\n",
@@ -1309,12 +1299,12 @@ test "the discard folder isn't safe to delete while it holds what another sensor
 test "a trim says not to delete, even if all that's discarded is what another sensor needs"
     with scenarios {
   with_trial(() => {
-    expect run_command("trim run").exit_code == 0
-    write_file("run/clocks.csv", "sensor,offset\n")
-    result = run_command("trim run --sensor thermal")
+    expect run_command("trim t").exit_code == 0
+    write_file("t/clocks.csv", "sensor,offset\n")
+    result = run_command("trim t --sensor thermal")
     expect result.exit_code == 1
       and result.stdout.ends_with(
-        "\nDiscarded 0 chunks (0 B).\nDon't delete run/discard until you've checked the warnings.\n"
+        "\nDiscarded 0 chunks (0 B).\nDon't delete t/discard until you've checked the warnings.\n"
       )
     expect result.stderr
       == "trimmer: discard/lidar holds 3 chunks to keep, so trim lidar before you delete it\n"
@@ -1324,15 +1314,13 @@ test "a trim says not to delete, even if all that's discarded is what another se
 test "another sensor's chunk that has both names is safe to delete, but frees nothing"
     with scenarios {
   with_trial(() => {
-    expect run_command("trim run").exit_code == 0
-    hard_link("run/lidar/s1", "run/discard/lidar/s1")
-    hard_link("run/discard/lidar/d3", "run/lidar/d3")
-    result = run_command("trim run --sensor thermal")
+    expect run_command("trim t").exit_code == 0
+    hard_link("t/lidar/s1", "t/discard/lidar/s1")
+    hard_link("t/discard/lidar/d3", "t/lidar/d3")
+    result = run_command("trim t --sensor thermal")
     expect result.exit_code == 0
-    expect result.stdout.ends_with(
-      "\nDiscarded 0 chunks (0 B).\nTo free 4 B, delete run/discard.\n"
-    )
-    expect main_host().run_function(() => io.read_text("run/lidar/d3")) == "d3"
+    expect result.stdout.ends_with("\nDiscarded 0 chunks (0 B).\nTo free 4 B, delete t/discard.\n")
+    expect main_host().run_function(() => io.read_text("t/lidar/d3")) == "d3"
   })
 }
 
@@ -1476,14 +1464,14 @@ test "whichever CSV files can't be checked, one warning names one, and nothing e
 // Runs a trim with faults, and checks that no chunk is lost and that `stays` never left. A trim
 // that says it has finished is followed by a power cut, and any other by a second trim.
 fn trim_with_faults(stays: Str) {
-  exit_code = simulate(() => run_command("trim run").exit_code)
+  exit_code = simulate(() => run_command("trim t").exit_code)
   if exit_code == 0 { main_host().power_loss() }
   expect chunks_in("lidar").starts_with(stays) and has_all_of_thermal()
   for file in lidar_files {
     expect chunks_in("lidar").contains(file) or chunks_in("discard/lidar").contains(file)
   }
 
-  if exit_code != 0 { expect run_command("trim run").exit_code == 0 }
+  if exit_code != 0 { expect run_command("trim t").exit_code == 0 }
 }
 
 test "whatever fails, no chunk is lost, and the next trim finishes" with scenarios {
@@ -1505,20 +1493,20 @@ test "whatever fails while chunks come back, the next trim finishes" with scenar
 }
 
 fn write_round(round: Round) {
-  write_file("run/moments.csv", round.moments_csv())
-  write_file("run/clocks.csv", round.clocks_csv())
+  write_file("t/moments.csv", round.moments_csv())
+  write_file("t/clocks.csv", round.clocks_csv())
   if round.syncs_csv() is some(text) {
-    write_file("run/syncs.csv", text)
-  } else if read_file("run/syncs.csv") is not none {
-    remove_file("run/syncs.csv")
+    write_file("t/syncs.csv", text)
+  } else if read_file("t/syncs.csv") is not none {
+    remove_file("t/syncs.csv")
   }
 }
 
 // Trims with the round's moments and clocks, and compares every file with the model.
 fn check_round(sensors: [List<Recorded>], round: Round) {
   write_round(round)
-  preview = run_command("preview run")
-  trimmed = run_command("trim run")
+  preview = run_command("preview t")
+  trimmed = run_command("trim t")
   expect trimmed.stdout.starts_with(preview.stdout) and trimmed.stderr == preview.stderr
   expect trimmed.stderr == round.warnings(sensors, round.windows().size)
   expect trimmed.exit_code == if trimmed.stderr == "" { 0 } else { 1 }
@@ -1530,11 +1518,7 @@ fn check_round(sensors: [List<Recorded>], round: Round) {
     for_first = model.replay_files(chunks, round.clocks[at], [round.first])
     for chunk in chunks {
       path = "s{at}/{chunk.file}"
-      (here, not_here) = if kept.has(chunk.file) {
-        ("run", "run/discard")
-      } else {
-        ("run/discard", "run")
-      }
+      (here, not_here) = if kept.has(chunk.file) { ("t", "t/discard") } else { ("t/discard", "t") }
 
       expect read_file("{here}/{path}") == path and read_file("{not_here}/{path}") is none
       if for_first.has(chunk.file) { first_needs += "{path}\n" }
@@ -1542,7 +1526,7 @@ fn check_round(sensors: [List<Recorded>], round: Round) {
   }
 
   warnings = round.warnings(sensors, 1)
-  expect run_command("needs run 1") == CommandResult {
+  expect run_command("needs t 1") == CommandResult {
     exit_code: if warnings == "" { 0 } else { 1 },
     stdout: first_needs,
     stderr: warnings,
@@ -1551,8 +1535,8 @@ fn check_round(sensors: [List<Recorded>], round: Round) {
 
 fn write_sensors(sensors: [List<Recorded>]) {
   for at, chunks in sensors {
-    write_file("run/s{at}/index.csv", model.index_csv(chunks))
-    for chunk in chunks { write_file("run/s{at}/{chunk.file}", "s{at}/{chunk.file}") }
+    write_file("t/s{at}/index.csv", model.index_csv(chunks))
+    for chunk in chunks { write_file("t/s{at}/{chunk.file}", "s{at}/{chunk.file}") }
   }
 }
 
@@ -1572,9 +1556,8 @@ fn discarded_files(sensor: Int, chunks: [Recorded]) -> Set<Text> {
   var files = Set<Text>()
   for chunk in chunks {
     path = "s{sensor}/{chunk.file}"
-    expect [read_file("run/{path}"), read_file("run/discard/{path}")].filter_map(text => text)
-      == [path]
-    if read_file("run/{path}") is none { files.add(chunk.file) }
+    expect [read_file("t/{path}"), read_file("t/discard/{path}")].filter_map(text => text) == [path]
+    if read_file("t/{path}") is none { files.add(chunk.file) }
   }
 
   files
@@ -1587,8 +1570,8 @@ fn check_one_sensor(sensors: [List<Recorded>], round: Round, chosen: Int) {
   kept = [0, 1].map(at => model.replay_files(sensors[at], round.clocks[at], round.windows()))
   unneeded = Set.of(sensors[chosen].map(chunk => chunk.file)).difference(kept[chosen])
 
-  preview = run_command("preview run --sensor s{chosen}")
-  trimmed = run_command("trim run --sensor s{chosen}")
+  preview = run_command("preview t --sensor s{chosen}")
+  trimmed = run_command("trim t --sensor s{chosen}")
   expect discarded_files(chosen, sensors[chosen]) == unneeded
   expect discarded_files(other, sensors[other]) == before[other]
 
@@ -1603,9 +1586,9 @@ fn check_one_sensor(sensors: [List<Recorded>], round: Round, chosen: Int) {
   if not returned.is_empty() { outcome += "Brought back {amount_of(returned)}.\n" }
   if not (unneeded.is_empty() and before[other].is_empty()) {
     outcome += if warnings == "" {
-      "To free {size_of(unneeded.keys() + before[other].keys())}, delete run/discard.\n"
+      "To free {size_of(unneeded.keys() + before[other].keys())}, delete t/discard.\n"
     } else {
-      "Don't delete run/discard until you've checked the warnings.\n"
+      "Don't delete t/discard until you've checked the warnings.\n"
     }
   }
 
@@ -1654,9 +1637,9 @@ test "a preview of one sensor is that of a trial with no other" (
     write_sensors(sensors)
     check_round(sensors, earlier)
     write_round(round)
-    shown = run_command("preview run --sensor {chosen}").stdout
-    remove_file("run/{other}/index.csv")
-    expect shown.starts_with("Moment") and shown == run_command("preview run").stdout
+    shown = run_command("preview t --sensor {chosen}").stdout
+    remove_file("t/{other}/index.csv")
+    expect shown.starts_with("Moment") and shown == run_command("preview t").stdout
   })
 }
 
@@ -1664,7 +1647,7 @@ test "when answers as the model does, for each second" (round: Round) with scena
   scenarios.run(main, autostart: false, () => {
     write_sensors([[], []])
     write_round(round)
-    for time in -1..=28 { expect_when("run s0 {time}", round.clocks[0].answer(time)) }
+    for time in -1..=28 { expect_when("t s0 {time}", round.clocks[0].answer(time)) }
   })
 }
 
@@ -1680,12 +1663,12 @@ test "whatever an index loses, the chunks that it no longer lists are counted" (
 
     chunks = sensors[0]
     listed = Int(rows_left else 0) % (chunks.size + 1)
-    write_file("run/s0/index.csv", model.index_csv(chunks[..listed]))
-    if rows_left is none { remove_file("run/s0/index.csv") }
+    write_file("t/s0/index.csv", model.index_csv(chunks[..listed]))
+    if rows_left is none { remove_file("t/s0/index.csv") }
 
     kept = model.replay_files(chunks, round.clocks[0], round.windows())
     lost = chunks[listed..].count(chunk => not kept.has(chunk.file))
-    result = run_command("trim run")
+    result = run_command("trim t")
     if lost == 0 {
       expect not result.stderr.contains("no index accounts for")
     } else {
@@ -1716,12 +1699,12 @@ test "wherever an index is cut, a trim that exits with 0 has kept what the whole
     write_round(round)
     whole = model.index_csv(sensors[1]).replace("\n", if has_cr { "\r\n" } else { "\n" })
     left = whole[..whole.size - Int(bytes_lost) % (whole.size + 1)]
-    write_file("run/s1/index.csv", left)
+    write_file("t/s1/index.csv", left)
 
-    result = run_command("trim run")
+    result = run_command("trim t")
     if result.exit_code == 0 {
       for file in model.replay_files(sensors[1], round.clocks[1], round.windows()) {
-        expect read_file("run/s1/{file}") is not none
+        expect read_file("t/s1/{file}") is not none
       }
     }
 
@@ -1731,10 +1714,10 @@ test "wherever an index is cut, a trim that exits with 0 has kept what the whole
       return
     }
 
-    stderr = "trimmer: run/s1/index.csv:{max(left.lines().size, 1)}: {cut_short}\n"
+    stderr = "trimmer: t/s1/index.csv:{max(left.lines().size, 1)}: {cut_short}\n"
     expect result == CommandResult { exit_code: 2, stderr }
     for at, chunks in sensors {
-      expect chunks.all(chunk => read_file("run/s{at}/{chunk.file}") is not none)
+      expect chunks.all(chunk => read_file("t/s{at}/{chunk.file}") is not none)
     }
   })
 }
@@ -1767,15 +1750,15 @@ test "whichever chunks are empty, in either folder, just the needed ones are rep
     chunks = sensors[0]
     empty = Set.of(emptied.map(choice => model.choose(chunks, choice)))
     for chunk in chunks.filter(chunk => empty.has(chunk.file)) {
-      folder = if read_file("run/s0/{chunk.file}") is none { "run/discard" } else { "run" }
+      folder = if read_file("t/s0/{chunk.file}") is none { "t/discard" } else { "t" }
       write_file("{folder}/s0/{chunk.file}", "")
     }
 
     write_round(round)
     for (command, windows) in [
-      ("needs run 1", round.windows().first_items(1)),
-      ("preview run", round.windows()[..]),
-      ("trim run", round.windows()[..]),
+      ("needs t 1", round.windows().first_items(1)),
+      ("preview t", round.windows()[..]),
+      ("trim t", round.windows()[..]),
     ] {
       warnings = empty_warnings(chunks, empty, round.clocks[0], windows)
         + round.warnings(sensors, windows.size)
@@ -1787,7 +1770,7 @@ test "whichever chunks are empty, in either folder, just the needed ones are rep
 
     kept = model.replay_files(chunks, round.clocks[0], round.windows())
     for chunk in chunks {
-      folder = if kept.has(chunk.file) { "run" } else { "run/discard" }
+      folder = if kept.has(chunk.file) { "t" } else { "t/discard" }
       expect read_file("{folder}/s0/{chunk.file}") is not none
     }
   })
@@ -1806,16 +1789,16 @@ test "whatever is gone or added, needs warns about a trial's one moment as a pre
 
     files = ["index.csv"] + sensors[0].map(chunk => chunk.file)
     for choice in gone {
-      path = "run/s0/{files[Int(choice) % files.size]}"
+      path = "t/s0/{files[Int(choice) % files.size]}"
       if read_file(path) is not none { remove_file(path) }
     }
 
     for at, folder in ["s1", "photos", "discard", "discard/s1"] {
-      if has_extra[at] { write_file("run/{folder}/extra", "") }
+      if has_extra[at] { write_file("t/{folder}/extra", "") }
     }
 
-    preview = run_command("preview run")
-    listing = run_command("needs run 1")
+    preview = run_command("preview t")
+    listing = run_command("needs t 1")
     expect listing.stderr == preview.stderr and listing.exit_code == preview.exit_code
   })
 }
