@@ -5,42 +5,9 @@ import server/scenarios {
   start_command, write_file,
 }
 import ./model { Knowledge, Recorded, Round, Step, Stretch }
-
-const lidar_index = """
-  file,kind,start,end,base,calibration
-  cal,calibration,90,90,,
-  s1,snapshot,100,110,,cal
-  d1,delta,110,120,s1,
-  d2,delta,120,130,d1,
-  s2,snapshot,130,140,,cal
-  d3,delta,140,160,s2,
-
-  """
-
-const thermal_index = "file,kind,start,end,base,calibration\nt1,snapshot,0,9,,\nt2,delta,9,20,t1,\n"
-
-// The one moment falls in lidar's d1, and nobody knows thermal's offset. A chunk holds its own
-// name.
-fn with_trial(scene: fn()) {
-  scenarios.run(
-    main,
-    autostart: false,
-    files: [
-      ("t/moments.csv", "name,start,end\nvíctima,12,15\n"),
-      ("t/clocks.csv", "sensor,offset\nlidar,-100\nthermal,\n"),
-      ("t/lidar/index.csv", lidar_index),
-      ("t/lidar/cal", "cal"),
-      ("t/lidar/s1", "s1"),
-      ("t/lidar/d1", "d1"),
-      ("t/lidar/d2", "d2"),
-      ("t/lidar/s2", "s2"),
-      ("t/lidar/d3", "d3"),
-      ("t/thermal/index.csv", thermal_index),
-      ("t/thermal/t1", "t1"),
-      ("t/thermal/t2", "t2"),
-    ],
-    scene,
-  )
+import ./scenes/samples {
+  Sample, abc, basic, discard_by_hand, drifting, lidar_index, long_cam_index, cam_index, one_cam,
+  sync_headings, thermal_index, three_sensors, with_trial,
 }
 
 const lidar_files: List<Text> = ["cal", "s1", "d1", "d2", "s2", "d3"]
@@ -84,14 +51,14 @@ const first_preview = """
   """
 
 test "a preview shows what each sensor keeps" with scenarios {
-  with_trial(() => {
+  with_trial(basic, () => {
     expect run_command("preview t -w 30") == CommandResult { stdout: first_preview }
     expect chunks_in("lidar") == lidar_files.join(" ")
   })
 }
 
 test "a folder or a clock that isn't a sensor's is pointed out" with scenarios {
-  with_trial(() => {
+  with_trial(basic, () => {
     write_file("t/photos/a.jpg", "")
     write_file("t/clocks.csv", "sensor,offset\nlidar,-100\ntermal,0\n")
     result = run_command("preview t")
@@ -104,7 +71,7 @@ test "a folder or a clock that isn't a sensor's is pointed out" with scenarios {
 }
 
 test "files that a sensor's index doesn't list are reported, and left alone" with scenarios {
-  with_trial(() => {
+  with_trial(basic, () => {
     write_file("t/lidar/notes.txt", "mine")
     write_file("t/lidar/old/d2", "older")
     expect run_command("trim t -w 30") == CommandResult {
@@ -120,7 +87,7 @@ test "files that a sensor's index doesn't list are reported, and left alone" wit
 }
 
 test "a mistake in a file is refused, with its line" with scenarios {
-  with_trial(() => {
+  with_trial(basic, () => {
     write_file("t/thermal/index.csv", thermal_index + "t3,delta,20,30,,\n")
     expect_refusal("t/thermal/index.csv:4: a delta needs a base")
     write_file("t/clocks.csv", "sensor,ofset\n")
@@ -133,7 +100,7 @@ test "a mistake in a file is refused, with its line" with scenarios {
 }
 
 test "a trial with no sensors is refused" with scenarios {
-  with_trial(() => {
+  with_trial(basic, () => {
     remove_file("t/lidar/index.csv")
     remove_file("t/thermal/index.csv")
     expect_refusal("t: no folder here has an index.csv")
@@ -141,7 +108,7 @@ test "a trial with no sensors is refused" with scenarios {
 }
 
 test "a sensor can't share the discard folder's name" with scenarios {
-  with_trial(() => {
+  with_trial(basic, () => {
     name = each("discard", "Discard")
     write_file("t/{name}/index.csv", thermal_index)
     expect_refusal("t/{name}: a sensor can't have this name")
@@ -149,7 +116,7 @@ test "a sensor can't share the discard folder's name" with scenarios {
 }
 
 test "two files with a chunk's name, one in each folder, are refused" with scenarios {
-  with_trial(() => {
+  with_trial(basic, () => {
     write_file("t/discard/lidar/d2", "from another trial")
     expect_refusal(
       "t/lidar/d2: the discard folder has this name too, so remove the copy that you don't want"
@@ -158,7 +125,7 @@ test "two files with a chunk's name, one in each folder, are refused" with scena
 }
 
 test "a trim shows the preview, and moves the rest to the discard folder" with scenarios {
-  with_trial(() => {
+  with_trial(basic, () => {
     result = run_command("trim t -w 30")
     expect result.exit_code == 0
     expect result.stdout
@@ -170,7 +137,7 @@ test "a trim shows the preview, and moves the rest to the discard folder" with s
 }
 
 test "a second trim moves nothing, even once the discard folder is empty" with scenarios {
-  with_trial(() => {
+  with_trial(basic, () => {
     expect run_command("trim t").exit_code == 0
     expect run_command("trim t").stdout
       .ends_with("\nDiscarded 0 chunks (0 B).\nTo free 6 B, delete t/discard.\n")
@@ -182,7 +149,7 @@ test "a second trim moves nothing, even once the discard folder is empty" with s
 }
 
 test "a trim that can't show its preview moves nothing" with scenarios {
-  with_trial(() => {
+  with_trial(basic, () => {
     process = start_command("trim t")
     process.close_output()
     expect process.wait_for_exit(1m) == 3
@@ -191,7 +158,7 @@ test "a trim that can't show its preview moves nothing" with scenarios {
 }
 
 test "a trim that the disk stops says that it's unfinished" with scenarios {
-  with_trial(() => {
+  with_trial(basic, () => {
     set_disk_fault(:error)
     result = run_command("trim t -w 30")
     expect result.exit_code == 3 and result.stdout == first_preview
@@ -201,7 +168,7 @@ test "a trim that the disk stops says that it's unfinished" with scenarios {
 }
 
 test "a trim and another command at once act as if one ran after the other" with scenarios {
-  with_trial(() => check_concurrent("trim t", each("trim t", "preview t", "when t lidar 1")))
+  with_trial(basic, () => check_concurrent("trim t", each("trim t", "preview t", "when t lidar 1")))
 }
 
 // Trims the trial, and then moves its moment from lidar's d1 to d3.
@@ -211,7 +178,7 @@ fn trim_and_mark_again() {
 }
 
 test "a moment that's marked after a trim gets its chunks back" with scenarios {
-  with_trial(() => {
+  with_trial(basic, () => {
     trim_and_mark_again()
     expect run_command("preview t").stdout.ends_with("""
       Total             5 chunks (11 B)  2 chunks (4 B)
@@ -226,7 +193,7 @@ test "a moment that's marked after a trim gets its chunks back" with scenarios {
 }
 
 test "a sensor whose offset becomes unknown gets everything back" with scenarios {
-  with_trial(() => {
+  with_trial(basic, () => {
     expect run_command("trim t").exit_code == 0
     write_file("t/clocks.csv", "sensor,offset\n")
     expect run_command("trim t").exit_code == 0
@@ -235,7 +202,7 @@ test "a sensor whose offset becomes unknown gets everything back" with scenarios
 }
 
 test "a needed chunk that's gone is reported, and the rest is trimmed" with scenarios {
-  with_trial(() => {
+  with_trial(basic, () => {
     trim_and_mark_again()
     remove_file("t/discard/lidar/s2")
     for command in ["preview t", "trim t"] {
@@ -251,7 +218,7 @@ test "a needed chunk that's gone is reported, and the rest is trimmed" with scen
 }
 
 test "an offset or a moment that misses the recording is reported" with scenarios {
-  with_trial(() => {
+  with_trial(basic, () => {
     write_file("t/clocks.csv", "sensor,offset\nlidar,100\nthermal,0\n")
     write_file("t/moments.csv", "name,start,end\nvíctima,12,15\ntypo,1200,1500\n")
     result = run_command("preview t")
@@ -266,7 +233,7 @@ test "an offset or a moment that misses the recording is reported" with scenario
 }
 
 test "a calibration in a moment is kept, but doesn't count as a recording" with scenarios {
-  with_trial(() => {
+  with_trial(basic, () => {
     write_file("t/moments.csv", "name,start,end\nsetup,-11,-9\n")
     result = run_command("trim t")
     expect result.exit_code == 1
@@ -282,7 +249,7 @@ test "a calibration in a moment is kept, but doesn't count as a recording" with 
 }
 
 test "a trim that has doubts doesn't say to delete the discard folder" with scenarios {
-  with_trial(() => {
+  with_trial(basic, () => {
     write_file("t/clocks.csv", "sensor,offset\nlidar,100\n")
     result = run_command("trim t")
     expect result.exit_code == 1
@@ -306,7 +273,7 @@ fn expect_strays(warning: Str) {
 }
 
 test "a discarded chunk whose index is gone isn't safe to delete" with scenarios {
-  with_trial(() => {
+  with_trial(basic, () => {
     expect run_command("trim t").exit_code == 0
 
     remove_file("t/lidar/index.csv")
@@ -320,7 +287,7 @@ test "a discarded chunk whose index is gone isn't safe to delete" with scenarios
 }
 
 test "a discarded chunk whose row is gone isn't safe to delete" with scenarios {
-  with_trial(() => {
+  with_trial(basic, () => {
     expect run_command("trim t").exit_code == 0
     write_file("t/lidar/index.csv", lidar_index.lines()[..6].join("\n") + "\n")
     expect_strays("discard/lidar holds 1 file (2 B)")
@@ -329,7 +296,7 @@ test "a discarded chunk whose row is gone isn't safe to delete" with scenarios {
 }
 
 test "the base of a chunk that its index never got isn't safe to delete" with scenarios {
-  with_trial(() => {
+  with_trial(basic, () => {
     // The second moment is in lidar's d3, which builds on s2. Thermal recorded it too.
     write_file("t/lidar/index.csv", lidar_index.lines()[..6].join("\n") + "\n")
     write_file("t/moments.csv", "name,start,end\nvíctima,12,15\nstuck,45,46\n")
@@ -349,7 +316,7 @@ test "the base of a chunk that its index never got isn't safe to delete" with sc
 }
 
 test "a file that's put in the discard folder isn't safe to delete" with scenarios {
-  with_trial(() => {
+  with_trial(basic, () => {
     (folder, file) = each(
       ("discard", "notes.txt"),
       ("discard/lidar", "t1"),
@@ -364,7 +331,7 @@ test "a file that's put in the discard folder isn't safe to delete" with scenari
 }
 
 test "a link in the discard folder isn't followed, and isn't safe to delete" with scenarios {
-  with_trial(() => {
+  with_trial(basic, () => {
     expect run_command("trim t").exit_code == 0
     main_host().run_function(() => file_details.make_symlink("../lidar", "t/discard/all"))
     expect_strays("discard holds 1 file (8 B)")
@@ -372,7 +339,7 @@ test "a link in the discard folder isn't followed, and isn't safe to delete" wit
 }
 
 test "a spare doesn't take the name of a chunk" with scenarios {
-  with_trial(() => {
+  with_trial(basic, () => {
     write_file("t/lidar/index.csv", lidar_index + "spare-1,snapshot,200,210,,\n")
     expect run_command("trim t").exit_code == 0
     hard_link("t/discard/lidar/d3", "t/lidar/d3")
@@ -385,7 +352,7 @@ test "a spare doesn't take the name of a chunk" with scenarios {
 }
 
 test "a chunk's spare and an empty folder are safe to delete" with scenarios {
-  with_trial(() => {
+  with_trial(basic, () => {
     expect run_command("trim t").exit_code == 0
     hard_link("t/discard/lidar/d3", "t/lidar/d3")
     expect run_command("trim t").exit_code == 0
@@ -411,7 +378,7 @@ test "a chunk's spare and an empty folder are safe to delete" with scenarios {
 }
 
 test "needs lists one moment's files, wherever they are" with scenarios {
-  with_trial(() => {
+  with_trial(basic, () => {
     expect run_command("trim t").exit_code == 0
     write_file("t/moments.csv", "name,start,end\nvíctima,12,15\nstuck,45,46\n")
     thermal = "thermal/t1\nthermal/t2\n"
@@ -432,7 +399,7 @@ test "needs lists one moment's files, wherever they are" with scenarios {
 }
 
 test "needs warns of a sensor that it had to leave out" with scenarios {
-  with_trial(() => {
+  with_trial(basic, () => {
     remove_file("t/lidar/index.csv")
     expect run_command("needs t 1") == CommandResult {
       stdout: "thermal/t1\nthermal/t2\n",
@@ -446,7 +413,7 @@ test "needs warns of a sensor that it had to leave out" with scenarios {
 }
 
 test "needs warns of an offset that misses the recording" with scenarios {
-  with_trial(() => {
+  with_trial(basic, () => {
     write_file("t/clocks.csv", "sensor,offset\nlidar,100\nthermal,0\n")
     expect run_command("needs t 1") == CommandResult {
       exit_code: 1,
@@ -462,7 +429,7 @@ fn hard_link(from: Path, at: Path) {
 }
 
 test "a needed chunk that has both names is used from its sensor's folder" with scenarios {
-  with_trial(() => {
+  with_trial(basic, () => {
     expect run_command("trim t").exit_code == 0
     hard_link("t/lidar/s1", "t/discard/lidar/s1")
     expect run_command("needs t 1")
@@ -474,7 +441,7 @@ test "a needed chunk that has both names is used from its sensor's folder" with 
 }
 
 test "a link is never taken for a chunk or a sensor" with scenarios {
-  with_trial(() => {
+  with_trial(basic, () => {
     main_host().run_function(() => file_details.make_symlink("lidar", "t/latest"))
     result = run_command("trim t -w 30")
     expect result.exit_code == 0 and result.stdout.starts_with(first_preview)
@@ -489,7 +456,7 @@ test "a link is never taken for a chunk or a sensor" with scenarios {
 }
 
 test "a control character in a name doesn't reach the terminal" with scenarios {
-  with_trial(() => {
+  with_trial(basic, () => {
     write_file("t/moments.csv", "name,start,end\na\u{1b}[2J,12,15\n")
     write_file("t/b\u{1b}/index.csv", thermal_index + "c\u{1b},snapshot,20,30,,\n")
     write_file("t/b\u{1b}/c\u{1b}", "")
@@ -500,14 +467,14 @@ test "a control character in a name doesn't reach the terminal" with scenarios {
 }
 
 test "a control character in the trial's path doesn't reach the terminal" with scenarios {
-  with_trial(() => {
+  with_trial(basic, () => {
     main_host().run_function(() => io.rename("t", "r\u{1b}"))
     expect run_command("trim r\u{1b}").stdout.ends_with(", delete r\u{fffd}/discard.\n")
   })
 }
 
 test "needs refuses a number that no moment has" with scenarios {
-  with_trial(() => {
+  with_trial(basic, () => {
     number = each(Int.min_value(), 0, 2)
     expect run_command("needs t {number}") == CommandResult {
       exit_code: 2,
@@ -516,27 +483,7 @@ test "needs refuses a number that no moment has" with scenarios {
   })
 }
 
-const cam_index = """
-  file,kind,start,end,base,calibration
-  cal,calibration,0,0,,
-  0,snapshot,0,10,,cal
-  1,snapshot,10,20,,cal
-  2,snapshot,20,30,,cal
-
-  """
-
 const cam_files: List<Text> = ["cal", "0", "1", "2"]
-
-// A trial with one sensor, whose snapshots share a calibration. The one moment falls in the last.
-fn with_cam(scene: fn()) {
-  scenarios.run(main, autostart: false, () => {
-    write_file("t/moments.csv", "name,start,end\na,21,22\n")
-    write_file("t/clocks.csv", "sensor,offset\ncam,0\n")
-    write_file("t/cam/index.csv", cam_index)
-    for file in cam_files { write_file("t/cam/{file}", "x\n") }
-    scene()
-  })
-}
 
 fn expect_cam_refusal(message: Str) {
   for command in ["trim t", "preview t", "needs t 1"] {
@@ -548,21 +495,21 @@ fn expect_cam_refusal(message: Str) {
 const cut_short = "it may be cut short, so check this row and then end the line"
 
 test "an index that's cut before its last calibration is refused" with scenarios {
-  with_cam(() => {
+  with_trial(one_cam, () => {
     write_file("t/cam/index.csv", cam_index.trim_suffix("cal\n"))
     expect_cam_refusal("t/cam/index.csv:5: {cut_short}")
   })
 }
 
 test "an index that's cut inside a character is refused" with scenarios {
-  with_cam(() => {
+  with_trial(one_cam, () => {
     write_file("t/cam/index.csv", concat([cam_index, "calibraci", "ó".bytes[..1]]))
     expect_cam_refusal("t/cam/index.csv: it isn't UTF-8 text")
   })
 }
 
 test "only an index has to end with a line break, which may be CRLF" with scenarios {
-  with_cam(() => {
+  with_trial(one_cam, () => {
     write_file("t/moments.csv", "name,start,end\n\"stuck, 6\"\" step\",1,2\nb,21,22")
     write_file("t/clocks.csv", "sensor,offset\ncam,0")
     write_file("t/cam/index.csv", cam_index.replace("\n", "\r\n"))
@@ -573,7 +520,7 @@ test "only an index has to end with a line break, which may be CRLF" with scenar
 const several_lines = "a cell runs over several lines, so check this row's quotes"
 
 test "ditto marks that would swallow a moment are refused" with scenarios {
-  with_cam(() => {
+  with_trial(one_cam, () => {
     write_file(
       "t/moments.csv",
       each(
@@ -586,7 +533,7 @@ test "ditto marks that would swallow a moment are refused" with scenarios {
 }
 
 test "a cell of several lines is refused in any file and any row" with scenarios {
-  with_cam(() => {
+  with_trial(one_cam, () => {
     (file, headings, row) = each(
       ("moments.csv", "name,start,end", "a,21,22"),
       ("clocks.csv", "sensor,offset", "cam,0"),
@@ -607,7 +554,7 @@ test "a cell of several lines is refused in any file and any row" with scenarios
 }
 
 test "a needed chunk that's empty is reported, and is otherwise kept as usual" with scenarios {
-  with_cam(() => {
+  with_trial(one_cam, () => {
     write_file("t/moments.csv", "name,start,end\na,1,2\nb,21,22\n")
     write_file("t/cam/2", "")
     expect run_command("trim t -w 20") == CommandResult {
@@ -643,7 +590,7 @@ test "a needed chunk that's empty is reported, and is otherwise kept as usual" w
 }
 
 test "a needed chunk that's empty in the discard folder is listed, and comes back" with scenarios {
-  with_cam(() => {
+  with_trial(one_cam, () => {
     remove_file("t/cam/cal")
     write_file("t/discard/cam/cal", "")
     stderr = "trimmer: cam/cal is needed, but it's empty\n"
@@ -660,7 +607,7 @@ test "a needed chunk that's empty in the discard folder is listed, and comes bac
 }
 
 test "an empty chunk that isn't needed is discarded without a word" with scenarios {
-  with_cam(() => {
+  with_trial(one_cam, () => {
     write_file("t/cam/1", "")
     result = run_command("trim t")
     expect result.exit_code == 0 and result.stderr == ""
@@ -691,7 +638,7 @@ fn cannot_tell(file: Str) -> Text {
 }
 
 test "an index that may still be open gets a warning, and the usual advice" with scenarios {
-  with_cam(() => {
+  with_trial(one_cam, () => {
     run_as_owner_of(["t/moments.csv", "t/clocks.csv"])
     result = run_command("trim t")
     expect result.stderr == cannot_tell("cam/index.csv")
@@ -709,7 +656,7 @@ fn expect_when_refusal(operands: Str, message: Str) {
 }
 
 test "when adds a sensor's offset, if it has one" with scenarios {
-  with_trial(() => {
+  with_trial(basic, () => {
     expect_when("t lidar 112.5", "12.5 to 12.5 s")
     expect_when("t lidar -.5", "-100.5 to -100.5 s")
     expect_when("t thermal 3", "unknown")
@@ -718,7 +665,7 @@ test "when adds a sensor's offset, if it has one" with scenarios {
 
 test "when ignores the moments, the chunks and the indexes' rows, and warns of nothing"
     with scenarios {
-  with_trial(() => {
+  with_trial(basic, () => {
     if each(false, true) { remove_file("t/moments.csv") } else { write_file("t/moments.csv", "?") }
 
     write_file("t/clocks.csv", "sensor,offset\nlidar,-100\ntermal,0\n")
@@ -731,7 +678,7 @@ test "when ignores the moments, the chunks and the indexes' rows, and warns of n
 }
 
 test "when refuses a sensor that the trial doesn't have" with scenarios {
-  with_trial(() => {
+  with_trial(basic, () => {
     write_file("t/clocks.csv", "sensor,offset\ntermal,0\n")
     write_file("t/photos/a.jpg", "")
     write_file("t/discard/index.csv", thermal_index)
@@ -742,7 +689,7 @@ test "when refuses a sensor that the trial doesn't have" with scenarios {
 }
 
 test "when refuses a bad time, or a mistake in clocks.csv" with scenarios {
-  with_trial(() => {
+  with_trial(basic, () => {
     expect_when_refusal(
       "t lidar {each("1:30", "1e3", "0.0000000001", "-4000000000.5")}",
       "TIME has to be in seconds, with up to nine decimals, and within 4,000,000,000 of zero",
@@ -752,36 +699,10 @@ test "when refuses a bad time, or a mistake in clocks.csv" with scenarios {
   })
 }
 
-const sync_headings = "sensor,sensor_time,trial_time,error\n"
-
-const drifting_index = """
-  file,kind,start,end,base,calibration
-  cal,calibration,90,90,,
-  0,snapshot,90,100,,cal
-  1,snapshot,100,140,,cal
-  2,snapshot,140,145,,cal
-  3,delta,145,150,2,
-  4,snapshot,150,155,,cal
-  5,snapshot,155,200,,cal
-  6,snapshot,200,210,,cal
-
-  """
-
 const drifting_files: List<Text> = ["cal", "0", "1", "2", "3", "4", "5", "6"]
 
-// A trial with one sensor, whose clock is known by two readings. No moment is marked yet.
-fn with_readings(scene: fn()) {
-  scenarios.run(main, autostart: false, () => {
-    write_file("t/clocks.csv", "sensor,offset\n")
-    write_file("t/syncs.csv", sync_headings + "cam,200,103,0.5\ncam,100,0,1\n")
-    write_file("t/cam/index.csv", drifting_index)
-    for file in drifting_files { write_file("t/cam/{file}", "x\n") }
-    scene()
-  })
-}
-
 test "when goes by a sensor's readings" with scenarios {
-  with_readings(() => {
+  with_trial(drifting, () => {
     expect_when("t cam 150", "49 to 53.5 s")
     expect_when("t cam -5", "up to 1 s")
     expect_when("t cam 201", "from 102.5 s")
@@ -789,7 +710,7 @@ test "when goes by a sensor's readings" with scenarios {
 }
 
 test "when refuses a mistake in syncs.csv, even in another sensor's readings" with scenarios {
-  with_readings(() => {
+  with_trial(drifting, () => {
     write_file("t/syncs.csv", sync_headings + "cam,100,0,1\nimu,1,1,0\nimu,1,1,0\n")
     expect_when_refusal(
       "t cam 100",
@@ -803,7 +724,7 @@ fn drifting_chunks_in(folder: Str) -> Text {
 }
 
 test "a trim keeps each chunk whose span touches a window" with scenarios {
-  with_readings(() => {
+  with_trial(drifting, () => {
     write_file("t/clocks.csv", "sensor,offset\ncam,\nimu,0\n")
     write_file("t/moments.csv", "name,start,end\na,52,53\n")
     write_file(
@@ -850,7 +771,7 @@ fn check_times(moment: Int) -> Text {
 
 test "moments that all lie outside the readings keep the open ends, and are reported"
     with scenarios {
-  with_readings(() => {
+  with_trial(drifting, () => {
     write_file("t/moments.csv", "name,start,end\na,-20,-19\nb,119,120\n")
     stdout = """
       Moment  Window        Needs
@@ -896,7 +817,7 @@ test "moments that all lie outside the readings keep the open ends, and are repo
 
 test "any window that touches the readings' own times is enough, but not their errors"
     with scenarios {
-  with_readings(() => {
+  with_trial(drifting, () => {
     (window, stderr) = each(
       ("-5,0", ""),
       ("103,110", ""),
@@ -910,26 +831,23 @@ test "any window that touches the readings' own times is enough, but not their e
 }
 
 test "needs and when follow a clock that jumps" with scenarios {
-  scenarios.run(main, autostart: false, () => {
-    write_file("t/clocks.csv", "sensor,offset\n")
-    write_file("t/moments.csv", "name,start,end\na,30,31\n")
-    write_file("t/syncs.csv", sync_headings + "lidar,1200,200,0\nlidar,0,0,0\nlidar,1100,100,0\n")
-    write_file(
-      "t/lidar/index.csv",
-      """
-        file,kind,start,end,base,calibration
-        0,snapshot,0,20,,
-        1,snapshot,20,40,,
-        2,snapshot,1040,1100,,
-        3,snapshot,1100,1150,,
-        4,delta,1150,1200,3,
+  index = """
+    file,kind,start,end,base,calibration
+    0,snapshot,0,20,,
+    1,snapshot,20,40,,
+    2,snapshot,1040,1100,,
+    3,snapshot,1100,1150,,
+    4,delta,1150,1200,3,
 
-        """,
-    )
-    for file in ["lidar/0", "discard/lidar/1", "lidar/2", "lidar/3", "lidar/4"] {
-      write_file("t/{file}", "x\n")
-    }
+    """
+  jumping = Sample {
+    moments: "a,30,31\n",
+    readings: "lidar,1200,200,0\nlidar,0,0,0\nlidar,1100,100,0\n",
+    indexes: [("lidar", index)],
+  }
 
+  with_trial(jumping, () => {
+    discard_by_hand("lidar/1")
     expect run_command("needs t 1") == CommandResult { stdout: "discard/lidar/1\n" }
     expect_when("t lidar 1040", "40 to 100 s")
   })
@@ -944,7 +862,7 @@ fn expect_readings_refusal(message: Str) {
 }
 
 test "a sensor that has both readings and an offset is refused" with scenarios {
-  with_readings(() => {
+  with_trial(drifting, () => {
     write_file("t/clocks.csv", "sensor,offset\ncam,-100\n")
     expect_readings_refusal(
       "t/syncs.csv:2: this sensor has an offset in clocks.csv too, and can't have both"
@@ -953,7 +871,7 @@ test "a sensor that has both readings and an offset is refused" with scenarios {
 }
 
 test "readings that run backward are refused" with scenarios {
-  with_readings(() => {
+  with_trial(drifting, () => {
     write_file("t/syncs.csv", sync_headings + "cam,100,0,1\ncam,40,103,0.5\n")
     expect_readings_refusal(
       "t/syncs.csv:3: of this reading and the one on line 2, neither is later in both times"
@@ -963,7 +881,7 @@ test "readings that run backward are refused" with scenarios {
 
 test "readings of a sensor that isn't there are reported, and don't change the plan"
     with scenarios {
-  with_trial(() => {
+  with_trial(basic, () => {
     write_file("t/syncs.csv", sync_headings + "termal,0,100,0\ntermal,9,109,0\n")
     expect run_command("preview t -w 30") == CommandResult {
       exit_code: 1,
@@ -973,29 +891,12 @@ test "readings of a sensor that isn't there are reported, and don't change the p
   })
 }
 
-// A trial whose one sensor has these readings, and the snapshots a, b and c from 0 to 30.
-fn with_snapshots(readings: Str, moments: Str, scene: fn()) {
-  scenarios.run(main, autostart: false, () => {
-    write_file("t/moments.csv", "name,start,end\n" + moments)
-    write_file("t/clocks.csv", "sensor,offset\n")
-    write_file("t/syncs.csv", sync_headings + readings)
-    write_file(
-      "t/cam/index.csv",
-      """
-        file,kind,start,end,base,calibration
-        a,snapshot,0,10,,
-        b,snapshot,10,20,,
-        c,snapshot,20,30,,
-
-        """,
-    )
-    for file in ["a", "b", "c"] { write_file("t/cam/{file}", "x\n") }
-    scene()
-  })
+fn abc_by_readings(readings: Str, moments: Str) -> Sample {
+  Sample { ..abc, moments, offsets: "", readings }
 }
 
 test "an open end doesn't hide a mistyped moment, but its chunk is still kept" with scenarios {
-  with_snapshots("cam,0,0,0\ncam,29,29,0\n", "m,1,2\nn,1200,1300\n", () => {
+  with_trial(abc_by_readings("cam,0,0,0\ncam,29,29,0\n", "m,1,2\nn,1200,1300\n"), () => {
     expect run_command("trim t -w 20") == CommandResult {
       exit_code: 1,
       stdout: """
@@ -1027,7 +928,7 @@ test "an open end doesn't hide a mistyped moment, but its chunk is still kept" w
 
 test "a moment counts as recorded as far as the outer readings' offsets reach" with scenarios {
   moments = "m,115,116\nlate,132.5,140\nearly,90,99.499999999\n,132.500000001,140\n,90,99.5\n"
-  with_snapshots("cam,1,101,0.5\ncam,29,131,0.5\n", moments, () => {
+  with_trial(abc_by_readings("cam,1,101,0.5\ncam,29,131,0.5\n", moments), () => {
     expect run_command("needs t 2") == CommandResult { stdout: "cam/c\n" }
     expect run_command("needs t 3")
       == CommandResult { exit_code: 1, stdout: "cam/a\n", stderr: check_times(3) }
@@ -1038,7 +939,7 @@ test "a moment counts as recorded as far as the outer readings' offsets reach" w
 }
 
 test "a mistyped sensor in syncs.csv holds back the advice to delete" with scenarios {
-  with_snapshots("cam,0,0,0\nCam,10,14,0\ncam,30,30,0\n", "m,12,13\n", () => {
+  with_trial(abc_by_readings("cam,0,0,0\nCam,10,14,0\ncam,30,30,0\n", "m,12,13\n"), () => {
     expect run_command("trim t -w 20") == CommandResult {
       exit_code: 1,
       stdout: """
@@ -1067,59 +968,12 @@ test "a mistyped sensor in syncs.csv holds back the advice to delete" with scena
 }
 
 test "a mistyped sensor in clocks.csv leaves the exit code alone" with scenarios {
-  with_snapshots("", "m,12,13\n", () => {
+  with_trial(abc_by_readings("", "m,12,13\n"), () => {
     write_file("t/clocks.csv", "sensor,offset\ncam,0\nsonar,5\n")
     expect run_command("needs t 1") == CommandResult {
       stdout: "cam/b\n",
       stderr: "trimmer: clocks.csv lists sonar, but there's no such sensor\n",
     }
-  })
-}
-
-const long_cam_index = """
-  file,kind,start,end,base,calibration
-  0.bin,snapshot,0,10,,
-  1.bin,delta,10,20,0.bin,
-  2.bin,snapshot,20,30,,
-  3.bin,delta,30,40,2.bin,
-  4.bin,snapshot,40,50,,
-  5.bin,delta,50,60,4.bin,
-  6.bin,snapshot,60,70,,
-  7.bin,delta,70,80,6.bin,
-
-  """
-
-const short_lidar_index = """
-  file,kind,start,end,base,calibration
-  0.bin,snapshot,1000,1010,,
-  1.bin,delta,1010,1020,0.bin,
-  2.bin,snapshot,1020,1030,,
-  3.bin,delta,1030,1040,2.bin,
-  4.bin,snapshot,1040,1050,,
-  5.bin,delta,1050,1060,4.bin,
-
-  """
-
-// A trial where cam has an offset, lidar has readings and thermal has neither.
-fn with_three_sensors(scene: fn()) {
-  scenarios.run(main, autostart: false, () => {
-    write_file("t/moments.csv", "name,start,end\nvictim,32,35\n")
-    write_file("t/clocks.csv", "sensor,offset\ncam,0\n")
-    write_file(
-      "t/syncs.csv",
-      sync_headings + "lidar,1000,0,0\nlidar,1030,31,0.5\nlidar,1060,60,0\n",
-    )
-    write_file("t/cam/index.csv", long_cam_index)
-    write_file("t/lidar/index.csv", short_lidar_index)
-    write_file(
-      "t/thermal/index.csv",
-      "file,kind,start,end,base,calibration\n0.bin,snapshot,500,530,,\n1.bin,snapshot,530,560,,\n",
-    )
-    for (sensor, count) in [("cam", 8), ("lidar", 6), ("thermal", 2)] {
-      for number in 0..count { write_file("t/{sensor}/{number}.bin", "x\n") }
-    }
-
-    scene()
   })
 }
 
@@ -1157,7 +1011,7 @@ const lidar_preview = """
 
 test "sensors are previewed and trimmed one at a time, whatever is known of their clocks"
     with scenarios {
-  with_three_sensors(() => {
+  with_trial(three_sensors, () => {
     expect run_command("preview t --sensor lidar -w 30") == CommandResult { stdout: lidar_preview }
     expect_at_home(cam: "01234567", lidar: "012345")
 
@@ -1221,14 +1075,11 @@ test "sensors are previewed and trimmed one at a time, whatever is known of thei
 // Puts cam's last three chunks in the discard folder, and marks a moment that needs two of them.
 fn mark_what_cam_discarded() {
   write_file("t/moments.csv", "name,start,end\nvictim,32,35\nstuck,72,75\n")
-  for number in 5..8 {
-    remove_file("t/cam/{number}.bin")
-    write_file("t/discard/cam/{number}.bin", "x\n")
-  }
+  for number in 5..8 { discard_by_hand("cam/{number}.bin") }
 }
 
 test "a trim of one sensor brings back its needed chunks" with scenarios {
-  with_three_sensors(() => {
+  with_trial(three_sensors, () => {
     mark_what_cam_discarded()
     expect run_command("trim t --sensor cam -w 30") == CommandResult {
       stdout: """
@@ -1262,7 +1113,7 @@ test "a trim of one sensor brings back its needed chunks" with scenarios {
 }
 
 test "a trim of one sensor still warns about the others" with scenarios {
-  with_three_sensors(() => {
+  with_trial(three_sensors, () => {
     remove_file("t/cam/2.bin")
     expect run_command("trim t --sensor lidar -w 30") == CommandResult {
       exit_code: 1,
@@ -1277,7 +1128,7 @@ test "a trim of one sensor still warns about the others" with scenarios {
 
 test "the discard folder isn't safe to delete while it holds what another sensor needs"
     with scenarios {
-  with_three_sensors(() => {
+  with_trial(three_sensors, () => {
     mark_what_cam_discarded()
     stderr = "trimmer: discard/cam holds 2 chunks to keep, so trim cam before you delete it\n"
     preview = run_command("preview t --sensor lidar")
@@ -1298,7 +1149,7 @@ test "the discard folder isn't safe to delete while it holds what another sensor
 
 test "a trim says not to delete, even if all that's discarded is what another sensor needs"
     with scenarios {
-  with_trial(() => {
+  with_trial(basic, () => {
     expect run_command("trim t").exit_code == 0
     write_file("t/clocks.csv", "sensor,offset\n")
     result = run_command("trim t --sensor thermal")
@@ -1313,7 +1164,7 @@ test "a trim says not to delete, even if all that's discarded is what another se
 
 test "another sensor's chunk that has both names is safe to delete, but frees nothing"
     with scenarios {
-  with_trial(() => {
+  with_trial(basic, () => {
     expect run_command("trim t").exit_code == 0
     hard_link("t/lidar/s1", "t/discard/lidar/s1")
     hard_link("t/discard/lidar/d3", "t/lidar/d3")
@@ -1333,7 +1184,7 @@ fn expect_sensor_refusal(name: Str, message: Str) {
 }
 
 test "trims of two sensors at once act as if one ran after the other" with scenarios {
-  with_three_sensors(() => {
+  with_trial(three_sensors, () => {
     mark_what_cam_discarded()
     check_concurrent("trim t --sensor lidar", each("trim t --sensor cam", "trim t"))
   })
@@ -1341,7 +1192,7 @@ test "trims of two sensors at once act as if one ran after the other" with scena
 
 test "whatever fails in a trim of one sensor, the others stay, and the next trim finishes"
     with scenarios {
-  with_three_sensors(() => {
+  with_trial(three_sensors, () => {
     mark_what_cam_discarded()
     exit_code = simulate(() => run_command("trim t --sensor cam").exit_code)
     if exit_code == 0 {
@@ -1356,7 +1207,7 @@ test "whatever fails in a trim of one sensor, the others stay, and the next trim
 }
 
 test "a sensor that the trial doesn't have can't be chosen" with scenarios {
-  with_three_sensors(() => {
+  with_trial(three_sensors, () => {
     write_file("t/clocks.csv", "sensor,offset\ncam,0\ntermal,0\n")
     write_file("t/photos/a.jpg", "")
     write_file("t/discard/radar/0.bin", "")
@@ -1368,7 +1219,7 @@ test "a sensor that the trial doesn't have can't be chosen" with scenarios {
 
 test "a reading for anything but a sensor gets exit code 1 from every command that plans"
     with scenarios {
-  with_three_sensors(() => {
+  with_trial(three_sensors, () => {
     write_file("t/photos/a.jpg", "")
     main_host().run_function(() => file_details.make_symlink("lidar", "t/latest"))
     name = each("sonar", "Lidar", "lidar/", "photos", "discard", "latest", "clocks.csv")
@@ -1397,7 +1248,7 @@ test "a reading for anything but a sensor gets exit code 1 from every command th
 }
 
 test "a mistake in another sensor's index is still refused" with scenarios {
-  with_three_sensors(() => {
+  with_trial(three_sensors, () => {
     write_file("t/cam/index.csv", long_cam_index.replace("40,2.bin", "40,9.bin"))
     expect_sensor_refusal(
       each("lidar", "sonar"),
@@ -1407,7 +1258,7 @@ test "a mistake in another sensor's index is still refused" with scenarios {
 }
 
 test "an option that's given twice is refused, even with the same value" with scenarios {
-  with_three_sensors(() => {
+  with_trial(three_sensors, () => {
     (options, name) = each(
       ("--sensor cam --sensor lidar", "--sensor"),
       ("--sensor=cam -w 20 --sensor cam", "--sensor"),
@@ -1423,7 +1274,7 @@ test "an option that's given twice is refused, even with the same value" with sc
 }
 
 test "needs and when don't take a sensor as an option" with scenarios {
-  with_three_sensors(() => {
+  with_trial(three_sensors, () => {
     result = run_command("{each("needs t 1", "when t cam 5")} --sensor cam")
     expect result.exit_code == 2 and result.stdout == ""
     expect result.stderr.contains("unknown option --sensor")
@@ -1444,7 +1295,7 @@ test "whichever CSV files can't be checked, one warning names one, and nothing e
     unchecked.map(file => cannot_tell(file))
   }
 
-  with_three_sensors(() => {
+  with_trial(three_sensors, () => {
     // After this trim, each command gives the same answer every time.
     expect run_command("trim t").exit_code == 0
     commands = ["preview t", "needs t 1", "trim t --sensor lidar", "trim t"]
@@ -1475,14 +1326,14 @@ fn trim_with_faults(stays: Str) {
 }
 
 test "whatever fails, no chunk is lost, and the next trim finishes" with scenarios {
-  with_trial(() => {
+  with_trial(basic, () => {
     trim_with_faults("cal s1 d1")
     expect chunks_in("lidar") == "cal s1 d1" and chunks_in("discard/lidar") == "d2 s2 d3"
   })
 }
 
 test "whatever fails while chunks come back, the next trim finishes" with scenarios {
-  with_trial(() => {
+  with_trial(basic, () => {
     trim_and_mark_again()
     trim_with_faults("cal")
     expect chunks_in("lidar") == "cal s2 d3"
@@ -1533,11 +1384,10 @@ fn check_round(sensors: [List<Recorded>], round: Round) {
   }
 }
 
-fn write_sensors(sensors: [List<Recorded>]) {
-  for at, chunks in sensors {
-    write_file("t/s{at}/index.csv", model.index_csv(chunks))
-    for chunk in chunks { write_file("t/s{at}/{chunk.file}", "s{at}/{chunk.file}") }
-  }
+fn sample_of(sensors: [List<Recorded>]) -> Sample {
+  var indexes = List<(Text, Text)>()
+  for at, chunks in sensors { indexes.push(("s{at}", model.index_csv(chunks))) }
+  Sample { indexes, filling: :own_path }
 }
 
 test "after each of two trims, just what a replay opens is kept" (
@@ -1545,8 +1395,7 @@ test "after each of two trims, just what a replay opens is kept" (
   rounds: [Round; 2],
 ) with scenarios {
   sensors = steps.map(each => model.record(each))
-  scenarios.run(main, autostart: false, () => {
-    write_sensors(sensors)
+  with_trial(sample_of(sensors), () => {
     for round in rounds { check_round(sensors, round) }
   })
 }
@@ -1611,8 +1460,7 @@ test "trimming each sensor in turn, in either order, leaves a whole trim nothing
   is_reversed: Bool,
 ) with scenarios {
   sensors = steps.map(each => model.record(each))
-  scenarios.run(main, autostart: false, () => {
-    write_sensors(sensors)
+  with_trial(sample_of(sensors), () => {
     if earlier is some(first) { check_round(sensors, first) }
     write_round(round)
     for chosen in if is_reversed { [1, 0] } else { [0, 1] } {
@@ -1633,8 +1481,7 @@ test "a preview of one sensor is that of a trial with no other" (
 ) with scenarios {
   sensors = steps.map(each => model.record(each))
   (chosen, other) = if is_second { ("s1", "s0") } else { ("s0", "s1") }
-  scenarios.run(main, autostart: false, () => {
-    write_sensors(sensors)
+  with_trial(sample_of(sensors), () => {
     check_round(sensors, earlier)
     write_round(round)
     shown = run_command("preview t --sensor {chosen}").stdout
@@ -1644,8 +1491,7 @@ test "a preview of one sensor is that of a trial with no other" (
 }
 
 test "when answers as the model does, for each second" (round: Round) with scenarios {
-  scenarios.run(main, autostart: false, () => {
-    write_sensors([[], []])
+  with_trial(sample_of([[], []]), () => {
     write_round(round)
     for time in -1..=28 { expect_when("t s0 {time}", round.clocks[0].answer(time)) }
   })
@@ -1657,8 +1503,7 @@ test "whatever an index loses, the chunks that it no longer lists are counted" (
   rows_left: u8?,
 ) with scenarios {
   sensors = steps.map(each => model.record(each))
-  scenarios.run(main, autostart: false, () => {
-    write_sensors(sensors)
+  with_trial(sample_of(sensors), () => {
     check_round(sensors, round)
 
     chunks = sensors[0]
@@ -1694,8 +1539,7 @@ test "wherever an index is cut, a trim that exits with 0 has kept what the whole
   has_cr: Bool,
 ) with scenarios {
   sensors = steps.map(each => model.record(each))
-  scenarios.run(main, autostart: false, () => {
-    write_sensors(sensors)
+  with_trial(sample_of(sensors), () => {
     write_round(round)
     whole = model.index_csv(sensors[1]).replace("\n", if has_cr { "\r\n" } else { "\n" })
     left = whole[..whole.size - Int(bytes_lost) % (whole.size + 1)]
@@ -1743,8 +1587,7 @@ test "whichever chunks are empty, in either folder, just the needed ones are rep
   emptied: List<u8>,
 ) with scenarios {
   sensors = steps.map(each => model.record(each))
-  scenarios.run(main, autostart: false, () => {
-    write_sensors(sensors)
+  with_trial(sample_of(sensors), () => {
     check_round(sensors, earlier)
 
     chunks = sensors[0]
@@ -1783,8 +1626,7 @@ test "whatever is gone or added, needs warns about a trial's one moment as a pre
   has_extra: [Bool; 4],
 ) with scenarios {
   sensors = steps.map(each => model.record(each))
-  scenarios.run(main, autostart: false, () => {
-    write_sensors(sensors)
+  with_trial(sample_of(sensors), () => {
     check_round(sensors, Round { ..round, more: [] })
 
     files = ["index.csv"] + sensors[0].map(chunk => chunk.file)
