@@ -10,22 +10,11 @@ import ./scenes/samples {
   sync_headings, thermal_index, three_sensors, with_trial,
 }
 
-const lidar_files: List<Text> = ["cal", "s1", "d1", "d2", "s2", "d3"]
-
-// Returns those of lidar's chunks that are in the folder and intact.
-fn chunks_in(folder: Str) -> Text {
-  lidar_files.filter(file => read_file("t/{folder}/{file}") == file).join(" ")
-}
-
-fn has_all_of_thermal() -> Bool {
-  read_file("t/thermal/t1") == "t1" and read_file("t/thermal/t2") == "t2"
-}
-
 fn expect_refusal(message: Str) {
-  before = chunks_in("lidar")
+  before = basic.chunks_in("lidar")
   for command in ["preview t", "trim t"] {
     expect run_command(command) == CommandResult { exit_code: 2, stderr: "trimmer: {message}\n" }
-    expect chunks_in("lidar") == before
+    expect basic.chunks_in("lidar") == before
   }
 }
 
@@ -53,7 +42,7 @@ const first_preview = """
 test "a preview shows what each sensor keeps" with scenarios {
   with_trial(basic, () => {
     expect run_command("preview t -w 30") == CommandResult { stdout: first_preview }
-    expect chunks_in("lidar") == lidar_files.join(" ")
+    expect basic.chunks_in("lidar") == "cal s1 d1 d2 s2 d3"
   })
 }
 
@@ -130,8 +119,9 @@ test "a trim shows the preview, and moves the rest to the discard folder" with s
     expect result.exit_code == 0
     expect result.stdout
       == first_preview + "\nDiscarded 3 chunks (6 B).\nTo free 6 B, delete t/discard.\n"
-    expect chunks_in("lidar") == "cal s1 d1" and chunks_in("discard/lidar") == "d2 s2 d3"
-    expect has_all_of_thermal()
+    expect basic.chunks_in("lidar") == "cal s1 d1"
+      and basic.chunks_in("discard/lidar") == "d2 s2 d3"
+    expect basic.chunks_in("thermal") == "t1 t2"
     expect read_file("t/lidar/index.csv") == lidar_index
   })
 }
@@ -144,7 +134,7 @@ test "a second trim moves nothing, even once the discard folder is empty" with s
     for file in ["d2", "s2", "d3"] { remove_file("t/discard/lidar/{file}") }
     result = run_command("trim t")
     expect result.exit_code == 0 and result.stdout.ends_with("\nDiscarded 0 chunks (0 B).\n")
-    expect chunks_in("lidar") == "cal s1 d1"
+    expect basic.chunks_in("lidar") == "cal s1 d1"
   })
 }
 
@@ -153,7 +143,7 @@ test "a trim that can't show its preview moves nothing" with scenarios {
     process = start_command("trim t")
     process.close_output()
     expect process.wait_for_exit(1m) == 3
-    expect chunks_in("lidar") == lidar_files.join(" ")
+    expect basic.chunks_in("lidar") == "cal s1 d1 d2 s2 d3"
   })
 }
 
@@ -188,7 +178,8 @@ test "a moment that's marked after a trim gets its chunks back" with scenarios {
     expect run_command("trim t").stdout.ends_with(
       "Discarded 2 chunks (4 B).\nBrought back 2 chunks (4 B).\nTo free 6 B, delete t/discard.\n"
     )
-    expect chunks_in("lidar") == "cal s2 d3" and chunks_in("discard/lidar") == "s1 d1 d2"
+    expect basic.chunks_in("lidar") == "cal s2 d3"
+      and basic.chunks_in("discard/lidar") == "s1 d1 d2"
   })
 }
 
@@ -197,7 +188,8 @@ test "a sensor whose offset becomes unknown gets everything back" with scenarios
     expect run_command("trim t").exit_code == 0
     write_file("t/clocks.csv", "sensor,offset\n")
     expect run_command("trim t").exit_code == 0
-    expect chunks_in("lidar") == lidar_files.join(" ") and chunks_in("discard/lidar") == ""
+    expect basic.chunks_in("lidar") == "cal s1 d1 d2 s2 d3"
+      and basic.chunks_in("discard/lidar") == ""
   })
 }
 
@@ -213,7 +205,7 @@ test "a needed chunk that's gone is reported, and the rest is trimmed" with scen
         == "1 víctima  45 to 46 s  5 chunks (9 B)  lidar is missing 1 chunk"
     }
 
-    expect chunks_in("lidar") == "cal d3"
+    expect basic.chunks_in("lidar") == "cal d3"
   })
 }
 
@@ -244,7 +236,7 @@ test "a calibration in a moment is kept, but doesn't count as a recording" with 
     expect result.stdout.lines()[1]
       == "1 setup  -11 to -9 s  3 chunks (7 B)  lidar recorded nothing"
     expect result.stdout.contains("Kept stretches\nlidar    none\nthermal  all\n")
-    expect chunks_in("lidar") == "cal"
+    expect basic.chunks_in("lidar") == "cal"
   })
 }
 
@@ -282,7 +274,7 @@ test "a discarded chunk whose index is gone isn't safe to delete" with scenarios
 
     write_file("t/lidar/index.csv", lidar_index)
     expect run_command("trim t").exit_code == 0
-    expect chunks_in("lidar") == lidar_files.join(" ")
+    expect basic.chunks_in("lidar") == "cal s1 d1 d2 s2 d3"
   })
 }
 
@@ -291,7 +283,7 @@ test "a discarded chunk whose row is gone isn't safe to delete" with scenarios {
     expect run_command("trim t").exit_code == 0
     write_file("t/lidar/index.csv", lidar_index.lines()[..6].join("\n") + "\n")
     expect_strays("discard/lidar holds 1 file (2 B)")
-    expect chunks_in("discard/lidar") == "d2 s2 d3"
+    expect basic.chunks_in("discard/lidar") == "d2 s2 d3"
   })
 }
 
@@ -311,7 +303,7 @@ test "the base of a chunk that its index never got isn't safe to delete" with sc
 
     write_file("t/lidar/index.csv", lidar_index)
     expect run_command("trim t").exit_code == 0
-    expect chunks_in("lidar") == "cal s1 d1 s2 d3"
+    expect basic.chunks_in("lidar") == "cal s1 d1 s2 d3"
   })
 }
 
@@ -436,7 +428,7 @@ test "a needed chunk that has both names is used from its sensor's folder" with 
       == CommandResult { stdout: "lidar/cal\nlidar/s1\nlidar/d1\nthermal/t1\nthermal/t2\n" }
     expect run_command("trim t").stdout
       .ends_with("\nDiscarded 0 chunks (0 B).\nTo free 6 B, delete t/discard.\n")
-    expect chunks_in("lidar") == "cal s1 d1"
+    expect basic.chunks_in("lidar") == "cal s1 d1"
   })
 }
 
@@ -483,12 +475,10 @@ test "needs refuses a number that no moment has" with scenarios {
   })
 }
 
-const cam_files: List<Text> = ["cal", "0", "1", "2"]
-
 fn expect_cam_refusal(message: Str) {
   for command in ["trim t", "preview t", "needs t 1"] {
     expect run_command(command) == CommandResult { exit_code: 2, stderr: "trimmer: {message}\n" }
-    expect cam_files.all(file => read_file("t/cam/{file}") == "x\n")
+    expect one_cam.chunks_in("cam") == "cal 0 1 2"
   }
 }
 
@@ -673,7 +663,7 @@ test "when ignores the moments, the chunks and the indexes' rows, and warns of n
     write_file("t/discard/lidar/d2", "from another trial")
     write_file("t/photos/a.jpg", "")
     expect_when("t lidar 100", "0 to 0 s")
-    expect chunks_in("lidar") == lidar_files.join(" ")
+    expect basic.chunks_in("lidar") == "cal s1 d1 d2 s2 d3"
   })
 }
 
@@ -699,8 +689,6 @@ test "when refuses a bad time, or a mistake in clocks.csv" with scenarios {
   })
 }
 
-const drifting_files: List<Text> = ["cal", "0", "1", "2", "3", "4", "5", "6"]
-
 test "when goes by a sensor's readings" with scenarios {
   with_trial(drifting, () => {
     expect_when("t cam 150", "49 to 53.5 s")
@@ -717,10 +705,6 @@ test "when refuses a mistake in syncs.csv, even in another sensor's readings" wi
       "t/syncs.csv:4: of this reading and the one on line 3, neither is later in both times",
     )
   })
-}
-
-fn drifting_chunks_in(folder: Str) -> Text {
-  drifting_files.filter(file => read_file("t/{folder}/{file}") == "x\n").join(" ")
 }
 
 test "a trim keeps each chunk whose span touches a window" with scenarios {
@@ -758,8 +742,8 @@ test "a trim keeps each chunk whose span touches a window" with scenarios {
         """,
     }
 
-    expect drifting_chunks_in("cam") == "cal 2 3 4"
-    expect drifting_chunks_in("discard/cam") == "0 1 5 6"
+    expect drifting.chunks_in("cam") == "cal 2 3 4"
+    expect drifting.chunks_in("discard/cam") == "0 1 5 6"
   })
 }
 
@@ -857,7 +841,7 @@ fn expect_readings_refusal(message: Str) {
   write_file("t/moments.csv", "name,start,end\na,52,53\n")
   for command in ["trim t", "preview t", "needs t 1", "when t cam 150"] {
     expect run_command(command) == CommandResult { exit_code: 2, stderr: "trimmer: {message}\n" }
-    expect drifting_chunks_in("cam") == drifting_files.join(" ")
+    expect drifting.chunks_in("cam") == "cal 0 1 2 3 4 5 6"
   }
 }
 
@@ -977,18 +961,10 @@ test "a mistyped sensor in clocks.csv leaves the exit code alone" with scenarios
   })
 }
 
-// Returns the numbers of the chunks in the folder, such as "23" for 2.bin and 3.bin.
-fn numbers_in(folder: Str) -> Text {
-  var numbers = ""
-  for number in 0..8 {
-    if read_file("t/{folder}/{number}.bin") == "x\n" { numbers.add_int(number) }
-  }
-
-  numbers
-}
-
 fn expect_at_home(cam: Str, lidar: Str) {
-  expect numbers_in("cam") == cam and numbers_in("lidar") == lidar and numbers_in("thermal") == "01"
+  expect three_sensors.chunks_in("cam") == cam
+    and three_sensors.chunks_in("lidar") == lidar
+    and three_sensors.chunks_in("thermal") == "0 1"
 }
 
 const lidar_preview = """
@@ -1013,13 +989,13 @@ test "sensors are previewed and trimmed one at a time, whatever is known of thei
     with scenarios {
   with_trial(three_sensors, () => {
     expect run_command("preview t --sensor lidar -w 30") == CommandResult { stdout: lidar_preview }
-    expect_at_home(cam: "01234567", lidar: "012345")
+    expect_at_home(cam: "0 1 2 3 4 5 6 7", lidar: "0 1 2 3 4 5")
 
     expect run_command("trim t --sensor lidar -w 30") == CommandResult {
       stdout: lidar_preview + "\nDiscarded 4 chunks (8 B).\nTo free 8 B, delete t/discard.\n",
     }
 
-    expect_at_home(cam: "01234567", lidar: "23")
+    expect_at_home(cam: "0 1 2 3 4 5 6 7", lidar: "2 3")
 
     expect run_command("trim t --sensor cam -w 30") == CommandResult {
       stdout: """
@@ -1067,8 +1043,9 @@ test "sensors are previewed and trimmed one at a time, whatever is known of thei
         """,
     }
 
-    expect_at_home(cam: "23", lidar: "23")
-    expect numbers_in("discard/cam") == "014567" and numbers_in("discard/lidar") == "0145"
+    expect_at_home(cam: "2 3", lidar: "2 3")
+    expect three_sensors.chunks_in("discard/cam") == "0 1 4 5 6 7"
+      and three_sensors.chunks_in("discard/lidar") == "0 1 4 5"
   })
 }
 
@@ -1108,7 +1085,7 @@ test "a trim of one sensor brings back its needed chunks" with scenarios {
         """,
     }
 
-    expect_at_home(cam: "2367", lidar: "012345")
+    expect_at_home(cam: "2 3 6 7", lidar: "0 1 2 3 4 5")
   })
 }
 
@@ -1122,7 +1099,7 @@ test "a trim of one sensor still warns about the others" with scenarios {
       stderr: "trimmer: cam/2.bin is needed, but it's missing\n",
     }
 
-    expect_at_home(cam: "0134567", lidar: "23")
+    expect_at_home(cam: "0 1 3 4 5 6 7", lidar: "2 3")
   })
 }
 
@@ -1140,7 +1117,7 @@ test "the discard folder isn't safe to delete while it holds what another sensor
       stderr,
     }
 
-    expect_at_home(cam: "01234", lidar: "23")
+    expect_at_home(cam: "0 1 2 3 4", lidar: "2 3")
 
     result = run_command("trim t --sensor cam")
     expect result.exit_code == 0 and result.stdout.ends_with("To free 16 B, delete t/discard.\n")
@@ -1179,7 +1156,7 @@ fn expect_sensor_refusal(name: Str, message: Str) {
   for command in ["preview", "trim"] {
     expect run_command("{command} t --sensor={name}")
       == CommandResult { exit_code: 2, stderr: "trimmer: {message}\n" }
-    expect_at_home(cam: "01234567", lidar: "012345")
+    expect_at_home(cam: "0 1 2 3 4 5 6 7", lidar: "0 1 2 3 4 5")
   }
 }
 
@@ -1201,8 +1178,8 @@ test "whatever fails in a trim of one sensor, the others stay, and the next trim
       expect run_command("trim t --sensor cam").exit_code == 0
     }
 
-    expect_at_home(cam: "2367", lidar: "012345")
-    expect numbers_in("discard/cam").starts_with("0145")
+    expect_at_home(cam: "2 3 6 7", lidar: "0 1 2 3 4 5")
+    expect three_sensors.chunks_in("discard/cam").starts_with("0 1 4 5")
   })
 }
 
@@ -1269,7 +1246,7 @@ test "an option that's given twice is refused, even with the same value" with sc
     result = run_command("{each("trim", "preview")} t {options}")
     expect result.exit_code == 2 and result.stdout == ""
     expect result.stderr.contains("{name} was given twice")
-    expect_at_home(cam: "01234567", lidar: "012345")
+    expect_at_home(cam: "0 1 2 3 4 5 6 7", lidar: "0 1 2 3 4 5")
   })
 }
 
@@ -1317,9 +1294,10 @@ test "whichever CSV files can't be checked, one warning names one, and nothing e
 fn trim_with_faults(stays: Str) {
   exit_code = simulate(() => run_command("trim t").exit_code)
   if exit_code == 0 { main_host().power_loss() }
-  expect chunks_in("lidar").starts_with(stays) and has_all_of_thermal()
-  for file in lidar_files {
-    expect chunks_in("lidar").contains(file) or chunks_in("discard/lidar").contains(file)
+  expect basic.chunks_in("lidar").starts_with(stays) and basic.chunks_in("thermal") == "t1 t2"
+  for file in ["cal", "s1", "d1", "d2", "s2", "d3"] {
+    expect basic.chunks_in("lidar").contains(file)
+      or basic.chunks_in("discard/lidar").contains(file)
   }
 
   if exit_code != 0 { expect run_command("trim t").exit_code == 0 }
@@ -1328,7 +1306,8 @@ fn trim_with_faults(stays: Str) {
 test "whatever fails, no chunk is lost, and the next trim finishes" with scenarios {
   with_trial(basic, () => {
     trim_with_faults("cal s1 d1")
-    expect chunks_in("lidar") == "cal s1 d1" and chunks_in("discard/lidar") == "d2 s2 d3"
+    expect basic.chunks_in("lidar") == "cal s1 d1"
+      and basic.chunks_in("discard/lidar") == "d2 s2 d3"
   })
 }
 
@@ -1336,10 +1315,10 @@ test "whatever fails while chunks come back, the next trim finishes" with scenar
   with_trial(basic, () => {
     trim_and_mark_again()
     trim_with_faults("cal")
-    expect chunks_in("lidar") == "cal s2 d3"
+    expect basic.chunks_in("lidar") == "cal s2 d3"
 
     // A chunk that came back may have kept its name in the discard folder too.
-    expect chunks_in("discard/lidar").starts_with("s1 d1 d2")
+    expect basic.chunks_in("discard/lidar").starts_with("s1 d1 d2")
   })
 }
 

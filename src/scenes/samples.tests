@@ -45,6 +45,17 @@ pub fn with_trial(sample: Sample, scene: fn()) {
   })
 }
 
+// Returns those of a sensor's chunks that are intact in the folder, such as "cam" or "discard/cam".
+// They're in the order of the sample's index, and have no ".bin".
+pub fn Sample.chunks_in(self, folder: Str) -> Text {
+  sensor = folder.trim_prefix("discard/")
+  (_, index) = @indexes.first_where(entry => entry.0 == sensor) else panic("it has this sensor")
+  files_listed_in(index)
+    .filter(file => read_file("t/{folder}/{file}") == @contents(sensor, file))
+    .map(file => Text(file.trim_suffix(".bin")))
+    .join(" ")
+}
+
 // Puts a chunk in the discard folder, as an earlier trim might have.
 pub fn discard_by_hand(chunk: Str) {
   write_file("t/discard/{chunk}", read_file("t/{chunk}") else panic("the sample has this chunk"))
