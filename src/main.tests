@@ -9,14 +9,7 @@ import ./scenes/samples {
   Sample, abc, basic, discard_by_hand, drifting, lidar_index, long_cam_index, cam_index, one_cam,
   sync_headings, thermal_index, three_sensors, with_trial,
 }
-
-fn expect_refusal(message: Str) {
-  before = basic.chunks_in("lidar")
-  for command in ["preview t", "trim t"] {
-    expect run_command(command) == CommandResult { exit_code: 2, stderr: "trimmer: {message}\n" }
-    expect basic.chunks_in("lidar") == before
-  }
-}
+import ./scenes/steps { expect_refusal, planning_commands }
 
 const first_preview = """
   Moment     Window      Needs
@@ -468,18 +461,8 @@ test "a control character in the trial's path doesn't reach the terminal" with s
 test "needs refuses a number that no moment has" with scenarios {
   with_trial(basic, () => {
     number = each(Int.min_value(), 0, 2)
-    expect run_command("needs t {number}") == CommandResult {
-      exit_code: 2,
-      stderr: "trimmer: there's no moment {number}: they go from 1 to 1\n",
-    }
+    expect_refusal("there's no moment {number}: they go from 1 to 1", ["needs t {number}"])
   })
-}
-
-fn expect_cam_refusal(message: Str) {
-  for command in ["trim t", "preview t", "needs t 1"] {
-    expect run_command(command) == CommandResult { exit_code: 2, stderr: "trimmer: {message}\n" }
-    expect one_cam.chunks_in("cam") == "cal 0 1 2"
-  }
 }
 
 const cut_short = "it may be cut short, so check this row and then end the line"
@@ -487,14 +470,14 @@ const cut_short = "it may be cut short, so check this row and then end the line"
 test "an index that's cut before its last calibration is refused" with scenarios {
   with_trial(one_cam, () => {
     write_file("t/cam/index.csv", cam_index.trim_suffix("cal\n"))
-    expect_cam_refusal("t/cam/index.csv:5: {cut_short}")
+    expect_refusal("t/cam/index.csv:5: {cut_short}")
   })
 }
 
 test "an index that's cut inside a character is refused" with scenarios {
   with_trial(one_cam, () => {
     write_file("t/cam/index.csv", concat([cam_index, "calibraci", "ó".bytes[..1]]))
-    expect_cam_refusal("t/cam/index.csv: it isn't UTF-8 text")
+    expect_refusal("t/cam/index.csv: it isn't UTF-8 text")
   })
 }
 
@@ -518,7 +501,7 @@ test "ditto marks that would swallow a moment are refused" with scenarios {
         "name,start,end,operator\na,1,2,left\nb,12,13,\"\nc,21,22,\"\n",
       ),
     )
-    expect_cam_refusal("t/moments.csv:3: {several_lines}")
+    expect_refusal("t/moments.csv:3: {several_lines}")
   })
 }
 
@@ -539,7 +522,7 @@ test "a cell of several lines is refused in any file and any row" with scenarios
       (3, "{headings}\n{row}\n{cell}{blank}\n"),
     )
     write_file("t/{file}", text)
-    expect_cam_refusal("t/{file}:{line}: {several_lines}")
+    expect_refusal("t/{file}:{line}: {several_lines}")
   })
 }
 
@@ -640,11 +623,6 @@ fn expect_when(operands: Str, answer: Str) {
   expect run_command("when {operands}") == CommandResult { stdout: "{answer}\n" }
 }
 
-fn expect_when_refusal(operands: Str, message: Str) {
-  expect run_command("when {operands}")
-    == CommandResult { exit_code: 2, stderr: "trimmer: {message}\n" }
-}
-
 test "when adds a sensor's offset, if it has one" with scenarios {
   with_trial(basic, () => {
     expect_when("t lidar 112.5", "12.5 to 12.5 s")
@@ -674,18 +652,18 @@ test "when refuses a sensor that the trial doesn't have" with scenarios {
     write_file("t/discard/index.csv", thermal_index)
     main_host().run_function(() => file_details.make_symlink("lidar", "t/latest"))
     name = each("termal", "Lidar", "photos", "discard", "latest", "lidar/", "..", "clocks.csv")
-    expect_when_refusal("t {name} 1", "t: there's no sensor named {name}")
+    expect_refusal("t: there's no sensor named {name}", ["when t {name} 1"])
   })
 }
 
 test "when refuses a bad time, or a mistake in clocks.csv" with scenarios {
   with_trial(basic, () => {
-    expect_when_refusal(
-      "t lidar {each("1:30", "1e3", "0.0000000001", "-4000000000.5")}",
+    expect_refusal(
       "TIME has to be in seconds, with up to nine decimals, and within 4,000,000,000 of zero",
+      ["when t lidar {each("1:30", "1e3", "0.0000000001", "-4000000000.5")}"],
     )
     write_file("t/clocks.csv", "sensor,offset\nlidar,0\nthermal,\nthermal,\n")
-    expect_when_refusal("t lidar 1", "t/clocks.csv:4: this sensor is already listed")
+    expect_refusal("t/clocks.csv:4: this sensor is already listed", ["when t lidar 1"])
   })
 }
 
@@ -700,9 +678,9 @@ test "when goes by a sensor's readings" with scenarios {
 test "when refuses a mistake in syncs.csv, even in another sensor's readings" with scenarios {
   with_trial(drifting, () => {
     write_file("t/syncs.csv", sync_headings + "cam,100,0,1\nimu,1,1,0\nimu,1,1,0\n")
-    expect_when_refusal(
-      "t cam 100",
+    expect_refusal(
       "t/syncs.csv:4: of this reading and the one on line 3, neither is later in both times",
+      ["when t cam 100"],
     )
   })
 }
@@ -837,19 +815,13 @@ test "needs and when follow a clock that jumps" with scenarios {
   })
 }
 
-fn expect_readings_refusal(message: Str) {
-  write_file("t/moments.csv", "name,start,end\na,52,53\n")
-  for command in ["trim t", "preview t", "needs t 1", "when t cam 150"] {
-    expect run_command(command) == CommandResult { exit_code: 2, stderr: "trimmer: {message}\n" }
-    expect drifting.chunks_in("cam") == "cal 0 1 2 3 4 5 6"
-  }
-}
-
 test "a sensor that has both readings and an offset is refused" with scenarios {
   with_trial(drifting, () => {
     write_file("t/clocks.csv", "sensor,offset\ncam,-100\n")
-    expect_readings_refusal(
-      "t/syncs.csv:2: this sensor has an offset in clocks.csv too, and can't have both"
+    write_file("t/moments.csv", "name,start,end\na,52,53\n")
+    expect_refusal(
+      "t/syncs.csv:2: this sensor has an offset in clocks.csv too, and can't have both",
+      planning_commands + ["when t cam 150"],
     )
   })
 }
@@ -857,8 +829,10 @@ test "a sensor that has both readings and an offset is refused" with scenarios {
 test "readings that run backward are refused" with scenarios {
   with_trial(drifting, () => {
     write_file("t/syncs.csv", sync_headings + "cam,100,0,1\ncam,40,103,0.5\n")
-    expect_readings_refusal(
-      "t/syncs.csv:3: of this reading and the one on line 2, neither is later in both times"
+    write_file("t/moments.csv", "name,start,end\na,52,53\n")
+    expect_refusal(
+      "t/syncs.csv:3: of this reading and the one on line 2, neither is later in both times",
+      planning_commands + ["when t cam 150"],
     )
   })
 }
@@ -1152,14 +1126,6 @@ test "another sensor's chunk that has both names is safe to delete, but frees no
   })
 }
 
-fn expect_sensor_refusal(name: Str, message: Str) {
-  for command in ["preview", "trim"] {
-    expect run_command("{command} t --sensor={name}")
-      == CommandResult { exit_code: 2, stderr: "trimmer: {message}\n" }
-    expect_at_home(cam: "0 1 2 3 4 5 6 7", lidar: "0 1 2 3 4 5")
-  }
-}
-
 test "trims of two sensors at once act as if one ran after the other" with scenarios {
   with_trial(three_sensors, () => {
     mark_what_cam_discarded()
@@ -1183,6 +1149,10 @@ test "whatever fails in a trim of one sensor, the others stay, and the next trim
   })
 }
 
+fn commands_for(sensor: Str) -> List<Text> {
+  ["preview t --sensor={sensor}", "trim t --sensor={sensor}"]
+}
+
 test "a sensor that the trial doesn't have can't be chosen" with scenarios {
   with_trial(three_sensors, () => {
     write_file("t/clocks.csv", "sensor,offset\ncam,0\ntermal,0\n")
@@ -1190,7 +1160,7 @@ test "a sensor that the trial doesn't have can't be chosen" with scenarios {
     write_file("t/discard/radar/0.bin", "")
     main_host().run_function(() => file_details.make_symlink("lidar", "t/latest"))
     name = each("sonar", "", "Lidar", "lidar/", "termal", "photos", "discard", "radar", "latest")
-    expect_sensor_refusal(name, "t: there's no sensor named {name}")
+    expect_refusal("t: there's no sensor named {name}", commands_for(name))
   })
 }
 
@@ -1227,9 +1197,9 @@ test "a reading for anything but a sensor gets exit code 1 from every command th
 test "a mistake in another sensor's index is still refused" with scenarios {
   with_trial(three_sensors, () => {
     write_file("t/cam/index.csv", long_cam_index.replace("40,2.bin", "40,9.bin"))
-    expect_sensor_refusal(
-      each("lidar", "sonar"),
+    expect_refusal(
       "t/cam/index.csv:5: its base isn't a snapshot or a delta on an earlier line",
+      commands_for(each("lidar", "sonar")),
     )
   })
 }
