@@ -6,31 +6,13 @@ import server/scenarios {
 }
 import ./model { Knowledge, Recorded, Round, Step, Stretch }
 import ./scenes/samples {
-  Sample, abc, basic, discard_by_hand, drifting, lidar_index, long_cam_index, cam_index, one_cam,
-  sync_headings, thermal_index, three_sensors, with_trial,
+  Sample, abc_by_readings, basic, cam_index, discard_by_hand, drifting, first_preview, lidar_index,
+  long_cam_index, one_cam, sync_headings, thermal_index, three_sensors, with_trial,
 }
-import ./scenes/steps { expect_refusal, planning_commands }
-
-const first_preview = """
-  Moment     Window      Needs
-  1 víctima  12 to 15 s  5 chunks (11 B)
-
-            0 s                       60 s
-  Moments  |      1=                      |
-  lidar    |+++++#####....................|
-  thermal  all kept, since its clock offset is unknown
-  # in a moment  + needed to read those  . not needed  ! needed, but missing
-
-  Sensor   Kept stretches
-  lidar    0 to 20 s
-  thermal  all
-
-  Sensor    Offset  Keep             Discard
-  lidar     -100 s  3 chunks (7 B)   3 chunks (6 B)
-  thermal  unknown  2 chunks (4 B)   0 chunks (0 B)
-  Total             5 chunks (11 B)  3 chunks (6 B)
-
-  """
+import ./scenes/steps {
+  cut_short, expect_at_home, expect_refusal, expect_when, hard_link, mark_what_cam_discarded,
+  planning_commands, trim_and_mark_again,
+}
 
 test "a preview shows what each sensor keeps" with scenarios {
   with_trial(basic, () => {
@@ -152,12 +134,6 @@ test "a trim that the disk stops says that it's unfinished" with scenarios {
 
 test "a trim and another command at once act as if one ran after the other" with scenarios {
   with_trial(basic, () => check_concurrent("trim t", each("trim t", "preview t", "when t lidar 1")))
-}
-
-// Trims the trial, and then moves its moment from lidar's d1 to d3.
-fn trim_and_mark_again() {
-  expect run_command("trim t").exit_code == 0
-  write_file("t/moments.csv", "name,start,end\nvíctima,45,46\n")
 }
 
 test "a moment that's marked after a trim gets its chunks back" with scenarios {
@@ -408,11 +384,6 @@ test "needs warns of an offset that misses the recording" with scenarios {
   })
 }
 
-// Gives a file a second name, as a move that's cut short can.
-fn hard_link(from: Path, at: Path) {
-  main_host().run_function(() => file_details.make_hard_link(from, at))
-}
-
 test "a needed chunk that has both names is used from its sensor's folder" with scenarios {
   with_trial(basic, () => {
     expect run_command("trim t").exit_code == 0
@@ -464,8 +435,6 @@ test "needs refuses a number that no moment has" with scenarios {
     expect_refusal("there's no moment {number}: they go from 1 to 1", ["needs t {number}"])
   })
 }
-
-const cut_short = "it may be cut short, so check this row and then end the line"
 
 test "an index that's cut before its last calibration is refused" with scenarios {
   with_trial(one_cam, () => {
@@ -617,10 +586,6 @@ test "an index that may still be open gets a warning, and the usual advice" with
     expect result.stderr == cannot_tell("cam/index.csv")
     expect result.exit_code == 0 and result.stdout.ends_with("To free 4 B, delete t/discard.\n")
   })
-}
-
-fn expect_when(operands: Str, answer: Str) {
-  expect run_command("when {operands}") == CommandResult { stdout: "{answer}\n" }
 }
 
 test "when adds a sensor's offset, if it has one" with scenarios {
@@ -849,10 +814,6 @@ test "readings of a sensor that isn't there are reported, and don't change the p
   })
 }
 
-fn abc_by_readings(readings: Str, moments: Str) -> Sample {
-  Sample { ..abc, moments, offsets: "", readings }
-}
-
 test "an open end doesn't hide a mistyped moment, but its chunk is still kept" with scenarios {
   with_trial(abc_by_readings("cam,0,0,0\ncam,29,29,0\n", "m,1,2\nn,1200,1300\n"), () => {
     expect run_command("trim t -w 20") == CommandResult {
@@ -935,12 +896,6 @@ test "a mistyped sensor in clocks.csv leaves the exit code alone" with scenarios
   })
 }
 
-fn expect_at_home(cam: Str, lidar: Str) {
-  expect three_sensors.chunks_in("cam") == cam
-    and three_sensors.chunks_in("lidar") == lidar
-    and three_sensors.chunks_in("thermal") == "0 1"
-}
-
 const lidar_preview = """
   Moment    Window      Needs
   1 victim  32 to 35 s  2 chunks (4 B)
@@ -1021,12 +976,6 @@ test "sensors are previewed and trimmed one at a time, whatever is known of thei
     expect three_sensors.chunks_in("discard/cam") == "0 1 4 5 6 7"
       and three_sensors.chunks_in("discard/lidar") == "0 1 4 5"
   })
-}
-
-// Puts cam's last three chunks in the discard folder, and marks a moment that needs two of them.
-fn mark_what_cam_discarded() {
-  write_file("t/moments.csv", "name,start,end\nvictim,32,35\nstuck,72,75\n")
-  for number in 5..8 { discard_by_hand("cam/{number}.bin") }
 }
 
 test "a trim of one sensor brings back its needed chunks" with scenarios {

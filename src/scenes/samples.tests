@@ -84,6 +84,28 @@ pub const basic = Sample {
   filling: :own_name,
 }
 
+// What `preview t -w 30` prints for that trial.
+pub const first_preview = """
+  Moment     Window      Needs
+  1 víctima  12 to 15 s  5 chunks (11 B)
+
+            0 s                       60 s
+  Moments  |      1=                      |
+  lidar    |+++++#####....................|
+  thermal  all kept, since its clock offset is unknown
+  # in a moment  + needed to read those  . not needed  ! needed, but missing
+
+  Sensor   Kept stretches
+  lidar    0 to 20 s
+  thermal  all
+
+  Sensor    Offset  Keep             Discard
+  lidar     -100 s  3 chunks (7 B)   3 chunks (6 B)
+  thermal  unknown  2 chunks (4 B)   0 chunks (0 B)
+  Total             5 chunks (11 B)  3 chunks (6 B)
+
+  """
+
 pub const cam_index = """
   file,kind,start,end,base,calibration
   cal,calibration,0,0,,
@@ -110,6 +132,10 @@ const abc_index = """
 
 // One sensor, whose snapshots need nothing else. The one moment falls in b.
 pub const abc = Sample { moments: "m,12,13\n", offsets: "cam,0\n", indexes: [("cam", abc_index)] }
+
+pub fn abc_by_readings(readings: Str, moments: Str) -> Sample {
+  Sample { ..abc, moments, offsets: "", readings }
+}
 
 const drifting_index = """
   file,kind,start,end,base,calibration
