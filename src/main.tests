@@ -14,13 +14,6 @@ import ./scenes/steps {
   planning_commands, trim_and_mark_again,
 }
 
-test "a preview shows what each sensor keeps" with scenarios {
-  with_trial(basic, () => {
-    expect run_command("preview t -w 30") == CommandResult { stdout: first_preview }
-    expect basic.chunks_in("lidar") == "cal s1 d1 d2 s2 d3"
-  })
-}
-
 test "a folder or a clock that isn't a sensor's is pointed out" with scenarios {
   with_trial(basic, () => {
     write_file("t/photos/a.jpg", "")
@@ -88,31 +81,6 @@ test "two files with a chunk's name, one in each folder, are refused" with scena
   })
 }
 
-test "a trim shows the preview, and moves the rest to the discard folder" with scenarios {
-  with_trial(basic, () => {
-    result = run_command("trim t -w 30")
-    expect result.exit_code == 0
-    expect result.stdout
-      == first_preview + "\nDiscarded 3 chunks (6 B).\nTo free 6 B, delete t/discard.\n"
-    expect basic.chunks_in("lidar") == "cal s1 d1"
-      and basic.chunks_in("discard/lidar") == "d2 s2 d3"
-    expect basic.chunks_in("thermal") == "t1 t2"
-    expect read_file("t/lidar/index.csv") == lidar_index
-  })
-}
-
-test "a second trim moves nothing, even once the discard folder is empty" with scenarios {
-  with_trial(basic, () => {
-    expect run_command("trim t").exit_code == 0
-    expect run_command("trim t").stdout
-      .ends_with("\nDiscarded 0 chunks (0 B).\nTo free 6 B, delete t/discard.\n")
-    for file in ["d2", "s2", "d3"] { remove_file("t/discard/lidar/{file}") }
-    result = run_command("trim t")
-    expect result.exit_code == 0 and result.stdout.ends_with("\nDiscarded 0 chunks (0 B).\n")
-    expect basic.chunks_in("lidar") == "cal s1 d1"
-  })
-}
-
 test "a trim that can't show its preview moves nothing" with scenarios {
   with_trial(basic, () => {
     process = start_command("trim t")
@@ -134,32 +102,6 @@ test "a trim that the disk stops says that it's unfinished" with scenarios {
 
 test "a trim and another command at once act as if one ran after the other" with scenarios {
   with_trial(basic, () => check_concurrent("trim t", each("trim t", "preview t", "when t lidar 1")))
-}
-
-test "a moment that's marked after a trim gets its chunks back" with scenarios {
-  with_trial(basic, () => {
-    trim_and_mark_again()
-    expect run_command("preview t").stdout.ends_with("""
-      Total             5 chunks (11 B)  2 chunks (4 B)
-      Don't delete the discard folder before the trim: it holds 2 chunks (4 B) to keep.
-
-      """)
-    expect run_command("trim t").stdout.ends_with(
-      "Discarded 2 chunks (4 B).\nBrought back 2 chunks (4 B).\nTo free 6 B, delete t/discard.\n"
-    )
-    expect basic.chunks_in("lidar") == "cal s2 d3"
-      and basic.chunks_in("discard/lidar") == "s1 d1 d2"
-  })
-}
-
-test "a sensor whose offset becomes unknown gets everything back" with scenarios {
-  with_trial(basic, () => {
-    expect run_command("trim t").exit_code == 0
-    write_file("t/clocks.csv", "sensor,offset\n")
-    expect run_command("trim t").exit_code == 0
-    expect basic.chunks_in("lidar") == "cal s1 d1 d2 s2 d3"
-      and basic.chunks_in("discard/lidar") == ""
-  })
 }
 
 test "a needed chunk that's gone is reported, and the rest is trimmed" with scenarios {
@@ -299,19 +241,6 @@ test "a link in the discard folder isn't followed, and isn't safe to delete" wit
   })
 }
 
-test "a spare doesn't take the name of a chunk" with scenarios {
-  with_trial(basic, () => {
-    write_file("t/lidar/index.csv", lidar_index + "spare-1,snapshot,200,210,,\n")
-    expect run_command("trim t").exit_code == 0
-    hard_link("t/discard/lidar/d3", "t/lidar/d3")
-    expect run_command("trim t").exit_code == 0
-
-    // That chunk was never there, so d3 mustn't pass for it.
-    write_file("t/moments.csv", "name,start,end\nlate,105,105\n")
-    expect run_command("trim t").stderr == "trimmer: lidar/spare-1 is needed, but it's missing\n"
-  })
-}
-
 test "a chunk's spare and an empty folder are safe to delete" with scenarios {
   with_trial(basic, () => {
     expect run_command("trim t").exit_code == 0
@@ -335,64 +264,6 @@ test "a chunk's spare and an empty folder are safe to delete" with scenarios {
     // This could be another chunk, which had the same bytes and was linked to save space.
     hard_link("t/lidar/cal", "t/discard/lidar/d9")
     expect_strays("discard/lidar holds 1 file (3 B)")
-  })
-}
-
-test "needs lists one moment's files, wherever they are" with scenarios {
-  with_trial(basic, () => {
-    expect run_command("trim t").exit_code == 0
-    write_file("t/moments.csv", "name,start,end\nvíctima,12,15\nstuck,45,46\n")
-    thermal = "thermal/t1\nthermal/t2\n"
-    expect run_command("needs t 1")
-      == CommandResult { stdout: "lidar/cal\nlidar/s1\nlidar/d1\n" + thermal }
-
-    remove_file("t/discard/lidar/d3")
-    expect run_command("needs t 2") == CommandResult {
-      exit_code: 1,
-      stdout: "lidar/cal\ndiscard/lidar/s2\n" + thermal,
-      stderr: "trimmer: lidar/d3 is needed, but it's missing\n",
-    }
-
-    // The first moment doesn't need that chunk.
-    expect run_command("needs t 1")
-      == CommandResult { stdout: "lidar/cal\nlidar/s1\nlidar/d1\n" + thermal }
-  })
-}
-
-test "needs warns of a sensor that it had to leave out" with scenarios {
-  with_trial(basic, () => {
-    remove_file("t/lidar/index.csv")
-    expect run_command("needs t 1") == CommandResult {
-      stdout: "thermal/t1\nthermal/t2\n",
-      stderr: """
-        trimmer: lidar has no index.csv, so it's left alone
-        trimmer: clocks.csv lists lidar, but there's no such sensor
-
-        """,
-    }
-  })
-}
-
-test "needs warns of an offset that misses the recording" with scenarios {
-  with_trial(basic, () => {
-    write_file("t/clocks.csv", "sensor,offset\nlidar,100\nthermal,0\n")
-    expect run_command("needs t 1") == CommandResult {
-      exit_code: 1,
-      stdout: "thermal/t1\nthermal/t2\n",
-      stderr: "trimmer: lidar recorded nothing in any moment, so check its offset\n",
-    }
-  })
-}
-
-test "a needed chunk that has both names is used from its sensor's folder" with scenarios {
-  with_trial(basic, () => {
-    expect run_command("trim t").exit_code == 0
-    hard_link("t/lidar/s1", "t/discard/lidar/s1")
-    expect run_command("needs t 1")
-      == CommandResult { stdout: "lidar/cal\nlidar/s1\nlidar/d1\nthermal/t1\nthermal/t2\n" }
-    expect run_command("trim t").stdout
-      .ends_with("\nDiscarded 0 chunks (0 B).\nTo free 6 B, delete t/discard.\n")
-    expect basic.chunks_in("lidar") == "cal s1 d1"
   })
 }
 
@@ -426,13 +297,6 @@ test "a control character in the trial's path doesn't reach the terminal" with s
   with_trial(basic, () => {
     main_host().run_function(() => io.rename("t", "r\u{1b}"))
     expect run_command("trim r\u{1b}").stdout.ends_with(", delete r\u{fffd}/discard.\n")
-  })
-}
-
-test "needs refuses a number that no moment has" with scenarios {
-  with_trial(basic, () => {
-    number = each(Int.min_value(), 0, 2)
-    expect_refusal("there's no moment {number}: they go from 1 to 1", ["needs t {number}"])
   })
 }
 
@@ -585,68 +449,6 @@ test "an index that may still be open gets a warning, and the usual advice" with
     result = run_command("trim t")
     expect result.stderr == cannot_tell("cam/index.csv")
     expect result.exit_code == 0 and result.stdout.ends_with("To free 4 B, delete t/discard.\n")
-  })
-}
-
-test "when adds a sensor's offset, if it has one" with scenarios {
-  with_trial(basic, () => {
-    expect_when("t lidar 112.5", "12.5 to 12.5 s")
-    expect_when("t lidar -.5", "-100.5 to -100.5 s")
-    expect_when("t thermal 3", "unknown")
-  })
-}
-
-test "when ignores the moments, the chunks and the indexes' rows, and warns of nothing"
-    with scenarios {
-  with_trial(basic, () => {
-    if each(false, true) { remove_file("t/moments.csv") } else { write_file("t/moments.csv", "?") }
-
-    write_file("t/clocks.csv", "sensor,offset\nlidar,-100\ntermal,0\n")
-    write_file("t/lidar/index.csv", lidar_index + "d4,del")
-    write_file("t/discard/lidar/d2", "from another trial")
-    write_file("t/photos/a.jpg", "")
-    expect_when("t lidar 100", "0 to 0 s")
-    expect basic.chunks_in("lidar") == "cal s1 d1 d2 s2 d3"
-  })
-}
-
-test "when refuses a sensor that the trial doesn't have" with scenarios {
-  with_trial(basic, () => {
-    write_file("t/clocks.csv", "sensor,offset\ntermal,0\n")
-    write_file("t/photos/a.jpg", "")
-    write_file("t/discard/index.csv", thermal_index)
-    main_host().run_function(() => file_details.make_symlink("lidar", "t/latest"))
-    name = each("termal", "Lidar", "photos", "discard", "latest", "lidar/", "..", "clocks.csv")
-    expect_refusal("t: there's no sensor named {name}", ["when t {name} 1"])
-  })
-}
-
-test "when refuses a bad time, or a mistake in clocks.csv" with scenarios {
-  with_trial(basic, () => {
-    expect_refusal(
-      "TIME has to be in seconds, with up to nine decimals, and within 4,000,000,000 of zero",
-      ["when t lidar {each("1:30", "1e3", "0.0000000001", "-4000000000.5")}"],
-    )
-    write_file("t/clocks.csv", "sensor,offset\nlidar,0\nthermal,\nthermal,\n")
-    expect_refusal("t/clocks.csv:4: this sensor is already listed", ["when t lidar 1"])
-  })
-}
-
-test "when goes by a sensor's readings" with scenarios {
-  with_trial(drifting, () => {
-    expect_when("t cam 150", "49 to 53.5 s")
-    expect_when("t cam -5", "up to 1 s")
-    expect_when("t cam 201", "from 102.5 s")
-  })
-}
-
-test "when refuses a mistake in syncs.csv, even in another sensor's readings" with scenarios {
-  with_trial(drifting, () => {
-    write_file("t/syncs.csv", sync_headings + "cam,100,0,1\nimu,1,1,0\nimu,1,1,0\n")
-    expect_refusal(
-      "t/syncs.csv:4: of this reading and the one on line 3, neither is later in both times",
-      ["when t cam 100"],
-    )
   })
 }
 

@@ -1,0 +1,59 @@
+// The command `needs`.
+import server/scenarios { CommandResult, remove_file, run_command, write_file }
+import ./samples { basic, with_trial }
+import ./steps { expect_refusal }
+
+with scenarios
+
+test "needs lists one moment's files, wherever they are" {
+  with_trial(basic, () => {
+    expect run_command("trim t").exit_code == 0
+    write_file("t/moments.csv", "name,start,end\nvíctima,12,15\nstuck,45,46\n")
+    thermal = "thermal/t1\nthermal/t2\n"
+    expect run_command("needs t 1")
+      == CommandResult { stdout: "lidar/cal\nlidar/s1\nlidar/d1\n" + thermal }
+
+    remove_file("t/discard/lidar/d3")
+    expect run_command("needs t 2") == CommandResult {
+      exit_code: 1,
+      stdout: "lidar/cal\ndiscard/lidar/s2\n" + thermal,
+      stderr: "trimmer: lidar/d3 is needed, but it's missing\n",
+    }
+
+    // The first moment doesn't need that chunk.
+    expect run_command("needs t 1")
+      == CommandResult { stdout: "lidar/cal\nlidar/s1\nlidar/d1\n" + thermal }
+  })
+}
+
+test "needs warns of a sensor that it had to leave out" {
+  with_trial(basic, () => {
+    remove_file("t/lidar/index.csv")
+    expect run_command("needs t 1") == CommandResult {
+      stdout: "thermal/t1\nthermal/t2\n",
+      stderr: """
+        trimmer: lidar has no index.csv, so it's left alone
+        trimmer: clocks.csv lists lidar, but there's no such sensor
+
+        """,
+    }
+  })
+}
+
+test "needs warns of an offset that misses the recording" {
+  with_trial(basic, () => {
+    write_file("t/clocks.csv", "sensor,offset\nlidar,100\nthermal,0\n")
+    expect run_command("needs t 1") == CommandResult {
+      exit_code: 1,
+      stdout: "thermal/t1\nthermal/t2\n",
+      stderr: "trimmer: lidar recorded nothing in any moment, so check its offset\n",
+    }
+  })
+}
+
+test "needs refuses a number that no moment has" {
+  with_trial(basic, () => {
+    number = each(Int.min_value(), 0, 2)
+    expect_refusal("there's no moment {number}: they go from 1 to 1", ["needs t {number}"])
+  })
+}
