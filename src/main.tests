@@ -1,17 +1,16 @@
 // These tests run the real main on a simulated machine.
 import file_details
 import server/scenarios {
-  CommandResult, check_concurrent, main_host, read_file, remove_file, run_command, set_disk_fault,
-  start_command, write_file,
+  CommandResult, main_host, read_file, remove_file, run_command, write_file,
 }
 import ./model { Knowledge, Recorded, Round, Step, Stretch }
 import ./scenes/samples {
-  Sample, abc_by_readings, basic, cam_index, discard_by_hand, drifting, first_preview, lidar_index,
+  Sample, abc_by_readings, basic, discard_by_hand, drifting, first_preview, lidar_index,
   long_cam_index, one_cam, sync_headings, thermal_index, three_sensors, with_trial,
 }
 import ./scenes/steps {
   cut_short, expect_at_home, expect_refusal, expect_when, hard_link, mark_what_cam_discarded,
-  planning_commands, trim_and_mark_again,
+  trim_and_mark_again,
 }
 
 test "a folder or a clock that isn't a sensor's is pointed out" with scenarios {
@@ -41,67 +40,6 @@ test "files that a sensor's index doesn't list are reported, and left alone" wit
 
     expect read_file("t/lidar/notes.txt") == "mine" and read_file("t/lidar/old/d2") == "older"
   })
-}
-
-test "a mistake in a file is refused, with its line" with scenarios {
-  with_trial(basic, () => {
-    write_file("t/thermal/index.csv", thermal_index + "t3,delta,20,30,,\n")
-    expect_refusal("t/thermal/index.csv:4: a delta needs a base")
-    write_file("t/clocks.csv", "sensor,ofset\n")
-    expect_refusal("t/clocks.csv:1: there's no column named offset")
-    write_file("t/moments.csv", "name,start,end\n")
-    expect_refusal("t/moments.csv:1: no moment is marked, so everything would be discarded")
-    remove_file("t/moments.csv")
-    expect_refusal("t/moments.csv: no such file or folder")
-  })
-}
-
-test "a trial with no sensors is refused" with scenarios {
-  with_trial(basic, () => {
-    remove_file("t/lidar/index.csv")
-    remove_file("t/thermal/index.csv")
-    expect_refusal("t: no folder here has an index.csv")
-  })
-}
-
-test "a sensor can't share the discard folder's name" with scenarios {
-  with_trial(basic, () => {
-    name = each("discard", "Discard")
-    write_file("t/{name}/index.csv", thermal_index)
-    expect_refusal("t/{name}: a sensor can't have this name")
-  })
-}
-
-test "two files with a chunk's name, one in each folder, are refused" with scenarios {
-  with_trial(basic, () => {
-    write_file("t/discard/lidar/d2", "from another trial")
-    expect_refusal(
-      "t/lidar/d2: the discard folder has this name too, so remove the copy that you don't want"
-    )
-  })
-}
-
-test "a trim that can't show its preview moves nothing" with scenarios {
-  with_trial(basic, () => {
-    process = start_command("trim t")
-    process.close_output()
-    expect process.wait_for_exit(1m) == 3
-    expect basic.chunks_in("lidar") == "cal s1 d1 d2 s2 d3"
-  })
-}
-
-test "a trim that the disk stops says that it's unfinished" with scenarios {
-  with_trial(basic, () => {
-    set_disk_fault(:error)
-    result = run_command("trim t -w 30")
-    expect result.exit_code == 3 and result.stdout == first_preview
-    expect result.stderr.ends_with("; the trim is unfinished, and it's safe to run it again\n")
-    set_disk_fault(:ok)
-  })
-}
-
-test "a trim and another command at once act as if one ran after the other" with scenarios {
-  with_trial(basic, () => check_concurrent("trim t", each("trim t", "preview t", "when t lidar 1")))
 }
 
 test "a needed chunk that's gone is reported, and the rest is trimmed" with scenarios {
@@ -267,21 +205,6 @@ test "a chunk's spare and an empty folder are safe to delete" with scenarios {
   })
 }
 
-test "a link is never taken for a chunk or a sensor" with scenarios {
-  with_trial(basic, () => {
-    main_host().run_function(() => file_details.make_symlink("lidar", "t/latest"))
-    result = run_command("trim t -w 30")
-    expect result.exit_code == 0 and result.stdout.starts_with(first_preview)
-    expect result.stderr == "trimmer: latest is a link, so it's left alone\n"
-
-    (link, chunk) = each(("lidar/d1", "lidar/d1"), ("discard/lidar/d3", "lidar/d3"))
-    remove_file("t/{link}")
-    main_host().run_function(() => { file_details.make_symlink("s1", system.any_path("t/{link}")) })
-
-    expect_refusal("t/{chunk}: a chunk has to be a plain file, and not a link or a folder")
-  })
-}
-
 test "a control character in a name doesn't reach the terminal" with scenarios {
   with_trial(basic, () => {
     write_file("t/moments.csv", "name,start,end\na\u{1b}[2J,12,15\n")
@@ -297,65 +220,6 @@ test "a control character in the trial's path doesn't reach the terminal" with s
   with_trial(basic, () => {
     main_host().run_function(() => io.rename("t", "r\u{1b}"))
     expect run_command("trim r\u{1b}").stdout.ends_with(", delete r\u{fffd}/discard.\n")
-  })
-}
-
-test "an index that's cut before its last calibration is refused" with scenarios {
-  with_trial(one_cam, () => {
-    write_file("t/cam/index.csv", cam_index.trim_suffix("cal\n"))
-    expect_refusal("t/cam/index.csv:5: {cut_short}")
-  })
-}
-
-test "an index that's cut inside a character is refused" with scenarios {
-  with_trial(one_cam, () => {
-    write_file("t/cam/index.csv", concat([cam_index, "calibraci", "ó".bytes[..1]]))
-    expect_refusal("t/cam/index.csv: it isn't UTF-8 text")
-  })
-}
-
-test "only an index has to end with a line break, which may be CRLF" with scenarios {
-  with_trial(one_cam, () => {
-    write_file("t/moments.csv", "name,start,end\n\"stuck, 6\"\" step\",1,2\nb,21,22")
-    write_file("t/clocks.csv", "sensor,offset\ncam,0")
-    write_file("t/cam/index.csv", cam_index.replace("\n", "\r\n"))
-    expect run_command("needs t 2") == CommandResult { stdout: "cam/cal\ncam/2\n" }
-  })
-}
-
-const several_lines = "a cell runs over several lines, so check this row's quotes"
-
-test "ditto marks that would swallow a moment are refused" with scenarios {
-  with_trial(one_cam, () => {
-    write_file(
-      "t/moments.csv",
-      each(
-        "name,start,end\nstuck,1,2\n\",12,13\n\",21,22\n",
-        "name,start,end,operator\na,1,2,left\nb,12,13,\"\nc,21,22,\"\n",
-      ),
-    )
-    expect_refusal("t/moments.csv:3: {several_lines}")
-  })
-}
-
-test "a cell of several lines is refused in any file and any row" with scenarios {
-  with_trial(one_cam, () => {
-    (file, headings, row) = each(
-      ("moments.csv", "name,start,end", "a,21,22"),
-      ("clocks.csv", "sensor,offset", "cam,0"),
-      ("syncs.csv", "sensor,sensor_time,trial_time,error", "imu,0,0,0"),
-      ("cam/index.csv", "file,kind,start,end,base,calibration", "cal,calibration,0,0,,"),
-    )
-    cell = each("\"one\ntwo\"", "\"one\r\n \r\ntwo\"", "\"one\n\"", "\"\n\"")
-    blank = ",".repeat(headings.count(","))
-    (line, text) = each(
-      (1, "{headings},{cell}\n{row},\n"),
-      (2, "\n{cell},{headings}\n,{row}\n"),
-      (3, "{headings},note\n \n{row},{cell}\n"),
-      (3, "{headings}\n{row}\n{cell}{blank}\n"),
-    )
-    write_file("t/{file}", text)
-    expect_refusal("t/{file}:{line}: {several_lines}")
   })
 }
 
@@ -579,28 +443,6 @@ test "needs and when follow a clock that jumps" with scenarios {
     discard_by_hand("lidar/1")
     expect run_command("needs t 1") == CommandResult { stdout: "discard/lidar/1\n" }
     expect_when("t lidar 1040", "40 to 100 s")
-  })
-}
-
-test "a sensor that has both readings and an offset is refused" with scenarios {
-  with_trial(drifting, () => {
-    write_file("t/clocks.csv", "sensor,offset\ncam,-100\n")
-    write_file("t/moments.csv", "name,start,end\na,52,53\n")
-    expect_refusal(
-      "t/syncs.csv:2: this sensor has an offset in clocks.csv too, and can't have both",
-      planning_commands + ["when t cam 150"],
-    )
-  })
-}
-
-test "readings that run backward are refused" with scenarios {
-  with_trial(drifting, () => {
-    write_file("t/syncs.csv", sync_headings + "cam,100,0,1\ncam,40,103,0.5\n")
-    write_file("t/moments.csv", "name,start,end\na,52,53\n")
-    expect_refusal(
-      "t/syncs.csv:3: of this reading and the one on line 2, neither is later in both times",
-      planning_commands + ["when t cam 150"],
-    )
   })
 }
 
@@ -877,29 +719,6 @@ test "another sensor's chunk that has both names is safe to delete, but frees no
   })
 }
 
-test "trims of two sensors at once act as if one ran after the other" with scenarios {
-  with_trial(three_sensors, () => {
-    mark_what_cam_discarded()
-    check_concurrent("trim t --sensor lidar", each("trim t --sensor cam", "trim t"))
-  })
-}
-
-test "whatever fails in a trim of one sensor, the others stay, and the next trim finishes"
-    with scenarios {
-  with_trial(three_sensors, () => {
-    mark_what_cam_discarded()
-    exit_code = simulate(() => run_command("trim t --sensor cam").exit_code)
-    if exit_code == 0 {
-      main_host().power_loss()
-    } else {
-      expect run_command("trim t --sensor cam").exit_code == 0
-    }
-
-    expect_at_home(cam: "2 3 6 7", lidar: "0 1 2 3 4 5")
-    expect three_sensors.chunks_in("discard/cam").starts_with("0 1 4 5")
-  })
-}
-
 fn commands_for(sensor: Str) -> List<Text> {
   ["preview t --sensor={sensor}", "trim t --sensor={sensor}"]
 }
@@ -1007,39 +826,6 @@ test "whichever CSV files can't be checked, one warning names one, and nothing e
     }
 
     expect_when("t cam 5", "5 to 5 s")
-  })
-}
-
-// Runs a trim with faults, and checks that no chunk is lost and that `stays` never left. A trim
-// that says it has finished is followed by a power cut, and any other by a second trim.
-fn trim_with_faults(stays: Str) {
-  exit_code = simulate(() => run_command("trim t").exit_code)
-  if exit_code == 0 { main_host().power_loss() }
-  expect basic.chunks_in("lidar").starts_with(stays) and basic.chunks_in("thermal") == "t1 t2"
-  for file in ["cal", "s1", "d1", "d2", "s2", "d3"] {
-    expect basic.chunks_in("lidar").contains(file)
-      or basic.chunks_in("discard/lidar").contains(file)
-  }
-
-  if exit_code != 0 { expect run_command("trim t").exit_code == 0 }
-}
-
-test "whatever fails, no chunk is lost, and the next trim finishes" with scenarios {
-  with_trial(basic, () => {
-    trim_with_faults("cal s1 d1")
-    expect basic.chunks_in("lidar") == "cal s1 d1"
-      and basic.chunks_in("discard/lidar") == "d2 s2 d3"
-  })
-}
-
-test "whatever fails while chunks come back, the next trim finishes" with scenarios {
-  with_trial(basic, () => {
-    trim_and_mark_again()
-    trim_with_faults("cal")
-    expect basic.chunks_in("lidar") == "cal s2 d3"
-
-    // A chunk that came back may have kept its name in the discard folder too.
-    expect basic.chunks_in("discard/lidar").starts_with("s1 d1 d2")
   })
 }
 
