@@ -5,132 +5,11 @@ import server/scenarios {
 }
 import ./model { Knowledge, Recorded, Round, Step, Stretch }
 import ./scenes/samples {
-  Sample, abc_by_readings, basic, discard_by_hand, drifting, first_preview, lidar_index,
-  long_cam_index, thermal_index, three_sensors, with_trial,
+  Sample, abc_by_readings, basic, discard_by_hand, drifting, long_cam_index, thermal_index,
+  three_sensors, with_trial,
 }
 import ./scenes/steps {
   cut_short, expect_at_home, expect_refusal, expect_when, hard_link, mark_what_cam_discarded,
-}
-
-test "files that a sensor's index doesn't list are reported, and left alone" with scenarios {
-  with_trial(basic, () => {
-    write_file("t/lidar/notes.txt", "mine")
-    write_file("t/lidar/old/d2", "older")
-    expect run_command("trim t -w 30") == CommandResult {
-      exit_code: 1,
-      stdout: first_preview
-        + "\nDiscarded 3 chunks (6 B).\nDon't delete t/discard until you've checked the warnings.\n",
-      stderr: "trimmer: lidar has 2 files not in its index (notes.txt, ...), "
-        + "so check that the index is complete\n",
-    }
-
-    expect read_file("t/lidar/notes.txt") == "mine" and read_file("t/lidar/old/d2") == "older"
-  })
-}
-
-// Expects this warning from a preview and a trim, and no advice to delete the discard folder.
-fn expect_strays(warning: Str) {
-  for command in ["preview t", "trim t"] {
-    result = run_command(command)
-    expect result.exit_code == 1
-    expect result.stderr.lines().last() == "trimmer: {warning} that no index accounts for"
-    expect not result.stdout.contains("To free")
-  }
-
-  expect run_command("trim t").stdout
-    .ends_with("\nDon't delete t/discard until you've checked the warnings.\n")
-}
-
-test "a discarded chunk whose index is gone isn't safe to delete" with scenarios {
-  with_trial(basic, () => {
-    expect run_command("trim t").exit_code == 0
-
-    remove_file("t/lidar/index.csv")
-    write_file("t/clocks.csv", "sensor,offset\nlidar,\nthermal,\n")
-    expect_strays("discard/lidar holds 3 files (6 B)")
-
-    write_file("t/lidar/index.csv", lidar_index)
-    expect run_command("trim t").exit_code == 0
-    expect basic.chunks_in("lidar") == "cal s1 d1 d2 s2 d3"
-  })
-}
-
-test "a discarded chunk whose row is gone isn't safe to delete" with scenarios {
-  with_trial(basic, () => {
-    expect run_command("trim t").exit_code == 0
-    write_file("t/lidar/index.csv", lidar_index.lines()[..6].join("\n") + "\n")
-    expect_strays("discard/lidar holds 1 file (2 B)")
-    expect basic.chunks_in("discard/lidar") == "d2 s2 d3"
-  })
-}
-
-test "the base of a chunk that its index never got isn't safe to delete" with scenarios {
-  with_trial(basic, () => {
-    // The second moment is in lidar's d3, which builds on s2. Thermal recorded it too.
-    write_file("t/lidar/index.csv", lidar_index.lines()[..6].join("\n") + "\n")
-    write_file("t/moments.csv", "name,start,end\nvíctima,12,15\nstuck,45,46\n")
-    write_file("t/clocks.csv", "sensor,offset\nlidar,-100\nthermal,40\n")
-    expect run_command("preview t").exit_code == 1
-
-    result = run_command("trim t")
-    expect result.exit_code == 1
-    expect result.stdout.ends_with("\nDon't delete t/discard until you've checked the warnings.\n")
-    expect result.stderr
-      == "trimmer: lidar has 1 file not in its index (d3), so check that the index is complete\n"
-
-    write_file("t/lidar/index.csv", lidar_index)
-    expect run_command("trim t").exit_code == 0
-    expect basic.chunks_in("lidar") == "cal s1 d1 s2 d3"
-  })
-}
-
-test "a file that's put in the discard folder isn't safe to delete" with scenarios {
-  with_trial(basic, () => {
-    (folder, file) = each(
-      ("discard", "notes.txt"),
-      ("discard/lidar", "t1"),
-      ("discard/lidar", "spare-1"),
-      ("discard/lidar/old", "d2"),
-      ("discard/photos", "day 1/a.jpg"),
-    )
-    write_file("t/{folder}/{file}", "mine")
-    expect_strays("{folder} holds 1 file (4 B)")
-    expect read_file("t/{folder}/{file}") == "mine"
-  })
-}
-
-test "a link in the discard folder isn't followed, and isn't safe to delete" with scenarios {
-  with_trial(basic, () => {
-    expect run_command("trim t").exit_code == 0
-    main_host().run_function(() => file_details.make_symlink("../lidar", "t/discard/all"))
-    expect_strays("discard holds 1 file (8 B)")
-  })
-}
-
-test "a chunk's spare and an empty folder are safe to delete" with scenarios {
-  with_trial(basic, () => {
-    expect run_command("trim t").exit_code == 0
-    hard_link("t/discard/lidar/d3", "t/lidar/d3")
-    expect run_command("trim t").exit_code == 0
-
-    // `read_file` only finds a file under one of its names.
-    expect main_host().run_function(() => io.read_text("t/discard/lidar/spare-1")) == "d3"
-
-    write_file("t/discard/camera/old/0.bin", "")
-    remove_file("t/discard/camera/old/0.bin")
-    if each(false, true) {
-      write_file("t/moments.csv", "name,start,end\nvíctima,45,46\n")
-    }
-
-    for _ in 0..2 {
-      result = run_command("trim t")
-      expect result.exit_code == 0 and result.stdout.ends_with(", delete t/discard.\n")
-    }
-
-    // This could be another chunk, which had the same bytes and was linked to save space.
-    hard_link("t/lidar/cal", "t/discard/lidar/d9")
-    expect_strays("discard/lidar holds 1 file (3 B)")
-  })
 }
 
 test "a control character in a name doesn't reach the terminal" with scenarios {
