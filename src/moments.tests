@@ -26,6 +26,14 @@ test "a line of spaces is a blank row" {
     == [Mark { name: "a", window: Span { start: 1, end: 2 } }]
 }
 
+test "several headings may be blank, but no two can have the same name" {
+  expect parse("name,start,end,,\na,1,2,,\n").size == 1
+  expect parse("name,start,end,{each("x,x", "x, x", " , ")}\na,1,2,,\n") fails Mistake {
+    line: 1,
+    message: "two columns have the same name",
+  }
+}
+
 // What an operator might type as a name or a note. Only `whole` cells are valid by themselves.
 table Cell | text: Str           | is_whole: Bool {
   empty    | ""                  | true

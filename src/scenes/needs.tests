@@ -1,7 +1,7 @@
 // The command `needs`.
 import server/scenarios { CommandResult, remove_file, run_command, write_file }
-import ./samples { basic, with_trial }
-import ./steps { expect_refusal }
+import ./samples { Sample, basic, with_trial }
+import ./steps { expect_refusal, expect_when }
 
 with scenarios
 
@@ -23,6 +23,26 @@ test "needs lists one moment's files, wherever they are" {
     // The first moment doesn't need that chunk.
     expect run_command("needs t 1")
       == CommandResult { stdout: "lidar/cal\nlidar/s1\nlidar/d1\n" + thermal }
+  })
+}
+
+test "needs lists each calibration that a chain names, and no chunk a nanosecond away" {
+  index = """
+    file,kind,start,end,base,calibration
+    cal1,calibration,-50,-50,,
+    s1,snapshot,0,10,,cal1
+    d1,delta,10,20,s1,
+    cal2,calibration,21,21,,
+    d2,delta,22,30,s1,cal2
+    s2,snapshot,30.000000001,40,,cal2
+
+    """
+  sample = Sample { moments: "m,130,130\n", offsets: "cam,100\n", indexes: [("cam", index)] }
+  with_trial(sample, () => {
+    expect run_command("needs t 1")
+      == CommandResult { stdout: "cam/cal1\ncam/s1\ncam/cal2\ncam/d2\n" }
+    expect_refusal("there's no moment 2: they go from 1 to 1", ["needs t 2"])
+    expect_when("t cam -0.5", "99.5 to 99.5 s")
   })
 }
 

@@ -1,9 +1,8 @@
 // Previews and trims with `--sensor`.
-import file_details
 import io
 import server/scenarios { CommandResult, main_host, remove_file, run_command, write_file }
 import ./samples { basic, long_cam_index, three_sensors, with_trial }
-import ./steps { expect_at_home, expect_refusal, hard_link, mark_what_cam_discarded }
+import ./steps { expect_at_home, expect_refusal, hard_link, mark_what_cam_discarded, symbolic_link }
 
 with scenarios
 
@@ -191,7 +190,7 @@ test "a sensor that the trial doesn't have can't be chosen" {
     write_file("t/clocks.csv", "sensor,offset\ncam,0\ntermal,0\n")
     write_file("t/photos/a.jpg", "")
     write_file("t/discard/radar/0.bin", "")
-    main_host().run_function(() => file_details.make_symlink("lidar", "t/latest"))
+    symbolic_link("lidar", "t/latest")
     name = each("sonar", "", "Lidar", "lidar/", "termal", "photos", "discard", "radar", "latest")
     expect_refusal("t: there's no sensor named {name}", commands_for(name))
   })

@@ -1,11 +1,9 @@
 // The mistakes in a trial's files and folders that get it refused.
-import file_details
-import system
-import server/scenarios { CommandResult, main_host, remove_file, run_command, write_file }
+import server/scenarios { CommandResult, remove_file, run_command, write_file }
 import ./samples {
-  basic, cam_index, drifting, first_preview, one_cam, sync_headings, thermal_index, with_trial,
+  abc, basic, cam_index, drifting, first_preview, one_cam, sync_headings, thermal_index, with_trial,
 }
-import ./steps { cut_short, expect_refusal, planning_commands }
+import ./steps { cut_short, expect_refusal, planning_commands, symbolic_link }
 
 with scenarios
 
@@ -120,25 +118,25 @@ test "a sensor can't share the discard folder's name" {
 }
 
 test "two files with a chunk's name, one in each folder, are refused" {
-  with_trial(basic, () => {
-    write_file("t/discard/lidar/d2", "from another trial")
+  (sample, chunk) = each((basic, "lidar/d2"), (abc, "cam/c"))
+  with_trial(sample, () => {
+    write_file("t/discard/{chunk}", "from another trial\n")
     expect_refusal(
-      "t/lidar/d2: the discard folder has this name too, so remove the copy that you don't want"
+      "t/{chunk}: the discard folder has this name too, so remove the copy that you don't want"
     )
   })
 }
 
 test "a link is never taken for a chunk or a sensor" {
   with_trial(basic, () => {
-    main_host().run_function(() => file_details.make_symlink("lidar", "t/latest"))
+    symbolic_link("lidar", "t/latest")
     result = run_command("trim t -w 30")
     expect result.exit_code == 0 and result.stdout.starts_with(first_preview)
     expect result.stderr == "trimmer: latest is a link, so it's left alone\n"
 
     (link, chunk) = each(("lidar/d1", "lidar/d1"), ("discard/lidar/d3", "lidar/d3"))
     remove_file("t/{link}")
-    main_host().run_function(() => { file_details.make_symlink("s1", system.any_path("t/{link}")) })
-
+    symbolic_link("s1", "t/{link}")
     expect_refusal("t/{chunk}: a chunk has to be a plain file, and not a link or a folder")
   })
 }

@@ -1,5 +1,6 @@
 // The steps that scenes about several subjects take.
 import file_details
+import system
 import server/scenarios { CommandResult, main_host, run_command, write_file }
 import ./samples { discard_by_hand, three_sensors }
 
@@ -25,6 +26,10 @@ pub fn expect_when(operands: Str, answer: Str) {
 // Gives a file a second name, as a move that's cut short can.
 pub fn hard_link(from: Path, at: Path) {
   main_host().run_function(() => file_details.make_hard_link(from, at))
+}
+
+pub fn symbolic_link(target: Path, at: Str) {
+  main_host().run_function(() => file_details.make_symlink(target, system.any_path(at)))
 }
 
 // Trims `basic`, and then moves its moment from lidar's d1 to d3.

@@ -1,11 +1,10 @@
 // Files that no index lists, in a sensor's folder or the discard folder.
-import file_details
 import io
 import server/scenarios {
   CommandResult, main_host, read_file, remove_file, run_command, write_file,
 }
-import ./samples { basic, first_preview, lidar_index, with_trial }
-import ./steps { hard_link }
+import ./samples { Sample, abc, basic, first_preview, lidar_index, with_trial }
+import ./steps { expect_when, hard_link, symbolic_link }
 
 with scenarios
 
@@ -22,6 +21,45 @@ test "files that a sensor's index doesn't list are reported, and left alone" {
     }
 
     expect read_file("t/lidar/notes.txt") == "mine" and read_file("t/lidar/old/d2") == "older"
+  })
+}
+
+test "an unlisted file doesn't stop a trim, and when doesn't report it" {
+  thermal = "file,kind,start,end,base,calibration\na,snapshot,500,530,,\n"
+  with_trial(Sample { ..abc, indexes: abc.indexes + [("thermal", thermal)] }, () => {
+    write_file("t/cam/notes.txt", "x\n")
+    expect run_command("trim t -w 30") == CommandResult {
+      exit_code: 1,
+      stdout: """
+        Moment  Window      Needs
+        1 m     12 to 13 s  2 chunks (4 B)
+
+                  0 s                       30 s
+        Moments  |            1                 |
+        cam      |..........##########..........|
+        thermal  all kept, since its clock offset is unknown
+        # in a moment  + needed to read those  . not needed  ! needed, but missing
+
+        Sensor   Kept stretches
+        cam      10 to 20 s
+        thermal  all
+
+        Sensor    Offset  Keep            Discard
+        cam          0 s  1 chunk (2 B)   2 chunks (4 B)
+        thermal  unknown  1 chunk (2 B)   0 chunks (0 B)
+        Total             2 chunks (4 B)  2 chunks (4 B)
+
+        Discarded 2 chunks (4 B).
+        Don't delete t/discard until you've checked the warnings.
+
+        """,
+      stderr: "trimmer: cam has 1 file not in its index (notes.txt), "
+        + "so check that the index is complete\n",
+    }
+
+    expect abc.chunks_in("cam") == "b" and abc.chunks_in("discard/cam") == "a c"
+    expect read_file("t/cam/notes.txt") == "x\n"
+    expect_when("t thermal 510", "unknown")
   })
 }
 
@@ -96,10 +134,21 @@ test "a file that's put in the discard folder isn't safe to delete" {
   })
 }
 
+test "needs warns of a discarded file whose sensor is gone" {
+  with_trial(abc, () => {
+    write_file("t/discard/radar/a", "x\n")
+    expect run_command("needs t 1") == CommandResult {
+      exit_code: 1,
+      stdout: "cam/b\n",
+      stderr: "trimmer: discard/radar holds 1 file (2 B) that no index accounts for\n",
+    }
+  })
+}
+
 test "a link in the discard folder isn't followed, and isn't safe to delete" {
   with_trial(basic, () => {
     expect run_command("trim t").exit_code == 0
-    main_host().run_function(() => file_details.make_symlink("../lidar", "t/discard/all"))
+    symbolic_link("../lidar", "t/discard/all")
     expect_strays("discard holds 1 file (8 B)")
   })
 }

@@ -6,9 +6,10 @@ import server/scenarios {
   CommandResult, main_host, read_file, remove_file, run_command, write_file,
 }
 import ./samples {
-  abc_by_readings, basic, first_preview, one_cam, sync_headings, three_sensors, with_trial,
+  Sample, abc, abc_by_readings, basic, discard_by_hand, first_preview, one_cam, sync_headings,
+  three_sensors, with_trial,
 }
-import ./steps { expect_when, trim_and_mark_again }
+import ./steps { expect_when, symbolic_link, trim_and_mark_again }
 
 with scenarios
 
@@ -22,6 +23,13 @@ test "a folder or a clock that isn't a sensor's is pointed out" {
       "trimmer: photos has no index.csv, so it's left alone",
       "trimmer: clocks.csv lists termal, but there's no such sensor",
     ]
+  })
+}
+
+test "a folder that's named like the discard folder, and has no index, gets no warning" {
+  with_trial(abc, () => {
+    write_file("t/Discard/a.jpg", "")
+    expect run_command("needs t 1") == CommandResult { stdout: "cam/b\n" }
   })
 }
 
@@ -133,7 +141,7 @@ test "a mistyped sensor in syncs.csv holds back the advice to delete" {
 test "a reading for anything but a sensor gets exit code 1 from every command that plans" {
   with_trial(three_sensors, () => {
     write_file("t/photos/a.jpg", "")
-    main_host().run_function(() => file_details.make_symlink("lidar", "t/latest"))
+    symbolic_link("lidar", "t/latest")
     name = each("sonar", "Lidar", "lidar/", "photos", "discard", "latest", "clocks.csv")
     write_file("t/syncs.csv", sync_headings + "lidar,1000,0,0\n{name},1030,31,0\nlidar,1060,60,0\n")
     for command in [
@@ -172,6 +180,50 @@ test "a needed chunk that's gone is reported, and the rest is trimmed" {
     }
 
     expect basic.chunks_in("lidar") == "cal d3"
+  })
+}
+
+test "a preview names each gap in a moment, and draws the chunk that's missing" {
+  cam = """
+    file,kind,start,end,base,calibration
+    a,snapshot,0,10,,
+    b,delta,10,20,a,
+    c,snapshot,20,30,,
+
+    """
+  sample = Sample {
+    moments: "m,12,13\nn,22,23\n",
+    offsets: "cam,0\nimu,20\n",
+    indexes: [("cam", cam), ("imu", "file,kind,start,end,base,calibration\na,snapshot,0,10,,\n")],
+  }
+
+  with_trial(sample, () => {
+    remove_file("t/cam/a")
+    expect run_command("preview t -w 30") == CommandResult {
+      exit_code: 1,
+      stdout: """
+        Moment  Window      Needs
+        1 m     12 to 13 s  2 chunks (2 B)  cam is missing 1 chunk, imu recorded nothing
+        2 n     22 to 23 s  2 chunks (4 B)
+
+                  0 s                       30 s
+        Moments  |            1         2       |
+        cam      |!!!!!!!!!!####################|
+        imu      |                    ##########|
+        # in a moment  + needed to read those  . not needed  ! needed, but missing
+
+        Sensor  Kept stretches
+        cam     10 to 30 s
+        imu     20 to 30 s
+
+        Sensor  Offset  Keep            Discard
+        cam        0 s  2 chunks (4 B)  0 chunks (0 B)
+        imu       20 s  1 chunk (2 B)   0 chunks (0 B)
+        Total           3 chunks (6 B)  0 chunks (0 B)
+
+        """,
+      stderr: "trimmer: cam/a is needed, but it's missing\n",
+    }
   })
 }
 
@@ -283,5 +335,42 @@ test "a trim that has doubts doesn't say to delete the discard folder" {
     expect result.stdout.ends_with(
       "Discarded 6 chunks (13 B).\nDon't delete t/discard until you've checked the warnings.\n"
     )
+  })
+}
+
+test "every kind of warning at once comes in a fixed order" {
+  with_trial(three_sensors, () => {
+    write_file("t/moments.csv", "name,start,end\nvictim,32,35\ntypo,1200,1300\n")
+    write_file("t/clocks.csv", "sensor,offset\nsonar,0\ncam,0\nthermal,0\n")
+    write_file("t/syncs.csv", sync_headings + "radar,0,0,0\nlidar,1000,100,0\nlidar,1060,160,0\n")
+    write_file("t/archive/a.jpg", "")
+    symbolic_link("lidar", "t/latest")
+    write_file("t/discard/notes.txt", "mine")
+    write_file("t/discard/lidar/9.bin", "x\n")
+    write_file("t/cam/notes.txt", "mine")
+    remove_file("t/cam/3.bin")
+    write_file("t/cam/2.bin", "")
+    discard_by_hand("cam/2.bin")
+    run_as_owner_of(["t/thermal/index.csv"])
+
+    result = run_command("{each("preview", "trim")} t --sensor lidar")
+    expect result.exit_code == 1
+    expect result.stderr.lines().map(line => Text(line.trim_prefix("trimmer: "))) == [
+      "archive has no index.csv, so it's left alone",
+      "latest is a link, so it's left alone",
+      "can't tell whether lidar/index.csv is still being written, so check that the recording has ended",
+      "clocks.csv lists sonar, but there's no such sensor",
+      "syncs.csv lists radar, but there's no such sensor",
+      "discard/lidar holds 1 file (2 B) that no index accounts for",
+      "discard holds 1 file (4 B) that no index accounts for",
+      "cam has 1 file not in its index (notes.txt), so check that the index is complete",
+      "discard/cam holds 1 chunk to keep, so trim cam before you delete it",
+      "cam/2.bin is needed, but it's empty",
+      "cam/3.bin is needed, but it's missing",
+      "lidar recorded nothing in any moment, so check its offset",
+      "no moment lies between lidar's readings, so check them",
+      "thermal recorded nothing in any moment, so check its offset",
+      "no sensor is known to have recorded moment 2, so check its times",
+    ]
   })
 }

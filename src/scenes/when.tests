@@ -1,8 +1,7 @@
 // The command `when`.
-import file_details
-import server/scenarios { main_host, remove_file, write_file }
+import server/scenarios { remove_file, write_file }
 import ./samples { basic, drifting, lidar_index, sync_headings, thermal_index, with_trial }
-import ./steps { expect_refusal, expect_when }
+import ./steps { expect_refusal, expect_when, symbolic_link }
 
 with scenarios
 
@@ -40,7 +39,7 @@ test "when refuses a sensor that the trial doesn't have" {
     write_file("t/clocks.csv", "sensor,offset\ntermal,0\n")
     write_file("t/photos/a.jpg", "")
     write_file("t/discard/index.csv", thermal_index)
-    main_host().run_function(() => file_details.make_symlink("lidar", "t/latest"))
+    symbolic_link("lidar", "t/latest")
     name = each("termal", "Lidar", "photos", "discard", "latest", "lidar/", "..", "clocks.csv")
     expect_refusal("t: there's no sensor named {name}", ["when t {name} 1"])
   })
