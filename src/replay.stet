@@ -1,51 +1,19 @@
 // Finds what each moment needs for its replay, and what stands in the way.
 import printf
 import ./clock { Span }
-import ./retention { Fate }
 import ./sensor { Sensor, Tally, tally }
 import ./syncs
 import ./trial { Trial, absentee_warning, discard_folder }
-
-// Returns what the sensor would keep if this were the only window.
-fn fates_for(sensor: Sensor, window: Span) -> List<Fate> {
-  retention.decide(sensor.index, sensor.timing, sensor.spans, [window])
-}
 
 // Returns the positions of the chunks that a replay of the window reads, each after those it needs.
 // If the sensor's clock is unknown, that could be any of them.
 fn needed_chunks(sensor: Sensor, window: Span) -> List<Size> {
   var needed = List<Size>()
-  for at, fate in fates_for(sensor, window) {
+  for at, fate in sensor.fates_for(window) {
     if fate.is_kept() { needed.push(at) }
   }
 
   needed
-}
-
-// Whether the sensor is known to have recorded nothing in the window. A calibration doesn't count.
-fn is_silent(sensor: Sensor, window: Span) -> Bool {
-  if sensor.timing is :unknown { return false }
-  for at, span in sensor.spans {
-    if span.touches(window) and sensor.index.chunks[at].kind != :calibration { return false }
-  }
-
-  true
-}
-
-// Whether the sensor shows that the window was recorded. An open end isn't enough, since it touches
-// any window on its side, however mistyped.
-fn vouches_for(sensor: Sensor, window: Span) -> Bool {
-  if sensor.timing is :unknown { return false }
-  :readings(drift) = sensor.timing else return not is_silent(sensor, window)
-  for at, span in sensor.spans {
-    if not span.touches(window) { continue }
-    chunk = sensor.index.chunks[at]
-    if chunk.kind != :calibration and drift.likely_touches(chunk.start, chunk.end, window) {
-      return true
-    }
-  }
-
-  false
 }
 
 // `gaps` has a phrase for each sensor that can't be replayed in full.
@@ -65,7 +33,7 @@ pub fn assess(sensors: [Sensor], window: Span) -> Replay {
       gaps.push("{sensor.name} is missing {missing.with_noun("chunk", "chunks")}")
     }
 
-    if is_silent(sensor, window) { gaps.push("{sensor.name} recorded nothing") }
+    if sensor.is_silent_in(window) { gaps.push("{sensor.name} recorded nothing") }
   }
 
   Replay { needs, gaps }
@@ -123,7 +91,7 @@ pub fn doubts(trial: Trial, only: Size? = none) -> List<Text> {
       found.push(stranded_chunks(sensor))
     }
 
-    fates = if only is some(at) { fates_for(sensor, trial.windows[at]) } else { sensor.fates }
+    fates = if only is some(at) { sensor.fates_for(trial.windows[at]) } else { sensor.fates }
     for at, chunk in sensor.index.chunks {
       if not fates[at].is_kept() { continue }
       if sensor.stored[at].place == :nowhere {
@@ -134,7 +102,7 @@ pub fn doubts(trial: Trial, only: Size? = none) -> List<Text> {
     }
 
     if not sensor.index.chunks.is_empty()
-        and trial.windows.all(window => is_silent(sensor, window)) {
+        and trial.windows.all(window => sensor.is_silent_in(window)) {
       found.push("{sensor.name} recorded nothing in any moment, so check its offset")
     }
 
@@ -147,7 +115,7 @@ pub fn doubts(trial: Trial, only: Size? = none) -> List<Text> {
   if trial.sensors.all(sensor => sensor.timing is :unknown) { return found }
   for at, window in trial.windows {
     if only is some(chosen) and chosen != at { continue }
-    if not trial.sensors.any(sensor => vouches_for(sensor, window)) {
+    if not trial.sensors.any(sensor => sensor.vouches_for(window)) {
       found.push("no sensor is known to have recorded moment {at + 1}, so check its times")
     }
   }

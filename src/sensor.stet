@@ -1,6 +1,6 @@
 // One sensor of a trial: its chunks, where each one is now, and where it should be.
 import ./clock { Bounds, Span }
-import ./index { Index }
+import ./index { Chunk, Index }
 import ./retention { Fate }
 import ./timing { Timing }
 
@@ -50,6 +50,38 @@ pub fn Sensor.new(
 
 pub fn Sensor.is_planned_for(self, windows: [Span]) -> Bool {
   @fates == retention.decide(@index, @timing, @spans, windows)
+}
+
+// Returns what the sensor would keep if this were the only window.
+pub fn Sensor.fates_for(self, window: Span) -> List<Fate> {
+  retention.decide(@index, @timing, @spans, [window])
+}
+
+// Whether a snapshot or a delta that may have been recorded in the window passes the test.
+fn Sensor.has_recording(self, window: Span, counts: fn(Chunk) -> Bool) -> Bool {
+  for at, span in @spans {
+    if not span.touches(window) { continue }
+    chunk = @index.chunks[at]
+    if chunk.kind != :calibration and counts(chunk) { return true }
+  }
+
+  false
+}
+
+// Whether the sensor is known to have recorded nothing in the window.
+pub fn Sensor.is_silent_in(self, window: Span) -> Bool {
+  @timing is not :unknown and not @has_recording(window, _ => true)
+}
+
+// Whether the sensor shows that the window was recorded. An open end isn't enough, since it touches
+// any window on its side, however mistyped.
+pub fn Sensor.vouches_for(self, window: Span) -> Bool {
+  match @timing {
+    :unknown => false
+    :offset(_) => @has_recording(window, _ => true)
+    :readings(drift) =>
+      @has_recording(window, chunk => drift.likely_touches(chunk.start, chunk.end, window))
+  }
 }
 
 // What a trim does about a chunk.
