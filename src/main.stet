@@ -3,11 +3,13 @@ import io
 import printf
 import system
 import ./clock
+import ./doubts
 import ./mover
 import ./replay
 import ./report
 import ./timeline { Width }
 import ./trial { Trial, Unusable }
+import ./warnings { Doubt, Notice }
 
 // No file is ever deleted, written to or replaced.
 claim never uses files except [
@@ -57,23 +59,23 @@ fn or_refuse<T: Owned>(reading: fn() -> T fails Unusable | io.Error) -> T {
 
 fn load(root: io.Folder, chosen: Str?) -> Trial { or_refuse(() => trial.load(root, chosen)) }
 
-fn point_out_oddities(loaded: Trial) {
-  claim every oddity in loaded.oddities {
-    any say(message) returned _ { message == oddity }
+fn give_notices(loaded: Trial) {
+  claim every notice in loaded.notices {
+    any say(message) returned _ { message == notice.message() }
   }
 
-  for oddity in loaded.oddities { say(oddity) }
+  for notice in loaded.notices { say(notice.message()) }
 }
 
 fn show(loaded: Trial, width: Width) {
   print(report.preview(loaded, width))
-  point_out_oddities(loaded)
+  give_notices(loaded)
 }
 
 // Prints each doubt, and returns the exit code.
-fn raise(doubts: [Text]) -> u8 {
-  for doubt in doubts { say(doubt) }
-  if doubts.is_empty() { 0 } else { 1 }
+fn raise(found: [Doubt]) -> u8 {
+  for doubt in found { say(doubt.message()) }
+  if found.is_empty() { 0 } else { 1 }
 }
 
 // Waits for any trim to finish, and reads the trial.
@@ -89,7 +91,7 @@ fn preview(path: Path, view: View) -> u8 {
 
   loaded = inspect(path, root => trial.load(root, view.sensor))
   show(loaded, view.width)
-  raise(replay.doubts(loaded))
+  raise(doubts.find(loaded))
 }
 
 fn list_needs(path: Path, number: Int) -> u8 {
@@ -102,8 +104,8 @@ fn list_needs(path: Path, number: Int) -> u8 {
 
   paths = replay.paths(loaded.sensors, loaded.marks[number - 1].window)
   print(paths.map(file => "{printf.replace_control_chars(file)}\n").join(""))
-  point_out_oddities(loaded)
-  raise(replay.doubts(loaded, only: number - 1))
+  give_notices(loaded)
+  raise(doubts.find(loaded, only: number - 1))
 }
 
 fn say_when(path: Path, sensor: Str, text: Str) -> u8 {
@@ -121,7 +123,7 @@ fn say_when(path: Path, sensor: Str, text: Str) -> u8 {
 // Whether a warning has named a file that the system couldn't tell about.
 spec fn has_warned_of_unchecked() -> Bool {
   any io.Folder.is_open_for_writing(_, file) returned answer {
-    answer is none and any say(message) returned _ { message == trial.unchecked_warning(file) }
+    answer is none and any say(message) returned _ { message == Notice.unchecked(file).message() }
   }
 }
 
@@ -161,9 +163,9 @@ fn trim(path: Path, view: View) -> u8 {
     fail Failure.unfinished("{e.unquoted()}; the trim is unfinished, and it's safe to run it again")
   }
 
-  doubts = replay.doubts(loaded)
-  print("\n" + report.outcome(loaded, root.name_of(trial.discard_folder), not doubts.is_empty()))
-  raise(doubts)
+  found = doubts.find(loaded)
+  print("\n" + report.outcome(loaded, root.name_of(trial.discard_folder), found))
+  raise(found)
 }
 
 fn run(command: Command) -> u8 {

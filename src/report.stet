@@ -7,6 +7,7 @@ import ./replay
 import ./sensor { Sensor, Tally, tally }
 import ./timeline { Width }
 import ./trial { Trial }
+import ./warnings { Doubt }
 
 fn amount(total: Tally) -> Text {
   "{total.chunks.with_noun("chunk", "chunks")} ({printf.format_size(total.bytes, :decimal)})"
@@ -85,20 +86,21 @@ pub fn preview(trial: Trial, width: Width) -> Text {
 }
 
 // Says what a trim has done. Moving a file frees no space, so it also says how to do that.
-pub fn outcome(trial: Trial, discard_path: Str, has_doubts: Bool) -> Text {
+pub fn outcome(trial: Trial, discard_path: Str, doubts: [Doubt]) -> Text {
   moved = tally(trial.sensors_to_trim(), :discard)
   earlier = tally(trial.sensors, :leave_discarded)
   returned = tally(trial.sensors_to_trim(), :bring_back)
   var text = "Discarded {amount(moved)}.\n"
   if returned.chunks > 0 { text += "Brought back {amount(returned)}.\n" }
 
-  stranded = tally(trial.sensors, :bring_back).chunks - returned.chunks
-  if moved.chunks + earlier.chunks + stranded == 0 and trial.strays.by_folder.is_empty() {
+  // There's no advice about a discard folder that holds nothing.
+  if moved.chunks + earlier.chunks == 0
+      and not doubts.any(doubt => doubt is :strays(_, _) | :stranded(_, _)) {
     return text
   }
 
   folder = printf.replace_control_chars(discard_path)
-  if has_doubts {
+  if not doubts.is_empty() {
     return text + "Don't delete {folder} until you've checked the warnings.\n"
   }
 

@@ -2,6 +2,7 @@
 // needs such a file, so the folder isn't safe to delete while it has one.
 import io
 import ./index { Index }
+import ./warnings { Doubt }
 
 // A chunk that the discard folder already has is moved there under this name and a number.
 pub const spare_prefix = "spare-"
@@ -30,6 +31,12 @@ pub fn Strays.add(edit self, root: io.Folder, folder: Str, name: Str, stat: io.S
   for entry in root.walk(inner, _ => true) {
     if entry.stat.kind != :folder { @add_file(inner, entry.stat) }
   }
+}
+
+pub fn Strays.doubts(self) -> List<Doubt> {
+  claim result.is_empty() == @by_folder.is_empty()
+
+  @by_folder.map((folder, amount) => Doubt.strays(folder, amount))
 }
 
 // Returns what's in a sensor's part of the discard folder, apart from its chunks and their spares.

@@ -9,6 +9,7 @@ import ./sheet { Mistake }
 import ./strays { Contents, Strays, unaccounted }
 import ./syncs { Syncs }
 import ./timing { Clocks, Timing }
+import ./warnings { Doubt, Notice }
 
 pub const discard_folder = "discard"
 
@@ -16,9 +17,8 @@ pub type Trial {
   pub readonly marks: List<Mark>,
   pub readonly windows: List<Span>,
   pub readonly sensors: List<Sensor>,
-  pub readonly oddities: List<Text>,  // The warnings that don't change the exit code.
-  pub readonly strays: Strays,
-  pub readonly misnamed: List<Text>,  // The names in syncs.csv that aren't a sensor's.
+  pub readonly notices: List<Notice>,
+  pub readonly loading_doubts: List<Doubt>,  // `doubts.find` adds those about the plan.
   pub readonly chosen: Text?,  // The name of the one sensor to trim, or none to trim them all.
 }
   claim @windows == @marks.map(mark => mark.window)
@@ -35,10 +35,10 @@ pub fn Trial.sensors_to_trim(self) -> [Sensor] {
   @sensors[at..at + 1]
 }
 
-// Whether every kept chunk was found, isn't empty and won't be left in the discard folder, no stray
-// or unlisted file was found, and each reading is a sensor's.
+// Whether every kept chunk was found, isn't empty and won't be left in the discard folder, no
+// unlisted file was found, and loading raised no doubt.
 pub spec fn Trial.is_accounted_for(self) -> Bool {
-  @strays.by_folder.is_empty() and @misnamed.is_empty() and every sensor in @sensors {
+  @loading_doubts.is_empty() and every sensor in @sensors {
     sensor.unlisted.is_empty() and every at, fate in sensor.fates {
       fate == :unneeded
         or (sensor.stored[at].place != :nowhere
@@ -57,10 +57,6 @@ fn unusable(root: io.Folder, path: Str, reason: Str) -> Unusable {
 
 fn no_such_sensor(root: io.Folder, name: Str) -> Unusable {
   unusable(root, "", "there's no sensor named {name}")
-}
-
-pub fn unchecked_warning(path: Str) -> Text {
-  "can't tell whether {path} is still being written, so check that the recording has ended"
 }
 
 // Sets `unchecked` to the path if the system can't tell whether the file is open for writing.
@@ -166,10 +162,15 @@ pub fn load(root: io.Folder, chosen: Str? = none) -> Trial uses files.read {
     }
   }
 
+  // Nor is one whose discard folder was found to hold strays.
+  claim if succeeds and result.is_accounted_for() {
+    any Strays.doubts(found) returned _ { found.by_folder.is_empty() }
+  }
+
   // If a CSV file may still be being written, a warning names one such file.
   claim if succeeds {
     were_all_closed() or any io.Folder.is_open_for_writing(_, file) returned answer {
-      answer is none and result.oddities.has(unchecked_warning(file))
+      answer is none and result.notices.has(:unchecked(file))
     }
   }
 
@@ -190,8 +191,8 @@ pub fn load(root: io.Folder, chosen: Str? = none) -> Trial uses files.read {
   clocks = read_clocks(root, edit unchecked)
   windows = marks.map(mark => mark.window)
 
-  var sensors = List<Sensor>(), oddities = List<Text>(), strays = Strays()
-  for name in sensor_names(root, edit oddities) {
+  var sensors = List<Sensor>(), notices = List<Notice>(), strays = Strays()
+  for name in sensor_names(root, edit notices) {
     // The prover can find this by itself, but only by a long search.
     invariant every sensor in sensors {
       if sensor.unlisted.is_empty() { is_fully_indexed(sensor) }
@@ -206,12 +207,10 @@ pub fn load(root: io.Folder, chosen: Str? = none) -> Trial uses files.read {
     sensors.push(load_sensor(root, name, clocks.of(name), windows, edit strays, edit unchecked))
   }
 
-  if unchecked is some(path) { oddities.push(unchecked_warning(path)) }
+  if unchecked is some(path) { notices.push(:unchecked(path)) }
 
-  // A mistyped name in clocks.csv only keeps more, but one in syncs.csv can keep less.
-  misnamed = absentees(clocks.syncs.sensors(), sensors)
   for name in absentees(clocks.offsets.sensors(), sensors) {
-    oddities.push(absentee_warning(offsets.file_name, name))
+    notices.push(:offset_without_sensor(name))
   }
 
   // The discard folder may still have the chunks of a sensor that's gone, or has lost its index.
@@ -225,15 +224,13 @@ pub fn load(root: io.Folder, chosen: Str? = none) -> Trial uses files.read {
     fail no_such_sensor(root, name)
   }
 
-  Trial { marks, windows, sensors, oddities, strays, misnamed, chosen }
+  misnamed = absentees(clocks.syncs.sensors(), sensors)
+  loading_doubts = misnamed.map(name => Doubt.readings_without_sensor(name)) + strays.doubts()
+  Trial { marks, windows, sensors, notices, loading_doubts, chosen }
 }
 
 fn absentees(names: [Text], sensors: [Sensor]) -> List<Text> {
   names.filter(name => not sensors.any(sensor => sensor.name == name))
-}
-
-pub fn absentee_warning(file: Str, name: Str) -> Text {
-  "{file} lists {name}, but there's no such sensor"
 }
 
 // Reads what's known of one sensor's clock. The rest of the trial needn't be ready.
@@ -280,10 +277,10 @@ fn has_sensor(root: io.Folder, name: Str) -> Bool {
 }
 
 // Each folder that has an index is a sensor's.
-fn sensor_names(root: io.Folder, edit oddities: List<Text>) -> List<Text> {
+fn sensor_names(root: io.Folder, edit notices: List<Notice>) -> List<Text> {
   var names = List<Text>()
   for entry in root.list() {
-    if entry.stat.kind == :link { oddities.push("{entry.name} is a link, so it's left alone") }
+    if entry.stat.kind == :link { notices.push(:link(entry.name)) }
     if entry.stat.kind != :folder { continue }
 
     has_index = root.exists("{entry.name}/{index.file_name}")
@@ -296,7 +293,7 @@ fn sensor_names(root: io.Folder, edit oddities: List<Text>) -> List<Text> {
     } else if has_index {
       names.push(entry.name)
     } else {
-      oddities.push("{entry.name} has no {index.file_name}, so it's left alone")
+      notices.push(:no_index(entry.name))
     }
   }
 
@@ -334,8 +331,8 @@ fn load_sensor(
   }
 
   stored = listed.chunks.map(chunk => {
-    locate(present.get(chunk.file), discarded.get(chunk.file)) catch doubt {
-      fail unusable(root, "{name}/{chunk.file}", doubt.message)
+    locate(present.get(chunk.file), discarded.get(chunk.file)) catch refusal {
+      fail unusable(root, "{name}/{chunk.file}", refusal.message)
     }
   })
 
@@ -364,16 +361,16 @@ fn list_files(root: io.Folder, path: Str) -> Contents {
   Map.of(entries, entry => (entry.name, entry.stat))
 }
 
-table Doubt  | message: Str {
-  name_clash | "the discard folder has this name too, so remove the copy that you don't want"
+table Refusal | message: Str {
+  name_clash  | "the discard folder has this name too, so remove the copy that you don't want"
   // A link could lead to another chunk, which the index wouldn't show to be needed.
-  not_a_file | "a chunk has to be a plain file, and not a link or a folder"
+  not_a_file  | "a chunk has to be a plain file, and not a link or a folder"
 }
 
 fn locate(present: io.Stat?, discarded: io.Stat?) -> Stored {
   stat = (present else discarded) else return Stored { place: :nowhere, bytes: 0 }
-  if stat.kind != :file { fail Doubt.not_a_file }
+  if stat.kind != :file { fail Refusal.not_a_file }
   other = discarded else return Stored { place: :sensor_folder, bytes: stat.size }
-  if not stat.is_same_file(other) { fail Doubt.name_clash }
+  if not stat.is_same_file(other) { fail Refusal.name_clash }
   Stored { place: if present is none { :discard_folder } else { :both_folders }, bytes: stat.size }
 }
