@@ -4,11 +4,13 @@ import printf
 import system
 import ./clock
 import ./doubts
+import ./layout
 import ./mover
 import ./replay
 import ./report
 import ./timeline { Width }
-import ./trial { Trial, Unusable }
+import ./trial { Trial }
+import ./unusable { Unusable }
 import ./warnings { Doubt, Notice }
 
 // No file is ever deleted, written to or replaced.
@@ -164,7 +166,7 @@ fn trim(path: Path, view: View) -> u8 {
   }
 
   found = doubts.find(loaded)
-  print("\n" + report.outcome(loaded, root.name_of(trial.discard_folder), found))
+  print("\n" + report.outcome(loaded, root.name_of(layout.discard_folder), found))
   raise(found)
 }
 

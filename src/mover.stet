@@ -3,10 +3,11 @@
 // Each move is one rename, and what to keep doesn't depend on where the chunks are. So a trim
 // that's cut short needs no journal: the next one makes the same plan, and finishes it.
 import io
+import ./layout { discard_folder, discard_path }
 import ./retention { needs }
 import ./sensor { Sensor }
 import ./strays { spare_prefix }
-import ./trial { Trial, discard_folder }
+import ./trial { Trial }
 
 // Whether the folder was opened by this path from the trial's.
 spec fn is_at(root: io.Folder, folder: io.Folder, path: Str) -> Bool {
@@ -151,7 +152,7 @@ fn bring_back(root: io.Folder, sensor: Sensor) {
   if not sensor.has_any(:bring_back) { return }
 
   home = root.subfolder(sensor.name)
-  bin = root.subfolder("{discard_folder}/{sensor.name}")
+  bin = root.subfolder(discard_path(sensor.name))
   for at, chunk in sensor.index.chunks {
     invariant has_restored_kept(root, sensor, at)
 
@@ -196,7 +197,7 @@ fn discard(root: io.Folder, sensor: Sensor) {
   }
 
   // Even with nothing to move, an earlier trim may have stopped before it synced these folders.
-  bin_path = "{discard_folder}/{sensor.name}"
+  bin_path = discard_path(sensor.name)
   if not sensor.has_any(:discard) and not root.exists(bin_path) { return }
 
   root.make_folders(bin_path)
@@ -221,7 +222,7 @@ fn discard(root: io.Folder, sensor: Sensor) {
 // Syncs the folders of a sensor that's left alone. An earlier trim may have stopped before it did,
 // and then a power cut could undo a chunk's return from a folder that we'd said to delete.
 fn settle(root: io.Folder, sensor: Sensor) {
-  bin_path = "{discard_folder}/{sensor.name}"
+  bin_path = discard_path(sensor.name)
   if not root.exists(bin_path) { return }
 
   root.subfolder(sensor.name).sync()

@@ -1,7 +1,7 @@
 // Finds what each moment needs for its replay, and what stands in the way.
 import ./clock { Span }
+import ./layout { discard_path }
 import ./sensor { Sensor, Tally }
-import ./trial { discard_folder }
 
 // Returns the positions of the chunks that a replay of the window reads, each after those it needs.
 // If the sensor's clock is unknown, that could be any of them.
@@ -46,7 +46,7 @@ pub fn paths(sensors: [Sensor], window: Span) -> List<Text> {
       file = sensor.index.chunks[at].file
       match sensor.stored[at].place {
         :sensor_folder | :both_folders => found.push("{sensor.name}/{file}")
-        :discard_folder => found.push("{discard_folder}/{sensor.name}/{file}")
+        :discard_folder => found.push("{discard_path(sensor.name)}/{file}")
         :nowhere => {}
       }
     }

@@ -2,6 +2,7 @@
 import io
 import ./clock { Span }
 import ./index { Chunk, Index }
+import ./layout { discard_folder, discard_path, index_path }
 import ./moments { Mark }
 import ./offsets
 import ./sensor { Sensor, Stored }
@@ -9,9 +10,8 @@ import ./sheet { Mistake }
 import ./strays { Contents, Strays, unaccounted }
 import ./syncs { Syncs }
 import ./timing { Clocks, Timing }
+import ./unusable { Unusable }
 import ./warnings { Doubt, Notice }
-
-pub const discard_folder = "discard"
 
 pub type Trial {
   pub readonly marks: List<Mark>,
@@ -48,15 +48,8 @@ pub spec fn Trial.is_accounted_for(self) -> Bool {
   }
 }
 
-// The reason that a trial can't be trimmed safely.
-pub data Unusable { message: Text }
-
-fn unusable(root: io.Folder, path: Str, reason: Str) -> Unusable {
-  Unusable { message: "{root.name_of(path)}: {reason}" }
-}
-
 fn no_such_sensor(root: io.Folder, name: Str) -> Unusable {
-  unusable(root, "", "there's no sensor named {name}")
+  Unusable(root, "", "there's no sensor named {name}")
 }
 
 // Sets `unchecked` to the path if the system can't tell whether the file is open for writing.
@@ -70,7 +63,7 @@ fn read_sheet<T: Owned>(
   is_open = root.is_open_for_writing(path)
   if is_open is none { unchecked = path }
   if is_open == true {
-    fail unusable(root, path, "it's still being written, so wait until the recording has ended")
+    fail Unusable(root, path, "it's still being written, so wait until the recording has ended")
   }
 
   text = root.read_text(path)
@@ -192,7 +185,7 @@ pub fn load(root: io.Folder, chosen: Str? = none) -> Trial uses files.read {
   windows = marks.map(mark => mark.window)
 
   var sensors = List<Sensor>(), notices = List<Notice>(), strays = Strays()
-  for name in sensor_names(root, edit notices) {
+  for name in layout.sensor_names(root, edit notices) {
     // The prover can find this by itself, but only by a long search.
     invariant every sensor in sensors {
       if sensor.unlisted.is_empty() { is_fully_indexed(sensor) }
@@ -237,7 +230,7 @@ fn absentees(names: [Text], sensors: [Sensor]) -> List<Text> {
 pub fn load_timing(root: io.Folder, name: Str) -> Timing uses files.read {
   var unchecked: Text? = none
   clocks = read_clocks(root, edit unchecked)
-  if not has_sensor(root, name) { fail no_such_sensor(root, name) }
+  if not layout.has_sensor(root, name) { fail no_such_sensor(root, name) }
   clocks.of(name)
 }
 
@@ -269,41 +262,6 @@ fn read_clocks(root: io.Folder, edit unchecked: Text?) -> Clocks {
   Clocks { offsets: fixed, syncs: readings }
 }
 
-// The name has to be spelled as it's listed, even on a disk that ignores case.
-fn has_sensor(root: io.Folder, name: Str) -> Bool {
-  name.lower_ascii() != discard_folder
-    and root.list().any(entry => entry.name == name and entry.stat.kind == :folder)
-    and root.exists("{name}/{index.file_name}")
-}
-
-// Each folder that has an index is a sensor's.
-fn sensor_names(root: io.Folder, edit notices: List<Notice>) -> List<Text> {
-  var names = List<Text>()
-  for entry in root.list() {
-    if entry.stat.kind == :link { notices.push(:link(entry.name)) }
-    if entry.stat.kind != :folder { continue }
-
-    has_index = root.exists("{entry.name}/{index.file_name}")
-
-    // Some disks ignore case, and whoever empties the discard folder would delete this sensor.
-    if entry.name.lower_ascii() == discard_folder {
-      if has_index {
-        fail unusable(root, entry.name, "a sensor can't have this name")
-      }
-    } else if has_index {
-      names.push(entry.name)
-    } else {
-      notices.push(:no_index(entry.name))
-    }
-  }
-
-  if names.is_empty() {
-    fail unusable(root, "", "no folder here has an {index.file_name}")
-  }
-
-  names
-}
-
 fn load_sensor(
   root: io.Folder,
   name: Str,
@@ -322,17 +280,17 @@ fn load_sensor(
 
   claim if succeeds and result.unlisted.is_empty() { is_fully_indexed(result) }
 
-  listed = read_sheet(root, "{name}/{index.file_name}", edit unchecked, text => index.parse(text))
+  listed = read_sheet(root, index_path(name), edit unchecked, text => index.parse(text))
   present = list_files(root, name)
-  discarded = list_files(root, "{discard_folder}/{name}")
+  discarded = list_files(root, discard_path(name))
 
   for file, stat in unaccounted(listed, present, discarded) {
-    strays.add(root, "{discard_folder}/{name}", file, stat)
+    strays.add(root, discard_path(name), file, stat)
   }
 
   stored = listed.chunks.map(chunk => {
     locate(present.get(chunk.file), discarded.get(chunk.file)) catch refusal {
-      fail unusable(root, "{name}/{chunk.file}", refusal.message)
+      fail Unusable(root, "{name}/{chunk.file}", refusal.message)
     }
   })
 

@@ -2,10 +2,10 @@
 // chunk moves. Doubts are printed last.
 import printf
 import ./index
+import ./layout { discard_path }
 import ./offsets
 import ./strays { Amount }
 import ./syncs
-import ./trial { discard_folder }
 
 // A notice changes neither the exit code nor the advice to delete. Loading a trial finds them all.
 pub type Notice =
@@ -51,7 +51,7 @@ pub fn Doubt.message(self) -> Text {
     }
     :stranded(sensor, count) => {
       chunks = count.with_noun("chunk", "chunks")
-      "{discard_folder}/{sensor} holds {chunks} to keep, so trim {sensor} before you delete it"
+      "{discard_path(sensor)} holds {chunks} to keep, so trim {sensor} before you delete it"
     }
     :missing(chunk) => "{chunk} is needed, but it's missing"
     :empty(chunk) => "{chunk} is needed, but it's empty"
