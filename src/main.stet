@@ -3,6 +3,7 @@ import io
 import printf
 import system
 import ./clock
+import ./csv_files
 import ./doubts
 import ./layout
 import ./mover
@@ -140,7 +141,7 @@ fn trim(path: Path, view: View) -> u8 {
     io.Folder.is_open_for_writing(path: file) returned _
   }
 
-  claim before mover.apply(_, _) { trial.were_all_closed() or has_warned_of_unchecked() }
+  claim before mover.apply(_, _) { csv_files.were_all_closed() or has_warned_of_unchecked() }
 
   // It trims the sensor that was named, or all of them if none was.
   claim before mover.apply(_, plan) { plan.chosen == view.sensor }

@@ -1,15 +1,16 @@
 // Reads a trial's folder, and works out what to keep. Nothing here changes a file.
 import io
 import ./clock { Span }
+import ./csv_files { CsvFiles, was_read, were_all_closed }
 import ./index { Chunk, Index }
-import ./layout { discard_folder, discard_path, index_path }
+import ./layout { discard_folder, discard_path }
 import ./moments { Mark }
 import ./offsets
 import ./sensor { Sensor, Stored }
-import ./sheet { Mistake }
+import ./sheet
 import ./strays { Contents, Strays, unaccounted }
-import ./syncs { Syncs }
-import ./timing { Clocks, Timing }
+import ./syncs
+import ./timing { Timing }
 import ./unusable { Unusable }
 import ./warnings { Doubt, Notice }
 
@@ -50,35 +51,6 @@ pub spec fn Trial.is_accounted_for(self) -> Bool {
 
 fn no_such_sensor(root: io.Folder, name: Str) -> Unusable {
   Unusable(root, "", "there's no sensor named {name}")
-}
-
-// Sets `unchecked` to the path if the system can't tell whether the file is open for writing.
-fn read_sheet<T: Owned>(
-  root: io.Folder,
-  path: Str,
-  edit unchecked: Text?,
-  parse: fn(Str) -> T fails Mistake,
-) -> T {
-  // The rows that are still to come may need any chunk.
-  is_open = root.is_open_for_writing(path)
-  if is_open is none { unchecked = path }
-  if is_open == true {
-    fail Unusable(root, path, "it's still being written, so wait until the recording has ended")
-  }
-
-  text = root.read_text(path)
-  parse(text) catch e {
-    fail Unusable { message: "{root.name_of(path)}:{e.line}: {e.message}" }
-  }
-}
-
-spec fn was_read(path: Str, text: Str) -> Bool {
-  any io.Folder.read_text(_, from, _) returned contents { from == path and contents == text }
-}
-
-// Whether each file that was checked was known not to be open for writing.
-pub spec fn were_all_closed() -> Bool {
-  every io.Folder.is_open_for_writing(_, _) returned answer { answer == false }
 }
 
 // Whether the sensor has the chunks that the index in its own folder lists, and that index doesn't
@@ -132,7 +104,7 @@ pub fn load(root: io.Folder, chosen: Str? = none) -> Trial uses files.read {
   }
 
   claim if succeeds {
-    any read_clocks(_) returned clocks {
+    any CsvFiles.read_clocks(_) returned clocks {
       every sensor in result.sensors { sensor.timing == clocks.of(sensor.name) }
     }
   }
@@ -179,9 +151,9 @@ pub fn load(root: io.Folder, chosen: Str? = none) -> Trial uses files.read {
       and index.parse never failed
   }
 
-  var unchecked: Text? = none
-  marks = read_sheet(root, moments.file_name, edit unchecked, text => moments.parse(text))
-  clocks = read_clocks(root, edit unchecked)
+  var reader = CsvFiles(root)
+  marks = reader.read_moments()
+  clocks = reader.read_clocks()
   windows = marks.map(mark => mark.window)
 
   var sensors = List<Sensor>(), notices = List<Notice>(), strays = Strays()
@@ -191,16 +163,17 @@ pub fn load(root: io.Folder, chosen: Str? = none) -> Trial uses files.read {
       if sensor.unlisted.is_empty() { is_fully_indexed(sensor) }
     }
 
-    invariant if unchecked is some(path) {
+    invariant if reader.unchecked is some(path) {
       any io.Folder.is_open_for_writing(_, file) returned answer { file == path and answer is none }
     } else {
       were_all_closed()
     }
 
-    sensors.push(load_sensor(root, name, clocks.of(name), windows, edit strays, edit unchecked))
+    listed = reader.read_index(name)
+    sensors.push(load_sensor(root, name, listed, clocks.of(name), windows, edit strays))
   }
 
-  if unchecked is some(path) { notices.push(:unchecked(path)) }
+  if reader.unchecked is some(path) { notices.push(:unchecked(path)) }
 
   for name in absentees(clocks.offsets.sensors(), sensors) {
     notices.push(:offset_without_sensor(name))
@@ -228,59 +201,31 @@ fn absentees(names: [Text], sensors: [Sensor]) -> List<Text> {
 
 // Reads what's known of one sensor's clock. The rest of the trial needn't be ready.
 pub fn load_timing(root: io.Folder, name: Str) -> Timing uses files.read {
-  var unchecked: Text? = none
-  clocks = read_clocks(root, edit unchecked)
+  // This is for `when`, which gives no warnings, so it doesn't ask whether a file went unchecked.
+  var reader = CsvFiles(root)
+  clocks = reader.read_clocks()
   if not layout.has_sensor(root, name) { fail no_such_sensor(root, name) }
   clocks.of(name)
-}
-
-fn read_clocks(root: io.Folder, edit unchecked: Text?) -> Clocks {
-  claim if succeeds {
-    any offsets.parse(text) returned fixed {
-      was_read(offsets.file_name, text) and identical(result.offsets, fixed)
-    }
-  }
-
-  // The readings are those in syncs.csv, unless there's no such file.
-  claim if succeeds {
-    (any syncs.parse(text, fixed) returned readings {
-      was_read(syncs.file_name, text)
-        and identical(result.offsets, fixed)
-        and identical(result.syncs, readings)
-    })
-      or (result.syncs.sensors().is_empty()
-        and any io.Folder.exists(_, path) returned found { path == syncs.file_name and not found })
-  }
-
-  fixed = read_sheet(root, offsets.file_name, edit unchecked, text => offsets.parse(text))
-  readings = if root.exists(syncs.file_name) {
-    read_sheet(root, syncs.file_name, edit unchecked, text => syncs.parse(text, fixed))
-  } else {
-    Syncs()
-  }
-
-  Clocks { offsets: fixed, syncs: readings }
 }
 
 fn load_sensor(
   root: io.Folder,
   name: Str,
+  take listed: Index,
   take timing: Timing,
   windows: [Span],
   edit strays: Strays,
-  edit unchecked: Text?,
 ) -> Sensor {
   claim if succeeds { result.is_planned_for(windows) }
   claim if succeeds {
     result.name == name
       and result.timing == timing
-      and has_own_index(result)
+      and result.index.chunks == listed.chunks
       and was_located(result)
   }
 
   claim if succeeds and result.unlisted.is_empty() { is_fully_indexed(result) }
 
-  listed = read_sheet(root, index_path(name), edit unchecked, text => index.parse(text))
   present = list_files(root, name)
   discarded = list_files(root, discard_path(name))
 

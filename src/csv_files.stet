@@ -1,0 +1,77 @@
+// Reads a trial's CSV files, and refuses one that has a mistake or is still being written.
+import io
+import ./index { Index }
+import ./layout { index_path }
+import ./moments { Mark }
+import ./offsets
+import ./sheet { Mistake }
+import ./syncs { Syncs }
+import ./timing { Clocks }
+import ./unusable { Unusable }
+
+pub type CsvFiles {
+  root: read io.Folder,
+  // The latest file that was read although the system couldn't tell whether it's being written.
+  pub readonly unchecked: Text? = none,
+}
+
+pub fn CsvFiles.new(root: io.Folder) -> CsvFiles { CsvFiles { root } }
+
+pub spec fn was_read(path: Str, text: Str) -> Bool {
+  any io.Folder.read_text(_, from, _) returned contents { from == path and contents == text }
+}
+
+// Whether each file that was checked was known not to be open for writing.
+pub spec fn were_all_closed() -> Bool {
+  every io.Folder.is_open_for_writing(_, _) returned answer { answer == false }
+}
+
+fn CsvFiles.read<T: Owned>(edit self, path: Str, parse: fn(Str) -> T fails Mistake) -> T {
+  // The rows that are still to come may need any chunk.
+  is_open = @root.is_open_for_writing(path)
+  if is_open is none { @unchecked = path }
+  if is_open == true {
+    fail Unusable(@root, path, "it's still being written, so wait until the recording has ended")
+  }
+
+  text = @root.read_text(path)
+  parse(text) catch e {
+    fail Unusable { message: "{@root.name_of(path)}:{e.line}: {e.message}" }
+  }
+}
+
+pub fn CsvFiles.read_moments(edit self) -> List<Mark> {
+  @read(moments.file_name, text => moments.parse(text))
+}
+
+pub fn CsvFiles.read_index(edit self, sensor: Str) -> Index {
+  @read(index_path(sensor), text => index.parse(text))
+}
+
+pub fn CsvFiles.read_clocks(edit self) -> Clocks {
+  claim if succeeds {
+    any offsets.parse(text) returned fixed {
+      was_read(offsets.file_name, text) and identical(result.offsets, fixed)
+    }
+  }
+
+  // The readings are those in syncs.csv, unless there's no such file.
+  claim if succeeds {
+    (any syncs.parse(text, fixed) returned readings {
+      was_read(syncs.file_name, text)
+        and identical(result.offsets, fixed)
+        and identical(result.syncs, readings)
+    })
+      or (result.syncs.sensors().is_empty()
+        and any io.Folder.exists(_, path) returned found { path == syncs.file_name and not found })
+  }
+
+  fixed = @read(offsets.file_name, text => offsets.parse(text))
+  readings = if @root.exists(syncs.file_name) {
+    @read(syncs.file_name, text => syncs.parse(text, fixed))
+  } else {
+    Syncs()
+  }
+
+  Clocks { offsets: fixed, syncs: readings }
+}
