@@ -2,13 +2,11 @@
 // needs such a file, so the folder isn't safe to delete while it has one.
 import io
 import ./index { Index }
+import ./storage { Contents }
 import ./warnings { Doubt }
 
 // A chunk that the discard folder already has is moved there under this name and a number.
 pub const spare_prefix = "spare-"
-
-// What a folder holds, by name.
-pub type Contents = Map<Text, io.Stat>
 
 pub data Amount { files: Int = 0, bytes: Int = 0 }
 

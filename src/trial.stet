@@ -2,13 +2,14 @@
 import io
 import ./clock { Span }
 import ./csv_files { CsvFiles, was_read, were_all_closed }
-import ./index { Chunk, Index }
+import ./index { Index }
 import ./layout { discard_folder, discard_path }
 import ./moments { Mark }
 import ./offsets
-import ./sensor { Sensor, Stored }
+import ./sensor { Sensor }
 import ./sheet
-import ./strays { Contents, Strays, unaccounted }
+import ./storage { find_unlisted, list_files, lists_all, locate }
+import ./strays { Strays, unaccounted }
 import ./syncs
 import ./timing { Timing }
 import ./unusable { Unusable }
@@ -76,12 +77,6 @@ spec fn was_located(sensor: Sensor) -> Bool {
           }
       }
     }
-  }
-}
-
-spec fn lists_all(chunks: [Chunk], present: Contents) -> Bool {
-  every file, _ in present {
-    file == index.file_name or any chunk in chunks { chunk.file == file }
   }
 }
 
@@ -240,40 +235,4 @@ fn load_sensor(
   })
 
   Sensor(name, listed, timing, stored, find_unlisted(listed, present), windows)
-}
-
-fn find_unlisted(listed: Index, present: Contents) -> List<Text> {
-  claim if result.is_empty() { lists_all(listed.chunks, present) }
-
-  present.keys().filter(file => file != index.file_name and not listed.lists(file))
-}
-
-fn list_files(root: io.Folder, path: Str) -> Contents {
-  // Only a folder that isn't there passes for an empty one.
-  claim if succeeds {
-    (any io.Folder.list(_, folder) returned entries {
-      folder == path
-        and every file: Text { result.has(file) == entries.any(entry => entry.name == file) }
-        and every file, stat in result {
-          any entry in entries { entry.name == file and entry.stat.size == stat.size }
-        }
-    }) or (result.is_empty() and io.Folder.list failed io.Error { reason: :missing, .. })
-  }
-
-  entries = root.list(path) catch io.Error { reason: :missing, .. } { [] }
-  Map.of(entries, entry => (entry.name, entry.stat))
-}
-
-table Refusal | message: Str {
-  name_clash  | "the discard folder has this name too, so remove the copy that you don't want"
-  // A link could lead to another chunk, which the index wouldn't show to be needed.
-  not_a_file  | "a chunk has to be a plain file, and not a link or a folder"
-}
-
-fn locate(present: io.Stat?, discarded: io.Stat?) -> Stored {
-  stat = (present else discarded) else return Stored { place: :nowhere, bytes: 0 }
-  if stat.kind != :file { fail Refusal.not_a_file }
-  other = discarded else return Stored { place: :sensor_folder, bytes: stat.size }
-  if not stat.is_same_file(other) { fail Refusal.name_clash }
-  Stored { place: if present is none { :discard_folder } else { :both_folders }, bytes: stat.size }
 }
