@@ -6,6 +6,7 @@ import ./clock
 import ./csv_files
 import ./doubts
 import ./layout
+import ./loader
 import ./mover
 import ./replay
 import ./report
@@ -60,7 +61,7 @@ fn or_refuse<T: Owned>(reading: fn() -> T fails Unusable | io.Error) -> T {
   }
 }
 
-fn load(root: io.Folder, chosen: Str?) -> Trial { or_refuse(() => trial.load(root, chosen)) }
+fn load(root: io.Folder, chosen: Str?) -> Trial { or_refuse(() => loader.load(root, chosen)) }
 
 fn give_notices(loaded: Trial) {
   claim every notice in loaded.notices {
@@ -92,7 +93,7 @@ fn preview(path: Path, view: View) -> u8 {
   // A preview changes nothing.
   claim never uses files except [files.read, io.Folder.lock]
 
-  loaded = inspect(path, root => trial.load(root, view.sensor))
+  loaded = inspect(path, root => loader.load(root, view.sensor))
   show(loaded, view.width)
   raise(doubts.find(loaded))
 }
@@ -100,7 +101,7 @@ fn preview(path: Path, view: View) -> u8 {
 fn list_needs(path: Path, number: Int) -> u8 {
   claim never uses files except [files.read, io.Folder.lock]
 
-  loaded = inspect(path, root => trial.load(root))
+  loaded = inspect(path, root => loader.load(root))
   if not 1 <= number <= loaded.marks.size {
     fail Failure.refused("there's no moment {number}: they go from 1 to {loaded.marks.size}")
   }
@@ -118,7 +119,7 @@ fn say_when(path: Path, sensor: Str, text: Str) -> u8 {
     "TIME has to be in seconds, with up to nine decimals, and within 4,000,000,000 of zero"
   )
 
-  timing = inspect(path, root => trial.load_timing(root, sensor))
+  timing = inspect(path, root => loader.load_timing(root, sensor))
   print("{timing.place(time).show()}\n")
   0
 }
@@ -133,7 +134,7 @@ spec fn has_warned_of_unchecked() -> Bool {
 fn trim(path: Path, view: View) -> u8 {
   // Nothing moves until the whole trial has been understood, and then it's the plan that was shown.
   claim before mover.apply(_, plan) { load returned plan and show(plan, _) returned _ }
-  claim before mover.apply(root, plan) { trial.load(root, _) returned plan }
+  claim before mover.apply(root, plan) { loader.load(root, _) returned plan }
 
   // Each CSV file is checked, and nothing moves without a warning unless all were known not to be
   // open for writing.

@@ -1,6 +1,6 @@
 // These tests stop a trim at each of its changes to the disk.
 import system { FakeDisk }
-import ./trial
+import ./loader
 
 const lidar_index = """
   file,kind,start,end,base,calibration
@@ -40,7 +40,7 @@ fn mark(second: Int) {
 
 fn trim(chosen: Str? = none) {
   root = io.Folder.open_to_edit("run")
-  apply(root, trial.load(root, chosen))
+  apply(root, loader.load(root, chosen))
 }
 
 // Returns those of the chain's chunks that are in the folder.
