@@ -1,5 +1,5 @@
 #!/bin/sh
-# Makes a five-minute trial to try the trimmer on, in a new folder. Its readings are only zeros.
+# Makes a five-minute trial to try the trimmer on, in a new folder. Its chunks hold only zeros.
 set -eu
 
 trial=${1:?usage: demo.sh NEW_FOLDER}

@@ -5,7 +5,7 @@ import csv
 pub type Seconds = Decimal(9)
 
 // A time or an offset from a file. The range holds Unix times until 2096, and lets any two add up.
-pub type Reading = Seconds where -4_000_000_000 <= it <= 4_000_000_000
+pub type InputSeconds = Seconds where -4_000_000_000 <= it <= 4_000_000_000
 
 // A stretch of time that includes both of its ends, so it may be a single instant.
 pub data Span { start: Seconds, end: Seconds } where start <= end
@@ -37,11 +37,11 @@ pub fn Bounds.show(self) -> Text {
   }
 }
 
-data Cell { time: Reading }
+data Cell { time: InputSeconds }
 Cell is csv.Csv
 
 // Reads a time as a cell, since `Seconds.read` accepts forms that the files don't, such as 1e3.
-pub fn parse(text: Str) -> Reading? {
+pub fn parse(text: Str) -> InputSeconds? {
   var writer = csv.Writer.for_programs(',')
   writer.write_header<Cell>()
   writer.write_row([text])

@@ -1,8 +1,8 @@
 import ./offsets
 
-fn as_a_cell(text: Str) -> Reading? {
-  clocks = offsets.parse("sensor,offset\ncam,\"{text}\"\n") catch _ { return none }
-  clocks.of("cam")
+fn as_a_cell(text: Str) -> InputSeconds? {
+  known_offsets = offsets.parse("sensor,offset\ncam,\"{text}\"\n") catch _ { return none }
+  known_offsets.of("cam")
 }
 
 test "a time is read just as a file's cell is" {

@@ -5,7 +5,7 @@ import ./layout { index_path }
 import ./moments { Mark }
 import ./offsets
 import ./sheet { Mistake }
-import ./syncs { Syncs }
+import ./syncs { Readings }
 import ./timing { Clocks }
 import ./unusable { Unusable }
 
@@ -50,28 +50,28 @@ pub fn CsvFiles.read_index(edit self, sensor: Str) -> Index {
 
 pub fn CsvFiles.read_clocks(edit self) -> Clocks {
   claim if succeeds {
-    any offsets.parse(text) returned fixed {
-      was_read(offsets.file_name, text) and identical(result.offsets, fixed)
+    any offsets.parse(text) returned known_offsets {
+      was_read(offsets.file_name, text) and identical(result.offsets, known_offsets)
     }
   }
 
   // The readings are those in syncs.csv, unless there's no such file.
   claim if succeeds {
-    (any syncs.parse(text, fixed) returned readings {
+    (any syncs.parse(text, known_offsets) returned readings {
       was_read(syncs.file_name, text)
-        and identical(result.offsets, fixed)
-        and identical(result.syncs, readings)
+        and identical(result.offsets, known_offsets)
+        and identical(result.readings, readings)
     })
-      or (result.syncs.sensors().is_empty()
+      or (result.readings.sensors().is_empty()
         and any io.Folder.exists(_, path) returned found { path == syncs.file_name and not found })
   }
 
-  fixed = @read(offsets.file_name, text => offsets.parse(text))
+  known_offsets = @read(offsets.file_name, text => offsets.parse(text))
   readings = if @root.exists(syncs.file_name) {
-    @read(syncs.file_name, text => syncs.parse(text, fixed))
+    @read(syncs.file_name, text => syncs.parse(text, known_offsets))
   } else {
-    Syncs()
+    Readings()
   }
 
-  Clocks { offsets: fixed, syncs: readings }
+  Clocks { offsets: known_offsets, readings: readings }
 }

@@ -1,10 +1,10 @@
-fn drift_of(rows: [(Reading, Reading, Margin)]) -> Drift {
-  var syncs = List<Sync>()
+fn drift_of(rows: [(InputSeconds, InputSeconds, Margin)]) -> Drift {
+  var readings = List<Reading>()
   for at, (sensor_time, trial_time, error) in rows {
-    syncs.push(Sync { sensor_time, trial_time, error, line: at + 2 })
+    readings.push(Reading { sensor_time, trial_time, error, line: at + 2 })
   }
 
-  Drift(syncs)
+  Drift(readings)
 }
 
 test "a time at, between, before or after the readings is placed" {
@@ -40,7 +40,7 @@ test "a rough reading isn't narrowed by its exact neighbors" {
 }
 
 test "two readings clash unless one is later in both times" {
-  clashing: (Reading, Reading, Margin) =
+  clashing: (InputSeconds, InputSeconds, Margin) =
     each((10, 10, 0), (10, 11, 0), (11, 10, 0), (11, 9, 50), (9, 11, 0))
   expect drift_of([(10, 10, 0), (0, 0, 0), clashing]) fails Clash { first: 2, second: 4 }
 }

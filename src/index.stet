@@ -1,6 +1,6 @@
 // A sensor's index: the chunks that it wrote, and what each one needs in order to be read.
 import csv
-import ./clock { Reading, Span }
+import ./clock { InputSeconds, Span }
 import ./sheet { Mistake }
 
 pub const file_name = "index.csv"
@@ -11,13 +11,13 @@ pub type Kind = snapshot | delta | calibration
 pub data Chunk {
   file: Text,
   kind: Kind,
-  start: Reading,
-  end: Reading,
+  start: InputSeconds,
+  end: InputSeconds,
   base: Size?,
   calibration: Size?,
 } where start <= end
 
-pub fn Chunk.shifted(self, offset: Reading) -> Span {
+pub fn Chunk.shifted(self, offset: InputSeconds) -> Span {
   Span { start: @start + offset, end: @end + offset }
 }
 
@@ -38,7 +38,15 @@ pub spec fn is_linked(chunks: [Chunk], at: Int, chunk: Chunk) -> Bool {
     })
 }
 
-data Row { file: Text, kind: Kind, start: Reading, end: Reading, base: Text?, calibration: Text? }
+data Row {
+  file: Text,
+  kind: Kind,
+  start: InputSeconds,
+  end: InputSeconds,
+  base: Text?,
+  calibration: Text?,
+}
+
 Row is csv.Csv
 
 table Refusal     | message: Str {

@@ -144,7 +144,7 @@ pub fn load(root: io.Folder, chosen: Str? = none) -> Trial uses files.read {
 
   if chosen is some(name) and not names.has(name) { fail no_such_sensor(root, name) }
 
-  misnamed = clocks.syncs.sensors().filter(name => not names.has(name))
+  misnamed = clocks.readings.sensors().filter(name => not names.has(name))
   loading_doubts = misnamed.map(name => Doubt.readings_without_sensor(name)) + strays.doubts()
   Trial(marks, sensors, notices, loading_doubts, chosen)
 }

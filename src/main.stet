@@ -52,8 +52,8 @@ fn print(text: Str) {
 }
 
 // Refuses the trial if it can't be read.
-fn or_refuse<T: Owned>(reading: fn() -> T fails Unusable | io.Error) -> T {
-  reading() catch e {
+fn or_refuse<T: Owned>(read_trial: fn() -> T fails Unusable | io.Error) -> T {
+  read_trial() catch e {
     fail Failure.refused(match e {
       Unusable(problem) => problem.message
       io.Error(problem) => problem.unquoted()
@@ -83,10 +83,10 @@ fn raise(found: [Doubt]) -> u8 {
 }
 
 // Waits for any trim to finish, and reads the trial.
-fn inspect<T: Owned>(path: Path, reading: fn(io.Folder) -> T fails Unusable | io.Error) -> T {
+fn inspect<T: Owned>(path: Path, read_trial: fn(io.Folder) -> T fails Unusable | io.Error) -> T {
   root = io.Folder.open_to_read(path) catch e { fail Failure.refused(e.unquoted()) }
   _lock = root.lock(shared: true) catch e { fail Failure.refused(e.unquoted()) }
-  or_refuse(() => reading(root))
+  or_refuse(() => read_trial(root))
 }
 
 fn preview(path: Path, view: View) -> u8 {

@@ -30,8 +30,8 @@ pub fn choose(chunks: [Recorded], choice: u8?) -> Text {
 pub fn record(steps: [Step]) -> List<Recorded> {
   var chunks = List<Recorded>()
   for at, step in steps {
-    readings = chunks.filter(chunk => chunk.kind != "calibration")
-    base = if step.is_calibration { "" } else { choose(readings, step.base) }
+    bases = chunks.filter(chunk => chunk.kind != "calibration")
+    base = if step.is_calibration { "" } else { choose(bases, step.base) }
     calibration = choose(chunks.filter(chunk => chunk.kind == "calibration"), step.calibration)
     kind = if step.is_calibration {
       "calibration"
@@ -164,8 +164,8 @@ fn has_recording(chunks: [Recorded], clock: Knowledge, window: Stretch) -> Bool 
   if clock is :unknown { return false }
   for second in window.start..=window.start + window.length {
     for chunk in chunks {
-      is_reading = chunk.kind == "snapshot" or chunk.kind == "delta"
-      if is_reading and clock.may_hold(chunk.time, second) { return true }
+      is_recording = chunk.kind == "snapshot" or chunk.kind == "delta"
+      if is_recording and clock.may_hold(chunk.time, second) { return true }
     }
   }
 

@@ -1,6 +1,6 @@
 // The moments that the operators marked.
 import csv
-import ./clock { Reading, Span }
+import ./clock { InputSeconds, Span }
 import ./sheet { Mistake }
 
 pub const file_name = "moments.csv"
@@ -8,7 +8,7 @@ pub const file_name = "moments.csv"
 // The window is on the trial's clock. Two moments may have the same name.
 pub data Mark { name: Text, window: Span }
 
-data Row { name: Text?, start: Reading, end: Reading }
+data Row { name: Text?, start: InputSeconds, end: InputSeconds }
 Row is csv.Csv
 
 spec fn is_from(mark: Mark, row: Row) -> Bool {

@@ -48,12 +48,12 @@ data Line { name: Cell, note: Cell, is_blank: Bool }
 
 // Each line that isn't blank marks the second that's its position.
 fn check_lines(lines: [Line], ending: Str) {
-  var text = "name,start,end,note", starts = List<Reading>()
+  var text = "name,start,end,note", starts = List<InputSeconds>()
   for at, line in lines {
     text += ending
     if line.is_blank { continue }
     text += "{line.name.text},{at},{at},{line.note.text}"
-    starts.push(Reading(at))
+    starts.push(InputSeconds(at))
   }
 
   is_valid = lines.all(line => line.is_blank or (line.name.is_whole and line.note.is_whole))

@@ -1,13 +1,13 @@
 // What to add to each sensor's clock to get the trial's.
 import csv
-import ./clock { Reading }
+import ./clock { InputSeconds }
 import ./sheet
 
 pub const file_name = "clocks.csv"
 
-pub type Offsets { by_sensor: Map<Text, Reading?> }
+pub type Offsets { by_sensor: Map<Text, InputSeconds?> }
 
-data Row { sensor: Text, offset: Reading? }
+data Row { sensor: Text, offset: InputSeconds? }
 Row is csv.Csv
 
 pub fn parse(text: Str) -> Offsets {
@@ -27,7 +27,7 @@ pub fn parse(text: Str) -> Offsets {
   claim if succeeds { sheet.had_one_line_per_row() }
 
   source = sheet.Source(text)
-  var by_sensor = Map<Text, Reading?>(), rows = sheet.open<Row>(source)
+  var by_sensor = Map<Text, InputSeconds?>(), rows = sheet.open<Row>(source)
   while rows.next() is some(row) {
     invariant every csv.Reader.decode<Row>(_, _) returned done {
       by_sensor.has(done.sensor) and by_sensor[done.sensor] == done.offset
@@ -41,6 +41,6 @@ pub fn parse(text: Str) -> Offsets {
 }
 
 // An offset is unknown if its cell is empty, or if the sensor has no row.
-pub fn Offsets.of(self, sensor: Str) -> Reading? { try @by_sensor.get(sensor) }
+pub fn Offsets.of(self, sensor: Str) -> InputSeconds? { try @by_sensor.get(sensor) }
 
 pub fn Offsets.sensors(self) -> List<Text> { @by_sensor.keys() }

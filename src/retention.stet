@@ -1,5 +1,5 @@
 // Decides which of a sensor's chunks to keep.
-import ./clock { Bounds, Reading, Seconds, Span }
+import ./clock { Bounds, InputSeconds, Seconds, Span }
 import ./drift { Drift }
 import ./index { Chunk, Index }
 import ./timing { Timing }
@@ -13,7 +13,7 @@ pub type Fate =
 pub fn Fate.is_kept(self) -> Bool { self != :unneeded }
 
 // Whether the chunk holds this instant of the trial's clock.
-spec fn records(chunk: Chunk, offset: Reading, instant: Seconds) -> Bool {
+spec fn records(chunk: Chunk, offset: InputSeconds, instant: Seconds) -> Bool {
   chunk.start.units <= instant.units - offset.units <= chunk.end.units
 }
 

@@ -1,4 +1,4 @@
-import ./drift { Drift, Margin, Sync }
+import ./drift { Drift, Margin, Reading }
 import ./index
 
 // Two chains that share a calibration, and then a third after the sensor was calibrated again.
@@ -79,13 +79,13 @@ data Tick { takes: Small, is_read: Bool, slip: Small, slack: Small }
 test "whatever the clock's rate, a window keeps each chunk that really holds part of it" (
   ticks: [Tick; 12],
 ) {
-  var rows = "file,kind,start,end,base,calibration\n", syncs = List<Sync>()
+  var rows = "file,kind,start,end,base,calibration\n", readings = List<Reading>()
   var true_times: List<Int> = [0], takes = ticks[0].takes
   for at, tick in ticks {
-    noted = Reading(true_times[at] + tick.slip)
-    if tick.is_read and syncs.all(sync => sync.trial_time < noted) {
+    noted = InputSeconds(true_times[at] + tick.slip)
+    if tick.is_read and readings.all(reading => reading.trial_time < noted) {
       error = Margin(tick.slip + tick.slack)
-      syncs.push(Sync { sensor_time: Reading(at), trial_time: noted, error, line: at })
+      readings.push(Reading { sensor_time: InputSeconds(at), trial_time: noted, error, line: at })
       takes = tick.takes
     }
 
@@ -93,7 +93,7 @@ test "whatever the clock's rate, a window keeps each chunk that really holds par
     true_times.push(true_times[at] + takes)
   }
 
-  timing: Timing = if syncs.is_empty() { :unknown } else { :readings(Drift(syncs)) }
+  timing: Timing = if readings.is_empty() { :unknown } else { :readings(Drift(readings)) }
   for at in 0..ticks.size {
     for second in true_times[at]..=true_times[at + 1] {
       window = Span { start: Seconds(second), end: Seconds(second) }

@@ -1,4 +1,4 @@
-fn parse_rows(rows: Str, offset_rows: Str = "") -> Syncs {
+fn parse_rows(rows: Str, offset_rows: Str = "") -> Readings {
   parse(
     "sensor,sensor_time,trial_time,error\n{rows}",
     offsets.parse("sensor,offset\n{offset_rows}"),
@@ -6,11 +6,11 @@ fn parse_rows(rows: Str, offset_rows: Str = "") -> Syncs {
 }
 
 test "the rows may come in any order, and each sensor gets its own" {
-  syncs = parse_rows("cam,200,103,0.5\nlidar,150,0,86400\n,,,\n cam , 100 ,0,0")
-  expect syncs.sensors() == ["cam", "lidar"] and syncs.of("Cam") is none
-  expect syncs.of("cam")?.syncs == [
-    Sync { sensor_time: 100, trial_time: 0, error: 0, line: 5 },
-    Sync { sensor_time: 200, trial_time: 103, error: 0.5, line: 2 },
+  readings = parse_rows("cam,200,103,0.5\nlidar,150,0,86400\n,,,\n cam , 100 ,0,0")
+  expect readings.sensors() == ["cam", "lidar"] and readings.of("Cam") is none
+  expect readings.of("cam")?.readings == [
+    Reading { sensor_time: 100, trial_time: 0, error: 0, line: 5 },
+    Reading { sensor_time: 200, trial_time: 103, error: 0.5, line: 2 },
   ]
 }
 

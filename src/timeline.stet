@@ -3,7 +3,7 @@
 // Calibrations are left out, since one that was made weeks earlier would squash the whole trial
 // into a column.
 import unicode
-import ./clock { Bounds, Reading, Seconds, Span }
+import ./clock { Bounds, InputSeconds, Seconds, Span }
 import ./moments { Mark }
 import ./sensor { Sensor }
 
@@ -25,7 +25,7 @@ fn Piece.is_dropped(self) -> Bool { @shade is not :marked | :supporting }
 
 // Returns the sensor's snapshots and deltas by their start, or nothing if its clock is unknown.
 fn pieces_of(sensor: Sensor) -> List<Piece> {
-  offset: Reading = match sensor.timing {
+  offset: InputSeconds = match sensor.timing {
     :unknown => return []
     :offset(known) => known
     :readings(_) => 0  // Its stretches stay on its own clock.

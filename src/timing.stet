@@ -1,14 +1,14 @@
 // What's known of a sensor's clock, and so when its times may have been on the trial's.
-import ./clock { Bounds, Reading }
+import ./clock { Bounds, InputSeconds }
 import ./drift { Drift }
 import ./index { Chunk }
 import ./offsets { Offsets }
-import ./syncs { Syncs }
+import ./syncs { Readings }
 
-pub type Timing = unknown | offset(Reading) | readings(Drift)
+pub type Timing = unknown | offset(InputSeconds) | readings(Drift)
 
 // Returns when the sensor's clock may have read this time.
-pub fn Timing.place(self, time: Reading) -> Bounds {
+pub fn Timing.place(self, time: InputSeconds) -> Bounds {
   match self {
     :unknown => Bounds { earliest: none, latest: none }
     :offset(offset) => Bounds { earliest: time + offset, latest: time + offset }
@@ -32,15 +32,15 @@ pub fn Timing.spans_of(self, chunks: [Chunk]) -> List<Bounds> {
 }
 
 // What the two clock files say. No sensor has both an offset and readings.
-pub data Clocks { offsets: Offsets, syncs: Syncs }
+pub data Clocks { offsets: Offsets, readings: Readings }
 
 pub fn Clocks.of(self, sensor: Str) -> Timing {
   claim match result {
-    :unknown => @offsets.of(sensor) is none and @syncs.of(sensor) is none
+    :unknown => @offsets.of(sensor) is none and @readings.of(sensor) is none
     :offset(offset) => @offsets.of(sensor) == offset
-    :readings(drift) => @syncs.of(sensor) is some(own) and drift == own
+    :readings(drift) => @readings.of(sensor) is some(own) and drift == own
   }
 
   if @offsets.of(sensor) is some(offset) { return :offset(offset) }
-  if @syncs.of(sensor) is some(drift) { :readings(drift) } else { :unknown }
+  if @readings.of(sensor) is some(drift) { :readings(drift) } else { :unknown }
 }
