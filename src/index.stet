@@ -17,6 +17,8 @@ pub data Chunk {
   calibration: Size?,
 } where start <= end
 
+pub fn Chunk.span(self) -> Span { Span { start: @start, end: @end } }
+
 pub fn Chunk.shifted(self, offset: InputSeconds) -> Span {
   Span { start: @start + offset, end: @end + offset }
 }

@@ -2,7 +2,7 @@
 import system { FakeDisk }
 import ./loader
 
-const lidar_index = """
+const two_chain_index = """
   file,kind,start,end,base,calibration
   c1,calibration,0,0,,
   s1,snapshot,0,10,,c1
@@ -25,7 +25,7 @@ fn disk_with_trial() -> FakeDisk {
   var disk = FakeDisk.new()
   disk.write_file("run/clocks.csv", "sensor,offset\nfront,0\nrear,0\n")
   for sensor in sensors {
-    disk.write_file("run/{sensor}/index.csv", lidar_index)
+    disk.write_file("run/{sensor}/index.csv", two_chain_index)
     for file in first_chain + second_chain { disk.write_file("run/{sensor}/{file}", file) }
   }
 

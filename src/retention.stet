@@ -57,8 +57,8 @@ spec fn is_replayable(chunks: [Chunk], fates: [Fate], at: Int) -> Bool {
 }
 
 // Returns a fate for each chunk of the index. The windows are on the trial's clock.
-pub fn decide(index: Index, timing: Timing, spans: [Bounds], windows: [Span]) -> List<Fate> {
-  proved require timing.gives(index.chunks, spans)
+pub fn decide(index: Index, timing: Timing, bounds: [Bounds], windows: [Span]) -> List<Fate> {
+  proved require timing.gives(index.chunks, bounds)
   claim result.size == index.chunks.size
 
   // Every recorded instant within a marked window is kept.
@@ -107,7 +107,7 @@ pub fn decide(index: Index, timing: Timing, spans: [Bounds], windows: [Span]) ->
     }
   }
 
-  var fates = spans.map(span => own_fate(span, timing, windows))
+  var fates = bounds.map(recorded => own_fate(recorded, timing, windows))
   keep_chains(index, edit fates)
   fates
 }

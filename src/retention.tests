@@ -20,7 +20,7 @@ fn lidar() -> Index {
 }
 
 fn fates_of(sensor: Index, timing: Timing, windows: [Span]) -> List<Fate> {
-  decide(sensor, timing, timing.spans_of(sensor.chunks), windows)
+  decide(sensor, timing, timing.bounds_of_all(sensor.chunks), windows)
 }
 
 fn kept(timing: Timing, windows: [Span]) -> Text {

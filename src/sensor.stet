@@ -13,17 +13,17 @@ pub type Place =
 // What's on the disk for a chunk.
 pub data Stored { place: Place, bytes: Int }
 
-// `spans`, `stored` and `fates` have an item for each chunk of the index.
+// `bounds`, `stored` and `fates` have an item for each chunk of the index.
 pub type Sensor {
   pub readonly name: Text,
   pub readonly index: Index,
   pub readonly timing: Timing,
-  pub readonly spans: List<Bounds>,  // These are found once, since every moment goes over them.
+  pub readonly bounds: List<Bounds>,  // These are found once, since every moment goes over them.
   pub readonly stored: List<Stored>,
   pub readonly fates: List<Fate>,
   pub readonly unlisted: List<Text>,  // The files in its folder that have no row in the index.
 } where stored.size == index.chunks.size and fates.size == index.chunks.size
-  claim @timing.gives(@index.chunks, @spans)
+  claim @timing.gives(@index.chunks, @bounds)
 
   // A kept chunk only needs kept ones.
   claim every at, chunk in @index.chunks {
@@ -43,24 +43,24 @@ pub fn Sensor.new(
   claim result.name == name and result.timing == timing and result.stored == stored
   claim result.index.chunks == index.chunks and result.unlisted == unlisted
 
-  spans = timing.spans_of(index.chunks)
-  fates = retention.decide(index, timing, spans, windows)
-  Sensor { name, index, timing, spans, stored, fates, unlisted }
+  bounds = timing.bounds_of_all(index.chunks)
+  fates = retention.decide(index, timing, bounds, windows)
+  Sensor { name, index, timing, bounds, stored, fates, unlisted }
 }
 
 pub fn Sensor.is_planned_for(self, windows: [Span]) -> Bool {
-  @fates == retention.decide(@index, @timing, @spans, windows)
+  @fates == retention.decide(@index, @timing, @bounds, windows)
 }
 
 // Returns what the sensor would keep if this were the only window.
 pub fn Sensor.fates_for(self, window: Span) -> List<Fate> {
-  retention.decide(@index, @timing, @spans, [window])
+  retention.decide(@index, @timing, @bounds, [window])
 }
 
 // Whether a snapshot or a delta that may have been recorded in the window passes the test.
 fn Sensor.has_recording(self, window: Span, counts: fn(Chunk) -> Bool) -> Bool {
-  for at, span in @spans {
-    if not span.touches(window) { continue }
+  for at, recorded in @bounds {
+    if not recorded.touches(window) { continue }
     chunk = @index.chunks[at]
     if chunk.kind != :calibration and counts(chunk) { return true }
   }

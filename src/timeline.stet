@@ -3,7 +3,7 @@
 // Calibrations are left out, since one that was made weeks earlier would squash the whole trial
 // into a column.
 import unicode
-import ./clock { Bounds, InputSeconds, Seconds, Span }
+import ./clock { Bounds, Seconds, Span }
 import ./moments { Mark }
 import ./sensor { Sensor }
 
@@ -18,32 +18,23 @@ table Shade  | symbol: Ascii | meaning: Str {
   missing    | '!'           | "needed, but missing"
 }
 
-// A piece is drawn over `bounds`, and counts toward a stretch by `span`.
-data Piece { bounds: Bounds, span: Span, shade: Shade }
+// A chunk as it's drawn, on the trial's clock.
+data Piece { bounds: Bounds, shade: Shade }
 
-fn Piece.is_dropped(self) -> Bool { @shade is not :marked | :supporting }
+// Returns the positions of the sensor's snapshots and deltas, or nothing if its clock is unknown.
+fn shown_chunks(sensor: Sensor) -> List<Size> {
+  if sensor.timing is :unknown { return [] }
 
-// Returns the sensor's snapshots and deltas by their start, or nothing if its clock is unknown.
-fn pieces_of(sensor: Sensor) -> List<Piece> {
-  offset: InputSeconds = match sensor.timing {
-    :unknown => return []
-    :offset(known) => known
-    :readings(_) => 0  // Its stretches stay on its own clock.
-  }
-
-  var pieces = List<Piece>()
+  var shown = List<Size>()
   for at, chunk in sensor.index.chunks {
-    if chunk.kind == :calibration { continue }
-    pieces.push(Piece {
-      bounds: sensor.spans[at],
-      span: chunk.shifted(offset),
-      shade: shade_of(sensor, at),
-    })
+    if chunk.kind != :calibration { shown.push(at) }
   }
 
-  // Kept chunks win a tie, or a dropped one would seem to have recorded the pause before them.
-  pieces.sort_by(piece => (piece.span.start.units, piece.is_dropped()))
-  pieces
+  shown
+}
+
+fn pieces_of(sensor: Sensor) -> List<Piece> {
+  shown_chunks(sensor).map(at => Piece { bounds: sensor.bounds[at], shade: shade_of(sensor, at) })
 }
 
 fn shade_of(sensor: Sensor, at: Size) -> Shade {
@@ -152,23 +143,42 @@ pub fn draw(marks: [Mark], sensors: [Sensor], width: Width) -> Text {
   unicode.format_table(rows, []) + legend() + "\n"
 }
 
+// A chunk as it counts toward a stretch. It's dropped if it's unneeded or missing.
+data Segment { span: Span, is_dropped: Bool }
+
+// Returns the segments by their start. Only an offset gives exact times on the trial's clock, so a
+// sensor that has readings stays on its own.
+fn segments_of(sensor: Sensor) -> List<Segment> {
+  var segments = shown_chunks(sensor).map(at => {
+    chunk = sensor.index.chunks[at]
+    Segment {
+      span: if sensor.timing is :offset(known) { chunk.shifted(known) } else { chunk.span() },
+      is_dropped: shade_of(sensor, at) is :unneeded | :missing,
+    }
+  })
+
+  // Kept chunks win a tie, or a dropped one would seem to have recorded the pause before them.
+  segments.sort_by(segment => (segment.span.start.units, segment.is_dropped))
+  segments
+}
+
 // A stretch runs on until a time that only a dropped chunk recorded. It doesn't end at a pause in
 // the recording, since many sensors have one after every chunk. It's on the trial's clock, unless
 // the sensor has readings.
 pub fn kept_stretches(sensor: Sensor) -> List<Span> {
   // Chunks may overlap, so the dropped one that ends last isn't always the latest to start.
   var stretches = List<Span>(), dropped_until: Seconds? = none
-  for piece in pieces_of(sensor) {
-    if piece.is_dropped() {
-      dropped_until = max(dropped_until else piece.span.end, piece.span.end)
+  for segment in segments_of(sensor) {
+    if segment.is_dropped {
+      dropped_until = max(dropped_until else segment.span.end, segment.span.end)
       continue
     }
 
     if edit stretches.last() is some(last)
-        and (last.overlaps(piece.span) or (dropped_until else last.end) <= last.end) {
-      last = last.hull(piece.span)
+        and (last.overlaps(segment.span) or (dropped_until else last.end) <= last.end) {
+      last = last.hull(segment.span)
     } else {
-      stretches.push(piece.span)
+      stretches.push(segment.span)
     }
   }
 

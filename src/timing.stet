@@ -16,19 +16,19 @@ pub fn Timing.place(self, time: InputSeconds) -> Bounds {
   }
 }
 
-// Returns when the chunk may have been recorded.
-fn Timing.span_of(self, chunk: Chunk) -> Bounds {
+// Returns when the chunk may have been recorded, which README.md calls its span.
+fn Timing.bounds_of(self, chunk: Chunk) -> Bounds {
   Bounds { earliest: @place(chunk.start).earliest, latest: @place(chunk.end).latest }
 }
 
-pub spec fn Timing.gives(self, chunks: [Chunk], spans: [Bounds]) -> Bool {
-  spans.size == chunks.size and every at, chunk in chunks { spans[at] == @span_of(chunk) }
+pub spec fn Timing.gives(self, chunks: [Chunk], bounds: [Bounds]) -> Bool {
+  bounds.size == chunks.size and every at, chunk in chunks { bounds[at] == @bounds_of(chunk) }
 }
 
-pub fn Timing.spans_of(self, chunks: [Chunk]) -> List<Bounds> {
+pub fn Timing.bounds_of_all(self, chunks: [Chunk]) -> List<Bounds> {
   claim @gives(chunks, result)
 
-  chunks.map(chunk => @span_of(chunk))
+  chunks.map(chunk => @bounds_of(chunk))
 }
 
 // What the two clock files say. No sensor has both an offset and readings.
