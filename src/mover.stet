@@ -9,7 +9,8 @@ import ./sensor { Sensor }
 import ./strays { spare_prefix }
 import ./trial { Trial }
 
-// Whether the folder was opened by this path from the trial's.
+// Whether the folder was opened by this path from the trial's. The claims spell out each path,
+// since a slip in `discard_path` would otherwise change them along with the code.
 spec fn is_at(root: io.Folder, folder: io.Folder, path: Str) -> Bool {
   any io.Folder.subfolder(parent, below) returned opened {
     identical(parent, root) and below == path and identical(opened, folder)
@@ -100,7 +101,8 @@ pub fn apply(root: io.Folder, trial: Trial) {
     }
   }
 
-  // If a sensor is chosen, no other folder loses or gains a file.
+  // If a sensor is chosen, no other folder loses or gains a file. The first claim only implies this
+  // while `is_trimming` is right, and the code below calls that too.
   claim before io.Folder.rename_new(source, _, _, _, into) {
     if trial.chosen is some(name) {
       is_folder_of(root, source, name) and into is some(target) and is_folder_of(root, target, name)
@@ -120,6 +122,19 @@ pub fn apply(root: io.Folder, trial: Trial) {
   for sensor in trial.sensors {
     if trial.is_trimming(sensor) { discard(root, sensor) } else { settle(root, sensor) }
   }
+}
+
+// A sensor's own folder, and its part of the discard folder.
+type Folders { home: io.Folder, bin: io.Folder }
+
+fn Folders.new(root: io.Folder, sensor: Str) -> Folders {
+  Folders { home: root.subfolder(sensor), bin: root.subfolder(discard_path(sensor)) }
+}
+
+// The new names have to be durable before the old ones' removal is.
+fn sync_moves(from: io.Folder, into: io.Folder) {
+  into.sync()
+  from.sync()
 }
 
 fn bring_back(root: io.Folder, sensor: Sensor) {
@@ -151,8 +166,7 @@ fn bring_back(root: io.Folder, sensor: Sensor) {
 
   if not sensor.has_any(:bring_back) { return }
 
-  home = root.subfolder(sensor.name)
-  bin = root.subfolder(discard_path(sensor.name))
+  Folders { home, bin } = Folders(root, sensor.name)
   for at, chunk in sensor.index.chunks {
     invariant has_restored_kept(root, sensor, at)
 
@@ -160,9 +174,7 @@ fn bring_back(root: io.Folder, sensor: Sensor) {
     bin.rename_new(chunk.file, chunk.file, durable: false, into: home)
   }
 
-  // The new names have to be durable before the old ones' removal is.
-  home.sync()
-  bin.sync()
+  sync_moves(from: bin, into: home)
 }
 
 fn discard(root: io.Folder, sensor: Sensor) {
@@ -201,8 +213,7 @@ fn discard(root: io.Folder, sensor: Sensor) {
   if not sensor.has_any(:discard) and not root.exists(bin_path) { return }
 
   root.make_folders(bin_path)
-  home = root.subfolder(sensor.name)
-  bin = root.subfolder(bin_path)
+  Folders { home, bin } = Folders(root, sensor.name)
 
   // The latest goes first, so that if this is interrupted, what's left still has its chains.
   var spares = 0
@@ -215,18 +226,16 @@ fn discard(root: io.Folder, sensor: Sensor) {
     home.rename_new(chunk.file, name, durable: false, into: bin)
   }
 
-  bin.sync()
-  home.sync()
+  sync_moves(from: home, into: bin)
 }
 
 // Syncs the folders of a sensor that's left alone. An earlier trim may have stopped before it did,
 // and then a power cut could undo a chunk's return from a folder that we'd said to delete.
 fn settle(root: io.Folder, sensor: Sensor) {
-  bin_path = discard_path(sensor.name)
-  if not root.exists(bin_path) { return }
+  if not root.exists(discard_path(sensor.name)) { return }
 
-  root.subfolder(sensor.name).sync()
-  root.subfolder(bin_path).sync()
+  Folders { home, bin } = Folders(root, sensor.name)
+  sync_moves(from: bin, into: home)
 }
 
 // Finds a free name for a chunk that the discard folder already has, so that nothing is deleted.

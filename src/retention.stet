@@ -131,7 +131,7 @@ fn keep_chains(index: Index, edit fates: List<Fate>) {
     if fate != :unneeded { has_links_kept(index.chunks[at], fates) }
   }
 
-  claim only_adds_support(index.chunks, old fates, fates, 0)
+  claim only_adds_support(index.chunks, old fates, fates)
 
   for at, chunk in reverse index.chunks {
     // A chunk's fate is final once the pass has reached it, so its links are only followed once.
@@ -145,12 +145,12 @@ fn keep_chains(index: Index, edit fates: List<Fate>) {
   }
 }
 
-// Whether each fate that changed is that of a chunk which a kept one, at `from` or later, needs.
-spec fn only_adds_support(chunks: [Chunk], before: [Fate], after: [Fate], from: Int) -> Bool {
-  before.size == after.size == chunks.size and from >= 0 and every at, fate in after {
+// Whether each fate that changed is that of a chunk which a later, kept one needs.
+spec fn only_adds_support(chunks: [Chunk], before: [Fate], after: [Fate]) -> Bool {
+  before.size == after.size == chunks.size and every at, fate in after {
     fate == before[at]
-      or (before[at] == :unneeded and fate == :supporting and any later in from..after.size {
-        later > at and after[later] != :unneeded and needs(chunks[later], at)
+      or (before[at] == :unneeded and fate == :supporting and any later in at + 1..after.size {
+        after[later] != :unneeded and needs(chunks[later], at)
       })
   }
 }
