@@ -1,6 +1,6 @@
 // Reads a trial's CSV files, and refuses one that has a mistake or is still being written.
 import io
-import ./index { Index }
+import ./index { Chunk, Index }
 import ./layout { index_path }
 import ./moments { Mark }
 import ./offsets
@@ -44,7 +44,19 @@ pub fn CsvFiles.read_moments(edit self) -> List<Mark> {
   @read(moments.file_name, text => moments.parse(text))
 }
 
+// Whether the index in the sensor's own folder lists these chunks, and doesn't end partway through
+// a line.
+pub spec fn is_index_of(sensor: Str, chunks: [Chunk]) -> Bool {
+  any index.parse(text) returned listed {
+    was_read("{sensor}/{index.file_name}", text)
+      and text.ends_with("\n")
+      and chunks == listed.chunks
+  }
+}
+
 pub fn CsvFiles.read_index(edit self, sensor: Str) -> Index {
+  claim if succeeds { is_index_of(sensor, result.chunks) }
+
   @read(index_path(sensor), text => index.parse(text))
 }
 

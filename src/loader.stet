@@ -1,7 +1,7 @@
 // Reads a trial's folder, and works out what to keep. Nothing here changes a file.
 import io
 import ./clock { Span }
-import ./csv_files { CsvFiles, was_read, were_all_closed }
+import ./csv_files { CsvFiles, is_index_of, was_read, were_all_closed }
 import ./index { Index }
 import ./layout { discard_folder, discard_path }
 import ./moments
@@ -15,16 +15,6 @@ import ./timing { Timing }
 import ./trial { Trial }
 import ./unusable { Unusable }
 import ./warnings { Doubt, Notice }
-
-// Whether the sensor has the chunks that the index in its own folder lists, and that index doesn't
-// end partway through a line.
-spec fn has_own_index(sensor: Sensor) -> Bool {
-  any index.parse(text) returned listed {
-    was_read("{sensor.name}/{index.file_name}", text)
-      and text.ends_with("\n")
-      and sensor.index.chunks == listed.chunks
-  }
-}
 
 // Whether each chunk has the place and the size that the listings of the sensor's two folders give.
 spec fn was_located(sensor: Sensor) -> Bool {
@@ -67,7 +57,9 @@ pub fn load(root: io.Folder, chosen: Str? = none) -> Trial uses files.read {
   }
 
   claim if succeeds {
-    every sensor in result.sensors { has_own_index(sensor) and was_located(sensor) }
+    every sensor in result.sensors {
+      is_index_of(sensor.name, sensor.index.chunks) and was_located(sensor)
+    }
   }
 
   // Nobody can tell what an unlisted file needs, so a trial that has one is never accounted for.
@@ -115,7 +107,9 @@ pub fn load(root: io.Folder, chosen: Str? = none) -> Trial uses files.read {
 
   var sensors = List<Sensor>(), notices = List<Notice>(), strays = Strays()
   for name in layout.sensor_names(root, edit notices) {
-    // The prover can find this by itself, but only by a long search.
+    // The prover can find these by itself, but only by a long search.
+    invariant every sensor in sensors { was_located(sensor) }
+    invariant every sensor in sensors { is_index_of(sensor.name, sensor.index.chunks) }
     invariant every sensor in sensors {
       if sensor.unlisted.is_empty() { is_fully_indexed(sensor) }
     }

@@ -115,7 +115,12 @@ pub fn apply(root: io.Folder, trial: Trial) {
   }
 
   // What's needed comes first, in case the rest is interrupted.
-  for sensor in trial.sensors {
+  for at, sensor in trial.sensors {
+    // The prover can find this by itself, but only by a long search.
+    invariant every done in trial.sensors[..at] {
+      if trial.is_trimming(done) { has_restored_kept(root, done, done.fates.size) }
+    }
+
     if trial.is_trimming(sensor) { bring_back(root, sensor) }
   }
 
