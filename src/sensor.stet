@@ -59,10 +59,8 @@ pub fn Sensor.fates_for(self, window: Span) -> List<Fate> {
 
 // Whether a snapshot or a delta that may have been recorded in the window passes the test.
 fn Sensor.has_recording(self, window: Span, counts: fn(Chunk) -> Bool) -> Bool {
-  for at, recorded in @bounds {
-    if not recorded.touches(window) { continue }
-    chunk = @index.chunks[at]
-    if chunk.kind != :calibration and counts(chunk) { return true }
+  for at, chunk in @index.chunks {
+    if @bounds[at].touches(window) and chunk.kind != :calibration and counts(chunk) { return true }
   }
 
   false
