@@ -85,5 +85,5 @@ pub fn CsvFiles.read_clocks(edit self) -> Clocks {
     Readings()
   }
 
-  Clocks { offsets: known_offsets, readings: readings }
+  Clocks { offsets: known_offsets, readings }
 }

@@ -38,7 +38,7 @@ pub fn assess(sensors: [Sensor], window: Span) -> Replay {
 }
 
 // Finds the files that a replay of the window reads, wherever they are now. The paths start at the
-// trial's folder. A chunk that's missing is left out, and is a doubt.
+// trial's folder. A chunk that's missing is left out, and `doubts.find` reports it.
 pub fn paths(sensors: [Sensor], window: Span) -> List<Text> {
   var found = List<Text>()
   for sensor in sensors {
